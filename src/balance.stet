@@ -17,6 +17,14 @@ pub spec fn are_items(records: [Record]) -> Bool {
   every record in records { not record.is_whole() }
 }
 
+pub spec fn times_named(items: [Record], name: Text) -> Int {
+  items.count(record => record.item == name)
+}
+
+pub spec fn names_fit(items: [Record], most: Int) -> Bool {
+  every name: Text { times_named(items, name) <= most }
+}
+
 // One whole claim became items that have different names and add up to its amount.
 pub spec fn is_exact_split(entered: [Record], left: [Record]) -> Bool {
   entered.size == 1
@@ -24,7 +32,7 @@ pub spec fn is_exact_split(entered: [Record], left: [Record]) -> Bool {
     and left.size > 0
     and are_items(left)
     and cents_in(left) == entered[0].cents
-    and every name: Text { left.count(record => record.item == name) <= 1 }
+    and names_fit(left, 1)
 }
 
 // Returns every way in which the stage mishandled the claim. A claim that an earlier stage had
@@ -50,6 +58,8 @@ pub fn faults(entered: [Record], left: [Record], may_split: Bool) -> List<Fault>
 
   gone = without(entered, left)
   added = without(left, entered)
+  proof surpluses_explain_difference(entered, left, gone, added)
+  proof surpluses_of_one_record(entered, left, gone, added)
   if looks_like_split(gone, added) {
     split_faults(gone, added, may_split)
   } else {
@@ -57,15 +67,29 @@ pub fn faults(entered: [Record], left: [Record], may_split: Bool) -> List<Fault>
   }
 }
 
+spec fn is_surplus(rest: [Record], records: [Record], others: [Record]) -> Bool {
+  every record: Record {
+    rest.count_of(record) == max(records.count_of(record) - others.count_of(record), 0)
+  }
+}
+
 // Returns what's left of `records` once each of `others` has taken one exact match away.
 fn without(records: [Record], others: [Record]) -> List<Record> {
-  claim every record: Record {
-    result.count_of(record) == max(records.count_of(record) - others.count_of(record), 0)
-  }
+  claim is_surplus(result, records, others)
 
   var spare = Map<Record, Int>(), rest = List<Record>()
-  for other in others { spare.increment(other) }
-  for record in records {
+  for at, other in others {
+    invariant every record: Record { (spare.get(record) else 0) == others[..at].count_of(record) }
+
+    spare.increment(other)
+  }
+
+  for at, record in records {
+    invariant every each: Record {
+      (spare.get(each) else 0) == max(others.count_of(each) - records[..at].count_of(each), 0)
+        and rest.count_of(each) == max(records[..at].count_of(each) - others.count_of(each), 0)
+    }
+
     if edit spare.get(record) is some(count) and count > 0 { count -= 1 } else { rest.push(record) }
   }
 
@@ -81,9 +105,18 @@ fn looks_like_split(gone: [Record], added: [Record]) -> Bool {
 
 // There's more than one of `wholes` only if the claim arrived doubled.
 fn split_faults(wholes: [Record], items: [Record], may_split: Bool) -> List<Fault> {
+  claim result.is_empty()
+    == (may_split and cents_in(items) == cents_in(wholes) and names_fit(items, wholes.size))
+
   var found = List<Fault>(), seen = Map<Text, Int>(), itemized: i128 = 0
   if not may_split { found.push(:forbidden_split) }
-  for item in items {
+  for at, item in items {
+    invariant found.is_empty() == (may_split and names_fit(items[..at], wholes.size))
+    invariant if found.is_empty() {
+      itemized == cents_in(items[..at])
+        and every name: Text { (seen.get(name) else 0) == times_named(items[..at], name) }
+    }
+
     // A repeated item is left out of the total, or it could make up for one that was lost.
     if (seen.get(item.item) else 0) >= wholes.size {
       found.push(:doubled(item))
@@ -104,7 +137,11 @@ fn copying_faults(entered: [Record], gone: [Record], added: [Record]) -> List<Fa
 
   known_items = Set.of(entered.map(record => record.item))
   var found = List<Fault>(), unexplained = gone.group_by(record => record.item)
-  for record in added {
+  for at, record in added {
+    invariant found.size == at
+    invariant at > 0 or gone.is_empty() or (unexplained.get(gone[0].item) else []).size > 0
+    invariant not gone.is_empty() or unexplained.is_empty()
+
     if edit unexplained.get(record.item) is some(originals) and originals.pop() is some(original) {
       found.push(:altered(original, record))
     } else if known_items.has(record.item) or known_items.has("") {
@@ -114,9 +151,70 @@ fn copying_faults(entered: [Record], gone: [Record], added: [Record]) -> List<Fa
     }
   }
 
-  for _, lost in unexplained {
-    for record in lost { found.push(:missing(record)) }
+  found + unexplained.values().flat_map(lost => lost.map(record => Fault.missing(record)))
+}
+
+proof fn surplus_is_part(rest: [Record], records: [Record], others: [Record]) {
+  require is_surplus(rest, records, others)
+  claim every record in rest { records.has(record) } by {
+    count_of_positive(rest, record)
+    count_of_positive(records, record)
+  }
+}
+
+proof fn surpluses_explain_difference(
+  entered: [Record],
+  left: [Record],
+  gone: [Record],
+  added: [Record],
+) {
+  require is_surplus(gone, entered, left), is_surplus(added, left, entered)
+  claim is_permutation(entered, left) == (gone.size == 0 and added.size == 0)
+  claim cents_in(entered) + cents_in(added) == cents_in(left) + cents_in(gone)
+  claim entered.size + added.size == left.size + gone.size
+  claim every record in gone { entered.has(record) }
+  claim every record in added { left.has(record) }
+
+  surplus_is_part(gone, entered, left)
+  surplus_is_part(added, left, entered)
+  prove is_permutation(entered + added, left + gone)
+  permutation_sum(entered + added, left + gone, record => record.cents)
+  permutation_size(entered + added, left + gone)
+  if gone.size > 0 { count_of_positive(gone, gone[0]) }
+  if added.size > 0 { count_of_positive(added, added[0]) }
+}
+
+proof fn surpluses_of_one_record(
+  entered: [Record],
+  left: [Record],
+  gone: [Record],
+  added: [Record],
+) {
+  require is_surplus(gone, entered, left), is_surplus(added, left, entered)
+  claim if entered.size == 1 and (gone.size > 0 or not left.has(entered[0])) {
+    gone == entered
+      and added.size == left.size
+      and are_items(added) == are_items(left)
+      and names_fit(added, 1) == names_fit(left, 1)
   }
 
-  found
+  if entered.size == 1 and (gone.size > 0 or not left.has(entered[0])) {
+    surplus_is_part(gone, entered, left)
+    count_of_positive(left, entered[0])
+    if gone.size > 0 { count_of_positive(gone, gone[0]) }
+    prove left.count_of(entered[0]) == 0
+    prove is_permutation(gone, entered)
+    prove is_permutation(added, left)
+    permutation_size(gone, entered)
+    permutation_size(added, left)
+    permutation_has_same_items(added, left)
+    prove every name: Text { times_named(added, name) == times_named(left, name) } by {
+      permutation_sum(added, left, record => Int(record.item == name))
+      permutation_filter(added, left, record => record.item == name)
+      permutation_size(
+        added.filter(record => record.item == name),
+        left.filter(record => record.item == name),
+      )
+    }
+  }
 }
