@@ -10,6 +10,7 @@ pub type Fault =
   | altered(from: Record, to: Record)
   | bad_total(claimed: i128, itemized: i128)
   | forbidden_split
+  | unsettled  // It hasn't all come out, but an output is still open.
 
 pub spec fn cents_in(records: [Record]) -> Int { records.sum(record => record.cents) }
 
@@ -35,26 +36,28 @@ pub spec fn is_exact_split(entered: [Record], left: [Record]) -> Bool {
     and names_fit(left, 1)
 }
 
+// The stage only reordered the records, or split the claim exactly and with permission.
+pub spec fn is_allowed(entered: [Record], left: [Record], may_split: Bool) -> Bool {
+  is_permutation(entered, left) or (may_split and is_exact_split(entered, left))
+}
+
+// The claim is in one piece, or all in items. Only an earlier stage's fault gives anything else.
+pub spec fn is_intact(records: [Record]) -> Bool { records.size == 1 or are_items(records) }
+
+// The claim didn't vanish, come from nowhere, or gain or lose a cent.
+pub spec fn is_unharmed(entered: [Record], left: [Record]) -> Bool {
+  (entered.size == 0) == (left.size == 0) and cents_in(entered) == cents_in(left)
+}
+
 // Returns every way in which the stage mishandled the claim. A claim that an earlier stage had
 // already damaged is judged as it arrived, so that the stages after the culprit aren't blamed.
 pub fn faults(entered: [Record], left: [Record], may_split: Bool) -> List<Fault> {
-  // A stage that only reorders records, or splits a claim exactly with permission, isn't blamed.
-  claim if is_permutation(entered, left) { result.is_empty() }
-  claim if may_split and is_exact_split(entered, left) { result.is_empty() }
-
-  // Nothing else gets through. (Several records with a whole one among them can only come from an
-  // earlier stage's fault.)
-  claim if result.is_empty() and (not may_split or are_items(entered)) {
-    is_permutation(entered, left)
+  claim if is_allowed(entered, left, may_split) { result.is_empty() }
+  claim if result.is_empty() and (is_intact(entered) or not may_split) {
+    is_allowed(entered, left, may_split)
   }
 
-  claim if result.is_empty() and entered.size == 1 {
-    is_permutation(entered, left) or is_exact_split(entered, left)
-  }
-
-  // However it arrived, the claim doesn't vanish, come from nowhere, or gain or lose a cent.
-  claim if result.is_empty() { entered.is_empty() == left.is_empty() }
-  claim if result.is_empty() { cents_in(entered) == cents_in(left) }
+  claim if result.is_empty() { is_unharmed(entered, left) }
 
   gone = without(entered, left)
   added = without(left, entered)
