@@ -1,5 +1,6 @@
 // What several modules' tests share.
 import ./pipeline { Pipeline }
+import ./traffic { StageRun, Tape, Traffic }
 
 // Rejected claims get a second look, and those that pass it join the others again.
 pub const branching = `
@@ -12,4 +13,26 @@ pub const branching = `
 
 pub fn branching_pipeline() -> Pipeline {
   pipeline.parse(branching) catch e { panic("{e.message}") }
+}
+
+// A closed pipe that held these lines, which are separated by spaces here.
+pub fn tape(lines: Str) -> Tape {
+  Tape { bytes: lines.words().map(line => "{line}\n").join("").into_bytes(), is_closed: true }
+}
+
+pub fn stage_run(main: Str, reject: Str = "") -> StageRun {
+  StageRun { main: tape(main), reject: tape(reject), ending: :exited(0) }
+}
+
+// A run of the branching pipeline in which all goes well. A passes at once, B passes on review, and
+// C is rejected.
+pub fn good_night() -> Traffic {
+  Traffic {
+    input: tape("A,,100 B,,100 C,,7").bytes,
+    runs: [
+      stage_run("A,,100", reject: "C,,7,lapsed B,,100,late"),
+      stage_run("B,,100", reject: "C,,7,lapsed"),
+      stage_run("A,door,60 B,glass,100 A,paint,40"),
+    ],
+  }
 }
