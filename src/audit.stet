@@ -1,5 +1,6 @@
 // Judges each stage of a run, and decides whether the batch may be released.
-import ./ledger { Discrepancies, is_fair, of_claim }
+import ./balance { is_allowed }
+import ./ledger { Discrepancies, calls_nothing_missing, is_fair, of_claim }
 import ./pipeline { Pipeline, Stage }
 import ./records { BadLine, Contents, Record }
 import ./traffic { Ending, StageRun, Traffic }
@@ -32,19 +33,60 @@ pub fn StageAudit.is_clean(self) -> Bool {
     and @bad_reject_lines.is_empty()
 }
 
-// What has to be true of each stage for the batch to be released.
-spec fn has_behaved(stage: Stage, received: Contents, main: Contents, reject: Contents) -> Bool {
-  (stage.may_reject or reject.records.size == 0) and every number: Text {
-    is_fair(
-      false,
-      of_claim(received.records, number),
-      of_claim(main.records + reject.records, number),
-      stage.may_split,
-    )
+// The stage exited with 0, closed both outputs, and rejected nothing unless it may.
+spec fn ended_well(stage: Stage, run: StageRun, rejected: [Record]) -> Bool {
+  run.ending is :exited(0)
+    and run.main.is_closed
+    and run.reject.is_closed
+    and (stage.may_reject or rejected.size == 0)
+}
+
+spec fn balances(entered: [Record], left: [Record], may_split: Bool) -> Bool {
+  every number: Text {
+    is_fair(false, of_claim(entered, number), of_claim(left, number), may_split)
   }
 }
 
+spec fn is_all_allowed(entered: [Record], left: [Record], may_split: Bool) -> Bool {
+  every number: Text {
+    is_allowed(of_claim(entered, number), of_claim(left, number), may_split)
+  }
+}
+
+// `found` is clean only if the stage ended well and balances, and is always clean if the stage kept
+// to what it's allowed. It calls nothing missing unless both outputs have closed.
+spec fn is_just(
+  found: StageAudit,
+  stage: Stage,
+  run: StageRun,
+  received: Contents,
+  main: Contents,
+  reject: Contents,
+) -> Bool {
+  left = main.records + reject.records
+  is_right = if found.is_clean() {
+    ended_well(stage, run, reject.records) and balances(received.records, left, stage.may_split)
+  } else {
+    not ended_well(stage, run, reject.records)
+      or not is_all_allowed(received.records, left, stage.may_split)
+      or main.bad_lines.size + reject.bad_lines.size > 0
+  }
+
+  is_right
+    and ((run.main.is_closed and run.reject.is_closed)
+      or calls_nothing_missing(found.discrepancies))
+}
+
 fn audit_stage(stage: Stage, sent: [u8], run: StageRun) -> StageAudit {
+  claim is_just(
+    result,
+    stage,
+    run,
+    records.parse(sent),
+    records.parse(run.main.bytes),
+    records.parse(run.reject.bytes),
+  )
+
   received = records.parse(sent)
   main = records.parse(run.main.bytes)
   reject = records.parse(run.reject.bytes)
@@ -71,6 +113,18 @@ fn audit_stage(stage: Stage, sent: [u8], run: StageRun) -> StageAudit {
 }
 
 pub fn audit_stages(plan: Pipeline, seen: Traffic) -> List<StageAudit> {
+  claim result.size == plan.stages.size
+  claim every at, found in result {
+    is_just(
+      found,
+      plan.stages[at],
+      seen.runs[at],
+      records.parse(seen.sent_to(:stage(at), plan)),
+      records.parse(seen.runs[at].main.bytes),
+      records.parse(seen.runs[at].reject.bytes),
+    )
+  }
+
   List.filled_by(plan.stages.size, at => {
     audit_stage(plan.stages[at], seen.sent_to(:stage(at), plan), seen.runs[at])
   })
@@ -82,6 +136,18 @@ pub check Cleared { pub batch: List<u8>, pub rejects: List<u8> }
 pub type Audit { pub readonly stages: List<StageAudit>, pub readonly cleared: Cleared? }
 
 pub fn audit(plan: Pipeline, seen: Traffic) -> Audit {
+  claim identical(result.stages, audit_stages(plan, seen))
+  claim (result.cleared is not none) == every stage in result.stages { stage.is_clean() }
+
+  // Between them, the batch and the rejects have each claim of the input once, to the cent.
+  claim if result.cleared is some(cleared) {
+    balances(
+      records.parse(seen.input).records,
+      records.parse(cleared.batch).records + records.parse(cleared.rejects).records,
+      true,
+    )
+  }
+
   stages = audit_stages(plan, seen)
   if not stages.all(stage => stage.is_clean()) { return Audit { stages, cleared: none } }
 
@@ -96,6 +162,14 @@ pub fn audit(plan: Pipeline, seen: Traffic) -> Audit {
 }
 
 fn balances_end_to_end(input: [u8], batch: [u8], rejects: [u8]) -> Bool {
+  claim if result {
+    balances(
+      records.parse(input).records,
+      records.parse(batch).records + records.parse(rejects).records,
+      true,
+    )
+  }
+
   paid = records.parse(batch)
   refused = records.parse(rejects)
   paid.bad_lines.is_empty()

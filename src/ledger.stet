@@ -10,6 +10,12 @@ pub spec fn of_claim(records: [Record], number: Text) -> [Record] {
   records.filter(record => record.number == number)
 }
 
+pub spec fn calls_nothing_missing(found: Discrepancies) -> Bool {
+  every _, faults in found {
+    every fault in faults { fault is not :missing(_) | :bad_total(_, _) }
+  }
+}
+
 pub fn discrepancies(
   entered: [Record],
   left: [Record],

@@ -42,11 +42,10 @@ fn invalid(stage: Str, problem: Str) -> Invalid {
 }
 
 pub fn parse(source: [u8]) -> Pipeline {
-  declared =
-    (json.decode_strict<Declaration>(source) catch e { fail Invalid { message: "{e}" } }).stages
-  names = declared.map(stage => stage.name)
+  declaration = json.decode_strict<Declaration>(source) catch e { fail Invalid { message: "{e}" } }
+  names = declaration.stages.map(stage => stage.name)
   var stages = List<Stage>()
-  for at, stage in declared { stages.push(resolve(stage, at, names)) }
+  for at, stage in declaration.stages { stages.push(resolve(stage, at, names)) }
 
   pipeline = Pipeline { stages }
   for at, name in names {
