@@ -1,0 +1,101 @@
+// Puts an audit into words.
+import printf
+import unicode
+import ./audit { StageAudit, Totals }
+import ./balance { Fault }
+import ./pipeline { Pipeline }
+import ./records { BadLine, Record }
+import ./traffic { Ending }
+
+// A table of all the stages, and then up to `max_problems` problems for each one that isn't clean.
+pub fn text(plan: Pipeline, stages: [StageAudit], max_problems: Size) -> Text {
+  var out = summary(plan, stages)
+  for at, stage in stages {
+    if stage.is_clean() { continue }
+    lines = problems(stage)
+    out.add("\n{plan.stages[at].name} {outcome(stage)}{if lines.is_empty() { "." } else { ":" }}\n")
+    for line in lines.first_items(max_problems) { out.add("  {line}\n") }
+    if lines.size > max_problems {
+      out.add("  and {lines.size - max_problems} more, which the saved report lists\n")
+    }
+  }
+
+  out
+}
+
+fn summary(plan: Pipeline, stages: [StageAudit]) -> Text {
+  var rows: List<List<Text>> = [["stage", "in", "cents", "main", "cents", "reject", "cents", ""]]
+  for at, stage in stages {
+    figures = [stage.entered, stage.passed, stage.rejected].flat_map(each => cells(each))
+    rows.push([plan.stages[at].name] + figures + [verdict(stage)])
+  }
+
+  unicode.format_table(rows, [:left, :right, :right, :right, :right, :right, :right])
+}
+
+fn cells(totals: Totals) -> List<Text> { ["{totals.records}", "{totals.cents}"] }
+
+fn verdict(stage: StageAudit) -> Text {
+  if stage.is_clean() { return "balanced" }
+  if stage.ending is :stopped or not stage.outputs_closed { return "UNFINISHED" }
+  if stage.ending is :exited(0) { "UNBALANCED" } else { "FAILED" }
+}
+
+fn outcome(stage: StageAudit) -> Text {
+  ended = ending_text(stage.ending)
+  if stage.outputs_closed { ended } else { "{ended} with an output still open" }
+}
+
+fn ending_text(ending: Ending) -> Text {
+  match ending {
+    :exited(0) => "exited successfully"
+    :exited(code) => "exited with code {code}"
+    :killed(signal) => "was killed by signal {signal}"
+    :stopped => "was stopped"
+  }
+}
+
+// One line for each thing that's wrong with the stage's records.
+pub fn problems(stage: StageAudit) -> List<Text> {
+  var lines = List<Text>()
+  unsettled = stage.discrepancies.count((_, faults) => faults.has(:unsettled))
+  if unsettled > 0 {
+    lines.push("unsettled: {unsettled.with_noun("claim", "claims")} had yet to come out in full")
+  }
+
+  for number, faults in stage.discrepancies {
+    lines.append(faults.filter_map(fault => fault_text(number, fault)))
+  }
+
+  for record in stage.forbidden_rejects {
+    lines.push("not allowed: {subject(record)} was rejected")
+  }
+
+  lines.append(stage.bad_main_lines.map(line => bad_line_text("main", line)))
+  lines.append(stage.bad_reject_lines.map(line => bad_line_text("reject", line)))
+  lines
+}
+
+// Unsettled claims are only counted, since nothing is known against them.
+fn fault_text(number: Str, fault: Fault) -> Text? {
+  match fault {
+    :missing(record) => "missing: {subject(record)} went in and never came out"
+    :doubled(record) => "doubled: an extra {subject(record)} came out"
+    :invented(record) => "invented: {subject(record)} came out and never went in"
+    :altered(from, to) => "altered: {subject(from)} came out as {to.cents} cents"
+    :bad_total(claimed, itemized) =>
+      "bad split: the items of {number} add up to {itemized} cents, not {claimed}"
+    :forbidden_split => "not allowed: {number} was split"
+    :unsettled => none
+  }
+}
+
+fn subject(record: Record) -> Text {
+  item = if record.is_whole() { "" } else { " \"{record.item}\"" }
+  "{record.number}{item} ({record.cents} cents)"
+}
+
+fn bad_line_text(pipe: Str, line: BadLine) -> Text {
+  shown = printf.replace_control_chars(line.bytes.utf8_lossy().first_bytes(60))
+  "unreadable: \"{shown}\" in its {pipe} pipe: {line.flaw.message}"
+}

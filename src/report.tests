@@ -1,0 +1,76 @@
+import ./samples { branching_pipeline, good_night, stage_run }
+import ./traffic { Traffic }
+
+fn report_of(seen: Traffic, max_problems: Size = 99) -> Text {
+  plan = branching_pipeline()
+  text(plan, audit.audit_stages(plan, seen), max_problems)
+}
+
+// What the report says below its table.
+fn details(seen: Traffic, max_problems: Size = 99) -> List<Text> {
+  report_of(seen, max_problems).lines()[5..].map(line => "{line}")
+}
+
+test "a good night is just the table" {
+  expect report_of(good_night()) == """
+    stage     in  cents  main  cents  reject  cents
+    validate   3    207     1    100       2    107  balanced
+    review     2    107     1    100       1      7  balanced
+    split      2    200     3    200       0      0  balanced
+
+    """
+}
+
+test "a lost claim and a doubled one are named, though the totals agree" {
+  var seen = good_night()
+  seen.runs[2] = stage_run("A,,100 A,,100")
+  expect report_of(seen).contains("split      2    200     2    200       0      0  UNBALANCED\n")
+  expect details(seen) == [
+    "split exited successfully:",
+    "  doubled: an extra A (100 cents) came out",
+    "  missing: B (100 cents) went in and never came out",
+  ]
+}
+
+test "each other kind of problem has its words" {
+  var seen = good_night()
+  seen.runs[1] = stage_run("B,,99", reject: "C,tow,7")
+  seen.runs[2] = stage_run("A,door,60 A,paint,39 Z,,5 \u{1b}[2J", reject: "B,,99")
+  expect details(seen) == [
+    "review exited successfully:",
+    "  not allowed: C was split",
+    "  altered: B (100 cents) came out as 99 cents",
+    "",
+    "split exited successfully:",
+    "  bad split: the items of A add up to 99 cents, not 100",
+    "  invented: Z (5 cents) came out and never went in",
+    "  not allowed: B (99 cents) was rejected",
+    "  unreadable: \"\u{fffd}[2J\" in its main pipe: expected CLAIM,ITEM,CENTS",
+  ]
+}
+
+test "a stage that failed is named, even with no problem in its records" {
+  var seen = good_night()
+  seen.runs[0].ending = :exited(3)
+  seen.runs[1].ending = :killed(9)
+  expect report_of(seen).count("FAILED") == 2
+  expect details(seen) == ["validate exited with code 3.", "", "review was killed by signal 9."]
+}
+
+test "claims inside an unfinished stage are only counted" {
+  var seen = good_night()
+  seen.runs[2] = stage_run("A,door,60")
+  seen.runs[2].reject.is_closed = false
+  expect report_of(seen).contains("UNFINISHED")
+  expect details(seen) == [
+    "split exited successfully with an output still open:",
+    "  unsettled: 2 claims had yet to come out in full",
+  ]
+}
+
+test "a long list of problems says how many it leaves out" {
+  var seen = good_night()
+  seen.runs[2] = stage_run("")
+  expect details(seen, 1)[2..] == ["  and 1 more, which the saved report lists"]
+  expect details(seen, 2)[2..] == ["  missing: B (100 cents) went in and never came out"]
+}
