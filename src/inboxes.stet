@@ -1,0 +1,50 @@
+// The lines on their way to each stage. They wait here until the stage reads them, so a stage that
+// hangs doesn't hold up the ones before it, and is the first that a report shows as unfinished.
+import tasks
+import ./pipeline { Destination, Pipeline }
+
+type Inbox { lines: List<u8> = [], open_pipes: Int, changed: tasks.Notify }
+
+pub type AllInboxes { by_stage: List<Inbox> }
+
+pub shared port Inboxes = AllInboxes { deliver, close_pipe, collect, changes }
+
+pub fn AllInboxes.new(plan: Pipeline) -> AllInboxes {
+  AllInboxes {
+    by_stage: List.filled_by(plan.stages.size, at => {
+      Inbox { open_pipes: plan.pipes_into(:stage(at)).size, changed: tasks.Notify.new() }
+    }),
+  }
+}
+
+// `lines` have to be whole, since other pipes may lead to the same place. The batch and the rejects
+// have no inbox: they're made from the tapes, after the audit.
+pub fn AllInboxes.deliver(edit self, to: Destination, lines: [u8]) {
+  :stage(at) = to else return
+  @by_stage[at].lines.extend(lines)
+  @by_stage[at].changed.wake_all()
+}
+
+pub fn AllInboxes.close_pipe(edit self, to: Destination) {
+  :stage(at) = to else return
+  @by_stage[at].open_pipes -= 1
+  @by_stage[at].changed.wake_all()
+}
+
+pub type Delivery = lines(List<u8>) | end
+
+pub fn AllInboxes.collect(edit self, stage: Int) -> Delivery? {
+  edit inbox = @by_stage[stage]
+  if not inbox.lines.is_empty() { return :lines(replace(edit inbox.lines, [])) }
+  if inbox.open_pipes == 0 { :end } else { none }
+}
+
+pub fn AllInboxes.changes(self, stage: Int) -> tasks.Notify { @by_stage[stage].changed }
+
+// Waits for more lines, or for every pipe into the stage to close. It's none if the wait is
+// canceled.
+pub fn next(stage: Int) -> Delivery? {
+  :ok(delivery) =
+    Inboxes.changes(stage).wait_for_item(() => Inboxes.collect(stage)) else return none
+  delivery
+}

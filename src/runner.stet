@@ -1,0 +1,109 @@
+// Runs all the stages at once, and stands between them. No stage is connected to another, so every
+// line goes through here and onto a tape.
+import exec
+import net
+import system
+import tasks
+import ./inboxes { AllInboxes, Inboxes }
+import ./pipeline { Destination, Pipeline, Stage }
+import ./traffic { Ending, StageRun, Tape, Traffic }
+
+pub data CannotStart { stage: Text, reason: system.FsError }
+
+// `input` has to end in a newline.
+pub fn run(plan: Pipeline, take input: List<u8>) -> Traffic {
+  with Inboxes = AllInboxes.new(plan) {
+    Inboxes.deliver(plan.end_of(:input), input)
+    Inboxes.close_pipe(plan.end_of(:input))
+    runs = tasks.map_index(plan.stages.size, at => watch(plan.stages[at], at))
+    Traffic { input, runs }
+  }
+}
+
+fn watch(stage: Stage, at: Int) -> StageRun {
+  (child, reject_pipe) = start(stage)
+  input = Exec.stream(child, :input) else panic("the input is a pipe")
+  main_pipe = Exec.stream(child, :output) else panic("the output is a pipe")
+
+  // The pipes are read until they close, even after the command has exited, since a process that it
+  // left behind may have more to write. Once they have, no more input can make a difference.
+  (main, reject) = tasks.cancel_when(
+    () => tasks.all(
+      () => relay(main_pipe, stage.main_to),
+      () => relay(reject_pipe, stage.reject_to),
+    ),
+    () => {
+      feed(input, at)
+      _ = tasks.sleep(forever)
+    },
+  )
+
+  Net.close(input)
+  StageRun { main, reject, ending: finish(child) }
+}
+
+// Returns the child, and our end of the pipe that it has as descriptor 3. A stage gets that pipe
+// even if it may not reject, so that it's seen if it does.
+fn start(stage: Stage) -> (exec.Child, net.Conn) {
+  (our_end, its_end) = match Exec.pipe() {
+    :ok(reading, writing) => (reading, writing)
+    :failed(reason) => fail CannotStart { stage: stage.name, reason }
+  }
+
+  options = exec.Start {
+    input: :pipe,
+    output: :pipe,
+    error: :inherit,
+    extra_fds: [its_end.id()],
+    // With no terminal, a command that asks for a password fails, and doesn't wait all night.
+    group: :new_session,
+  }
+
+  // Returning drops our copy of `its_end`, without which the pipe could never close.
+  match exec.start(exec.any_program("sh", ["-c", "--", stage.command]), options) {
+    :started(child) => (child, our_end)
+    :not_runnable => fail CannotStart { stage: stage.name, reason: :invalid }
+    :failed(reason) => fail CannotStart { stage: stage.name, reason }
+  }
+}
+
+// Returns when the stage has had all its lines, or has stopped reading them.
+fn feed(input: net.ConnId, at: Int) {
+  while inboxes.next(at) is some(delivery) {
+    :lines(lines) = delivery else return Net.close(input)
+    if Net.write(input, lines) is not :sent { return }
+  }
+}
+
+// Records what comes out of a pipe, and passes it on a whole line at a time.
+fn relay(pipe: net.Conn, to: Destination) -> Tape {
+  var bytes = List<u8>(), delivered = 0
+  loop {
+    searched = bytes.size
+    match Net.read(pipe, edit bytes, 1 << 16) {
+      :ok(_) => if bytes[searched..].find_last('\n') is some(at) {
+        Inboxes.deliver(to, bytes[delivered..searched + at + 1])
+        delivered = searched + at + 1
+      }
+      :closed => {
+        traffic.end_last_line(edit bytes)
+        Inboxes.deliver(to, bytes[delivered..])
+        Inboxes.close_pipe(to)
+        return Tape { bytes, is_closed: true }
+      }
+      :timed_out | :canceled => {
+        bytes.truncate(delivered)  // Half a line could look like an altered amount.
+        return Tape { bytes, is_closed: false }
+      }
+      :malformed => panic("only this task reads or closes the pipe")
+    }
+  }
+}
+
+fn finish(child: exec.Child) -> Ending {
+  match exec.wait_for_end(child) {
+    :exited(code) => :exited(code)
+    :killed(signal) => :killed(signal)
+    :gone | :timed_out => :stopped
+  }
+}

@@ -1,0 +1,45 @@
+# What the scripts share. Each of them runs the built program, $PROGRAM, in an empty folder.
+
+fail() {
+  echo "$*"
+  cat out err
+  exit 1
+}
+
+# Runs a command, saves what it prints in the files out and err, and checks its exit code.
+expect_exit() {
+  expected_code=$1
+  shift
+  code=0
+  "$@" > out 2> err || code=$?
+  [ "$code" = "$expected_code" ] || fail "$*: expected exit code $expected_code, but got $code"
+}
+
+expect_text() { grep -qF -- "$2" "$1" || fail "expected '$2' in $1"; }
+expect_no_text() { ! grep -qF -- "$2" "$1" || fail "didn't expect '$2' in $1"; }
+
+# Writes this many claims to the file in. Claim n is for 100 * n cents.
+make_claims() { seq "$1" | awk '{ print "C" $1 ",," $1 "00,hail" }' > in; }
+
+# Declares a pipeline that branches and joins again, with these three shell scripts as its stages.
+declare_stages() {
+  printf '%s\n' "$1" > validate.sh
+  printf '%s\n' "$2" > review.sh
+  printf '%s\n' "$3" > split.sh
+  cat > pipeline.json <<'END'
+{"stages": [
+  {"name": "validate", "run": "sh validate.sh", "may": ["reject"], "main_to": "split", "reject_to": "review"},
+  {"name": "review", "run": "sh review.sh", "may": ["reject"], "main_to": "split"},
+  {"name": "split", "run": "sh split.sh", "may": ["split"], "main_to": "batch"}
+]}
+END
+}
+
+# Stages that behave: one rejects every second line, and one splits each claim in two.
+halve='awk "NR % 2 { print; next } { print > \"/dev/fd/3\" }"'
+itemize='awk -F, "{ print \$1 \",parts,\" \$3 - 30; print \$1 \",labor,30\" }"'
+
+# Runs the declared stages on the file in, and checks the exit code.
+expect_run() {
+  expect_exit "$1" timeout 100 "$PROGRAM" run pipeline.json in
+}
