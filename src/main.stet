@@ -2,18 +2,24 @@
 import cli
 import io
 import system
-import ./audit
-import ./pipeline
+import ./audit { Audit }
+import ./pipeline { Pipeline }
 import ./report
+import ./run_folder
 import ./runner
-import ./traffic
+import ./traffic { Traffic }
 
 // Follows claim numbers and amounts through a pipeline of commands, and releases the final batch
 // only if everything balances.
 type Command =
-  | run(pipeline: cli.File, claims: cli.File)  // run the stages on a file of claims
+  | run(pipeline: cli.File, claims: cli.File, RunOptions)  // run the stages on a file of claims
+
+data RunOptions {
+  out: cli.File,  // a new or empty folder, for the batch and the record of the run
+}
 
 Command is cli.Cli
+RunOptions is cli.Cli { out as "--out FOLDER" }
 
 table Exit | code: u8 {
   done     | 0
@@ -34,32 +40,65 @@ fn refusal(file: cli.File, message: Str) -> Failure {
   Failure { exit: :refused, message: "{file.text()}: {message}" }
 }
 
-fn run(pipeline_file: cli.File, claims_file: cli.File) -> Exit {
+fn breakdown(e: io.Error) -> Failure { Failure { exit: :broken, message: e.unquoted() } }
+
+fn run(pipeline_file: cli.File, claims_file: cli.File, options: RunOptions) -> Exit {
   declaration = read_given(pipeline_file)
   plan = pipeline.parse(declaration) catch e { fail refusal(pipeline_file, e.message) }
   var input = read_given(claims_file)
   traffic.end_last_line(edit input)
   traffic.check_input(input) catch e { fail refusal(claims_file, e.message) }
 
-  seen = runner.run(plan, input) catch e {
+  folder = options.out.path()
+  is_ours = run_folder.reserve(folder) catch e { fail breakdown(e) }
+  if not is_ours {
+    fail refusal(options.out, "it isn't empty, and each run needs its own folder")
+  }
+
+  seen = runner.run(plan, input, folder) catch e {
     fail Failure { exit: :broken, message: "stage {e.stage} couldn't start: {e.reason}" }
   }
 
-  result = audit.audit(plan, seen)
-  io.write_stdout(report.text(plan, result.stages, max_printed_problems)) catch e {
-    fail Failure { exit: :broken, message: e.unquoted() }
+  outcome = audit.audit(plan, seen)
+  save_and_release(folder, plan, seen, outcome) catch e { fail breakdown(e) }
+  announce(folder, plan, outcome)
+  if outcome.cleared is none { :held } else { :done }
+}
+
+fn save_and_release(folder: Path, plan: Pipeline, seen: Traffic, outcome: Audit) {
+  claim before run_folder.release(_, _) { run_folder.save_evidence returned _ }
+  claim if outcome.cleared is none { run_folder.release never called }
+
+  run_folder.save_evidence(folder, plan, seen, report.text(plan, outcome.stages, system.no_limit))
+  if outcome.cleared is some(cleared) { run_folder.release(folder, cleared) }
+}
+
+// A report that can't be printed doesn't change the exit code, which says whether there's a batch.
+fn announce(folder: Path, plan: Pipeline, outcome: Audit) {
+  verdict = if outcome.cleared is none {
+    "HELD: no batch was released. See {run_folder.report_file(folder).text()}"
+  } else {
+    "Everything balances. Released {run_folder.batch_file(folder).text()}"
   }
 
-  if result.cleared is none { :held } else { :done }
+  io.write_stdout(
+    "{report.text(plan, outcome.stages, max_printed_problems)}\n{verdict}\n"
+  ) catch e {
+    io.print_error("claimwatch: the report is saved, but couldn't be printed: {e.unquoted()}")
+  }
 }
 
 fn main() -> u8 {
   command = cli.read<Command>("claimwatch") catch e { return cli.report(e) }
-  exit = match command {
-    :run(pipeline_file, claims_file) => run(pipeline_file, claims_file) catch failure {
-      return io.report(failure.exit.code, "claimwatch: {system.unquoted_line(failure.message)}")
-    }
+  exit = perform(command) catch failure {
+    return io.report(failure.exit.code, "claimwatch: {system.unquoted_line(failure.message)}")
   }
 
   exit.code
+}
+
+fn perform(command: Command) -> Exit {
+  match command {
+    :run(pipeline_file, claims_file, options) => run(pipeline_file, claims_file, options)
+  }
 }

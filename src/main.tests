@@ -1,11 +1,12 @@
 // These tests run the real main on a simulated machine. A simulated stage can't write to its reject
 // pipe, so the scripts in test/ cover that with real processes.
 import io
-import server/scenarios { CommandResult, run_command }
+import sim
+import server/scenarios { CommandResult, check_concurrent, read_file, run_command, start_command }
 
 // Stands in for `sh -c -- COMMAND`.
 fn shell(_program: Str) -> u8 {
-  play("{Env.args()[2]}") catch e { panic("a stage failed: {e}") }
+  play("{Env.args()[2]}") catch _ { 5 }  // The simulation can fail its reads and writes too.
 }
 
 fn play(command: Str) -> u8 {
@@ -13,7 +14,7 @@ fn play(command: Str) -> u8 {
   match command {
     "copy" | "fail" => {}
     "reverse" => lines.reverse()
-    "overwrite" => lines[1] = lines[0]
+    "overwrite" => if lines.size > 1 { lines[1] = lines[0] }
     else => panic("no such command")
   }
 
@@ -29,23 +30,28 @@ fn with_stages(first: Str, second: Str, scene: fn()) {
   scenarios.run(main, autostart: false, files: files, other_programs: shell, scene)
 }
 
-test "a run that only reorders its claims balances" with scenarios {
+test "a run that only reorders its claims is released" with scenarios {
   with_stages("reverse", "copy", () => {
-    expect run_command("run p in") == CommandResult {
+    expect run_command("run p in --out o") == CommandResult {
       stdout: """
         stage  in  cents  main  cents  reject  cents
         a       2    200     2    200       0      0  balanced
         b       2    200     2    200       0      0  balanced
 
+        Everything balances. Released o/batch.csv
+
         """,
     }
+
+    expect read_file("o/batch.csv") == "B,,100\nA,,100\n" and read_file("o/rejects.csv") == ""
+    expect read_file("o/pipes/input.csv") == "A,,100\nB,,100\n"
   })
 }
 
 test "a stage that exits successfully is named if it loses one claim and doubles another"
     with scenarios {
   with_stages("overwrite", "reverse", () => {
-    expect run_command("run p in") == CommandResult {
+    expect run_command("run p in --out o") == CommandResult {
       exit_code: 1,
       stdout: """
         stage  in  cents  main  cents  reject  cents
@@ -56,15 +62,22 @@ test "a stage that exits successfully is named if it loses one claim and doubles
           doubled: an extra A (100 cents) came out
           missing: B (100 cents) went in and never came out
 
+        HELD: no batch was released. See o/report.txt
+
         """,
     }
+
+    expect read_file("o/batch.csv") is none and read_file("o/rejects.csv") is none
+    expect read_file("o/pipes/a.main.csv") == "A,,100\nA,,100\n"
+    expect (read_file("o/report.txt") else "").contains("missing: B")
   })
 }
 
 test "a stage that fails is named" with scenarios {
   with_stages("copy", "fail", () => {
-    result = run_command("run p in")
+    result = run_command("run p in --out o")
     expect result.exit_code == 1 and result.stdout.contains("\nb exited with code 4.\n")
+    expect read_file("o/batch.csv") is none
   })
 }
 
@@ -74,10 +87,49 @@ fn refused(message: Str) -> CommandResult {
 
 test "a bad declaration or input is refused before any stage starts" with scenarios {
   with_stages("unknown", "unknown", () => {
-    expect run_command("run p x") == refused("x: no such file or folder")
-    expect run_command("run p p")
+    expect run_command("run p x --out o") == refused("x: no such file or folder")
+    expect run_command("run p p --out o")
       == refused("p: line 1: a claim number has to be printable ASCII, with no spaces or quotes")
     scenarios.write_file("p", `{"stages": []}`)
-    expect run_command("run p in") == refused(`p: no stage's main pipe leads to "batch"`)
+    expect run_command("run p in --out o") == refused(`p: no stage's main pipe leads to "batch"`)
+  })
+}
+
+test "a folder isn't used twice, so an old batch can't pass for a new one" with scenarios {
+  with_stages("copy", "copy", () => {
+    expect run_command("run p in --out o").exit_code == 0
+    scenarios.write_file("in", "C,,5\n")
+    expect run_command("run p in --out o")
+      == refused("o: it isn't empty, and each run needs its own folder")
+    expect read_file("o/batch.csv") == "A,,100\nB,,100\n"
+  })
+}
+
+test "of two runs that want the same folder at once, one gets it" with scenarios {
+  with_stages("copy", "copy", () => {
+    scenarios.write_file("other", "C,,5\n")
+    check_concurrent("run p in --out o", "run p other --out o")
+  })
+}
+
+test "whatever fails, a batch is whole and has its evidence, or isn't there" with scenarios {
+  second = each("copy", "overwrite")
+  with_stages("reverse", second, () => {
+    result = simulate(() => run_command("run p in --out o"))
+    scenarios.power_loss()
+    if result.exit_code == 0 or read_file("o/batch.csv") is not none {
+      expect second == "copy" and read_file("o/batch.csv") == "B,,100\nA,,100\n"
+      expect read_file("o/rejects.csv") == "" and read_file("o/report.txt") is not none
+      expect read_file("o/pipes/b.main.csv") == "B,,100\nA,,100\n"
+    }
+  })
+}
+
+test "the exit code says that the batch is released, even if nobody reads the report"
+    with scenarios {
+  with_stages("copy", "copy", () => {
+    process = start_command("run p in --out o")
+    process.close_output()
+    expect process.wait_for_exit(1m) == 0 and read_file("o/batch.csv") is not none
   })
 }

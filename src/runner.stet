@@ -6,22 +6,23 @@ import system
 import tasks
 import ./inboxes { AllInboxes, Inboxes }
 import ./pipeline { Destination, Pipeline, Stage }
+import ./run_folder
 import ./traffic { Ending, StageRun, Tape, Traffic }
 
 pub data CannotStart { stage: Text, reason: system.FsError }
 
-// `input` has to end in a newline.
-pub fn run(plan: Pipeline, take input: List<u8>) -> Traffic {
+// `input` has to end in a newline. The stages' logs go in the run's `folder`.
+pub fn run(plan: Pipeline, take input: List<u8>, folder: Path) -> Traffic {
   with Inboxes = AllInboxes.new(plan) {
     Inboxes.deliver(plan.end_of(:input), input)
     Inboxes.close_pipe(plan.end_of(:input))
-    runs = tasks.map_index(plan.stages.size, at => watch(plan.stages[at], at))
+    runs = tasks.map_index(plan.stages.size, at => watch(plan.stages[at], at, folder))
     Traffic { input, runs }
   }
 }
 
-fn watch(stage: Stage, at: Int) -> StageRun {
-  (child, reject_pipe) = start(stage)
+fn watch(stage: Stage, at: Int, folder: Path) -> StageRun {
+  (child, reject_pipe) = start(stage, run_folder.log_file(folder, stage.name))
   input = Exec.stream(child, :input) else panic("the input is a pipe")
   main_pipe = Exec.stream(child, :output) else panic("the output is a pipe")
 
@@ -44,7 +45,7 @@ fn watch(stage: Stage, at: Int) -> StageRun {
 
 // Returns the child, and our end of the pipe that it has as descriptor 3. A stage gets that pipe
 // even if it may not reject, so that it's seen if it does.
-fn start(stage: Stage) -> (exec.Child, net.Conn) {
+fn start(stage: Stage, log: Path) -> (exec.Child, net.Conn) {
   (our_end, its_end) = match Exec.pipe() {
     :ok(reading, writing) => (reading, writing)
     :failed(reason) => fail CannotStart { stage: stage.name, reason }
@@ -53,7 +54,7 @@ fn start(stage: Stage) -> (exec.Child, net.Conn) {
   options = exec.Start {
     input: :pipe,
     output: :pipe,
-    error: :inherit,
+    error: :file(log, :append),
     extra_fds: [its_end.id()],
     // With no terminal, a command that asks for a password fails, and doesn't wait all night.
     group: :new_session,

@@ -39,7 +39,19 @@ END
 halve='awk "NR % 2 { print; next } { print > \"/dev/fd/3\" }"'
 itemize='awk -F, "{ print \$1 \",parts,\" \$3 - 30; print \$1 \",labor,30\" }"'
 
-# Runs the declared stages on the file in, and checks the exit code.
+# Runs the declared stages on the file in, into the folder night. Checks the exit code, and that
+# there's a batch only if it's 0.
 expect_run() {
-  expect_exit "$1" timeout 100 "$PROGRAM" run pipeline.json in
+  rm -rf night
+  expect_exit "$1" timeout 100 "$PROGRAM" run pipeline.json in --out night
+  if [ "$1" = 0 ]; then
+    [ -f night/batch.csv ] || fail "there's no batch"
+  else
+    [ ! -e night/batch.csv ] || fail "a batch was released"
+  fi
+}
+
+# Checks that two files have the same lines, in any order.
+expect_same_lines() {
+  [ "$(sort "$1" | cksum)" = "$(sort "$2" | cksum)" ] || fail "$1 and $2 have different lines"
 }

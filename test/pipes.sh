@@ -9,12 +9,17 @@ declare_stages "$halve" "$halve" "$itemize | sort -r"
 expect_run 0
 grep -Eq '^validate +40000 +[0-9]+ +20000 +[0-9]+ +20000 ' out || fail "validate's counts"
 grep -Eq '^split +30000 +[0-9]+ +60000 ' out || fail "split's counts"
+awk 'NR % 4' in | sh -c "$itemize" > expected
+expect_same_lines expected night/batch.csv
+awk 'NR % 4 == 0' in > expected
+expect_same_lines expected night/rejects.csv
 
 # A stage that stops reading is blamed for the rest, and the stage before it isn't disturbed.
 declare_stages cat cat "head -n 10"
 expect_run 1
 expect_text out 'missing: C11 (1100 cents)'
 expect_text out 'and 39970 more'
+[ "$(grep -c missing: night/report.txt)" = 39990 ] || fail "the saved report leaves some out"
 [ "$(grep -c ' balanced$' out)" = 2 ] || fail "another stage was blamed"
 
 # Nor does the run hang if something that the stage left behind holds its input without reading.
@@ -33,6 +38,8 @@ expect_run 0
 # Half a line isn't mixed with a line from another pipe, and a last line needs no newline.
 declare_stages 'printf C1,,1; sleep 0.3; echo C2,,200 >&3; sleep 0.3; printf 00' cat cat
 expect_run 0
+printf 'C1,,100\nC2,,200\n' > expected
+expect_same_lines expected night/batch.csv
 
 # A claim down both pipes, and a reject by a stage that may not reject.
 declare_stages 'tee /dev/fd/3' cat cat
@@ -51,3 +58,4 @@ expect_text out 'split was killed by signal 9.'
 declare_stages cat no-such-command cat
 expect_run 1
 expect_text out 'review exited with code 127.'
+expect_text night/logs/review.log no-such-command
