@@ -1,7 +1,10 @@
 // The command line, the messages and the exit codes.
 import cli
 import io
+import sockets
 import system
+import tasks
+import unix
 import ./audit { Audit }
 import ./pipeline { Pipeline }
 import ./report
@@ -15,7 +18,8 @@ type Command =
   | run(pipeline: cli.File, claims: cli.File, RunOptions)  // run the stages on a file of claims
 
 data RunOptions {
-  out: cli.File,  // a new or empty folder, for the batch and the record of the run
+  out: cli.File,       // a new or empty folder, for the batch and the record of the run
+  timeout: Duration?,  // stop the stages and hold the batch after this long, such as 90m
 }
 
 Command is cli.Cli
@@ -55,14 +59,34 @@ fn run(pipeline_file: cli.File, claims_file: cli.File, options: RunOptions) -> E
     fail refusal(options.out, "it isn't empty, and each run needs its own folder")
   }
 
-  seen = runner.run(plan, input, folder) catch e {
-    fail Failure { exit: :broken, message: "stage {e.stage} couldn't start: {e.reason}" }
-  }
-
+  (seen, signal) = run_stages(plan, input, folder, options.timeout else forever)
   outcome = audit.audit(plan, seen)
   save_and_release(folder, plan, seen, outcome) catch e { fail breakdown(e) }
   announce(folder, plan, outcome)
-  if outcome.cleared is none { :held } else { :done }
+  if outcome.cleared is not none { return :done }
+
+  // Shells expect a program to end by the signal that it received.
+  if signal is some(received) { Signals.exit_with_signal(received) }
+  :held
+}
+
+// A signal or the time limit only stops the stages. What they did until then is still reported.
+fn run_stages(
+  plan: Pipeline,
+  input: [u8],
+  folder: Path,
+  time_limit: Duration,
+) -> (Traffic, unix.SignalKind?) {
+  sockets.until_signal([:int, :term, :hup], runner.grace + 10s, () => {
+    tasks.cancel_when(
+      () => runner.run(plan, input, folder),
+      () => {
+        if tasks.sleep(time_limit) is :woke { Log.line("claimwatch: the time limit ran out") }
+      },
+    )
+  }) catch e {
+    fail Failure { exit: :broken, message: "stage {e.stage} couldn't start: {e.reason}" }
+  }
 }
 
 fn save_and_release(folder: Path, plan: Pipeline, seen: Traffic, outcome: Audit) {

@@ -1,7 +1,7 @@
 // These tests run the real main on a simulated machine. A simulated stage can't write to its reject
 // pipe, so the scripts in test/ cover that with real processes.
 import io
-import sim
+import tasks
 import server/scenarios { CommandResult, check_concurrent, read_file, run_command, start_command }
 
 // Stands in for `sh -c -- COMMAND`.
@@ -15,6 +15,10 @@ fn play(command: Str) -> u8 {
     "copy" | "fail" => {}
     "reverse" => lines.reverse()
     "overwrite" => if lines.size > 1 { lines[1] = lines[0] }
+    "hang" => {
+      io.write_stdout("A,,100\nB,,1")
+      _ = tasks.sleep(24h)
+    }
     else => panic("no such command")
   }
 
@@ -131,5 +135,38 @@ test "the exit code says that the batch is released, even if nobody reads the re
     process = start_command("run p in --out o")
     process.close_output()
     expect process.wait_for_exit(1m) == 0 and read_file("o/batch.csv") is not none
+  })
+}
+
+const hung_report = """
+  stage  in  cents  main  cents  reject  cents
+  a       2    200     2    200       0      0  balanced
+  b       2    200     1    100       0      0  UNFINISHED
+
+  b was stopped with an output still open:
+    unsettled: 1 claim had yet to come out in full
+
+  """
+
+test "at the time limit, a claim inside a stage that hangs isn't missing or altered"
+    with scenarios {
+  with_stages("copy", "hang", () => {
+    expect run_command("run p in --out o --timeout 10s") == CommandResult {
+      exit_code: 1,
+      stdout: "{hung_report}\nHELD: no batch was released. See o/report.txt\n",
+      stderr: "claimwatch: the time limit ran out\n",
+    }
+
+    expect read_file("o/batch.csv") is none
+  })
+}
+
+test "a signal stops the stages, and the report is still saved" with scenarios {
+  with_stages("copy", "hang", () => {
+    process = start_command("run p in --out o")
+    expect process.wait_for_exit(1h) is none
+    process.signal(:term)
+    expect process.wait_for_exit(1m) == 143
+    expect read_file("o/report.txt") == hung_report and read_file("o/batch.csv") is none
   })
 }

@@ -11,7 +11,11 @@ import ./traffic { Ending, StageRun, Tape, Traffic }
 
 pub data CannotStart { stage: Text, reason: system.FsError }
 
-// `input` has to end in a newline. The stages' logs go in the run's `folder`.
+// How long a stage that's stopped has to clean up, between SIGTERM and SIGKILL.
+pub const grace = 3s
+
+// `input` has to end in a newline. The stages' logs go in the run's `folder`. If the task is
+// canceled, this stops the stages and returns what it has seen so far.
 pub fn run(plan: Pipeline, take input: List<u8>, folder: Path) -> Traffic {
   with Inboxes = AllInboxes.new(plan) {
     Inboxes.deliver(plan.end_of(:input), input)
@@ -39,7 +43,8 @@ fn watch(stage: Stage, at: Int, folder: Path) -> StageRun {
     },
   )
 
-  Net.close(input)
+  // A stage that's about to be stopped keeps its input open, or it could take a part for the whole.
+  if main.is_closed and reject.is_closed { Net.close(input) }
   StageRun { main, reject, ending: finish(child) }
 }
 
@@ -102,9 +107,18 @@ fn relay(pipe: net.Conn, to: Destination) -> Tape {
 }
 
 fn finish(child: exec.Child) -> Ending {
-  match exec.wait_for_end(child) {
-    :exited(code) => :exited(code)
-    :killed(signal) => :killed(signal)
-    :gone | :timed_out => :stopped
+  if not tasks.is_canceled() and ending(exec.wait_for_end(child)) is some(ended) { return ended }
+
+  // Even a command that has ended is stopped, for the sake of any process that it left behind.
+  had_ended = Exec.has_ended(child)
+  last = ending(exec.stop(child, :term, grace))
+  if had_ended and last is some(ended) { ended } else { :stopped }
+}
+
+fn ending(status: exec.StopResult) -> Ending? {
+  match status {
+    :exited(code) => Ending.exited(code)
+    :killed(signal) => Ending.killed(signal)
+    :gone | :timed_out => none
   }
 }

@@ -40,11 +40,13 @@ halve='awk "NR % 2 { print; next } { print > \"/dev/fd/3\" }"'
 itemize='awk -F, "{ print \$1 \",parts,\" \$3 - 30; print \$1 \",labor,30\" }"'
 
 # Runs the declared stages on the file in, into the folder night. Checks the exit code, and that
-# there's a batch only if it's 0.
+# there's a batch only if it's 0. Further arguments are options.
 expect_run() {
   rm -rf night
-  expect_exit "$1" timeout 100 "$PROGRAM" run pipeline.json in --out night
-  if [ "$1" = 0 ]; then
+  run_code=$1
+  shift
+  expect_exit "$run_code" timeout 100 "$PROGRAM" run pipeline.json in --out night "$@"
+  if [ "$run_code" = 0 ]; then
     [ -f night/batch.csv ] || fail "there's no batch"
   else
     [ ! -e night/batch.csv ] || fail "a batch was released"

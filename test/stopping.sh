@@ -1,0 +1,66 @@
+#!/bin/sh
+# Runs that are cut short, with real processes and signals.
+set -eu
+. "$(dirname "$0")/helpers.sh"
+
+# Waits up to 20 seconds for a command to succeed.
+await() {
+  for _ in $(seq 200); do
+    if "$@"; then return; fi
+    sleep 0.1
+  done
+  fail "gave up waiting for: $*"
+}
+
+# A zombie counts as gone, since not every machine has a process that reaps orphans.
+is_gone() { ! grep -qs '^State:.[^Z]' "/proc/$(cat "$1")/status"; }
+
+# The command has exited, but something that it left behind holds its reject pipe open. So the claim
+# that it kept isn't missing, and the stage after it isn't told that its input is complete.
+make_claims 3
+declare_stages 'sed 1d; sleep 120 >&- & echo $! > sleeper' 'cat; touch saw-end' cat
+expect_run 1 --timeout 3s
+expect_text out 'validate exited successfully with an output still open:'
+expect_text out 'unsettled: 1 claim had'
+expect_no_text out missing
+await is_gone sleeper
+[ ! -e saw-end ] || fail "a stage saw the end of an input that was cut short"
+
+# A stage that never reads, and ignores SIGTERM, doesn't hold up the stages before it.
+make_claims 40000
+declare_stages cat cat 'trap "" TERM; echo $$ > sleeper; sleep 120'
+expect_run 1 --timeout 3s
+[ "$(grep -c ' balanced$' out)" = 2 ] || fail "an earlier stage didn't finish"
+expect_text out 'unsettled: 40,000 claims had'
+await is_gone sleeper
+
+# A stage has written everything and closed its outputs, but never exits.
+make_claims 3
+declare_stages cat cat 'cat; exec >&- 3>&-; sleep 120'
+sed -i 's/sh split.sh/exec &/' pipeline.json
+expect_run 1 --timeout 3s
+expect_text out 'split was stopped.'
+
+# SIGTERM stops the stages, saves a report and releases nothing.
+rm -r night sleeper
+declare_stages cat cat 'cat; echo $$ > sleeper; sleep 120'
+"$PROGRAM" run pipeline.json in --out night > out 2> err &
+watcher=$!
+await test -s sleeper
+kill "$watcher"
+code=0
+wait "$watcher" || code=$?
+[ "$code" = 143 ] || fail "expected to end by SIGTERM, but got $code"
+expect_text night/report.txt 'split was stopped'
+[ ! -e night/batch.csv ] || fail "a batch was released"
+await is_gone sleeper
+
+# Under nohup, the operator can log out.
+rm -r night
+declare_stages cat cat 'touch started; sleep 1; cat'
+nohup "$PROGRAM" run pipeline.json in --out night > out 2> err &
+watcher=$!
+await test -e started
+kill -HUP "$watcher"
+wait "$watcher" || fail "SIGHUP stopped a run under nohup"
+expect_same_lines in night/batch.csv
