@@ -6,6 +6,7 @@ import system
 import tasks
 import unix
 import ./audit { Audit }
+import ./journey
 import ./pipeline { Pipeline }
 import ./report
 import ./run_folder
@@ -16,6 +17,7 @@ import ./traffic { Traffic }
 // only if everything balances.
 type Command =
   | run(pipeline: cli.File, claims: cli.File, RunOptions)  // run the stages on a file of claims
+  | journey(folder: cli.File, number: Text)                // print one claim's way through a run
 
 data RunOptions {
   out: cli.File,       // a new or empty folder, for the batch and the record of the run
@@ -112,6 +114,20 @@ fn announce(folder: Path, plan: Pipeline, outcome: Audit) {
   }
 }
 
+fn print_journey(folder: cli.File, number: Str) -> Exit {
+  past = run_folder.load(folder.path(), tape => journey.lines_about(number, tape)) catch e {
+    fail match e {
+      run_folder.Unreadable(why) => refusal(folder, why.message)
+      io.Error(error) => breakdown(error)
+    }
+  }
+
+  text = journey.text(past.plan, past.seen, past.was_released)
+    else fail refusal(folder, "claim {number} wasn't in this run")
+  io.write_stdout(text) catch e { fail breakdown(e) }
+  :done
+}
+
 fn main() -> u8 {
   command = cli.read<Command>("claimwatch") catch e { return cli.report(e) }
   exit = perform(command) catch failure {
@@ -124,5 +140,6 @@ fn main() -> u8 {
 fn perform(command: Command) -> Exit {
   match command {
     :run(pipeline_file, claims_file, options) => run(pipeline_file, claims_file, options)
+    :journey(folder, number) => print_journey(folder, number)
   }
 }

@@ -121,6 +121,10 @@ test "whatever fails, a batch is whole and has its evidence, or isn't there" wit
   with_stages("reverse", second, () => {
     result = simulate(() => run_command("run p in --out o"))
     scenarios.power_loss()
+
+    // Nor does a journey ever come from half of the evidence.
+    journey = run_command("journey o B")
+    expect journey.exit_code == 0 or journey == refused("o: no run has finished in this folder")
     if result.exit_code == 0 or read_file("o/batch.csv") is not none {
       expect second == "copy" and read_file("o/batch.csv") == "B,,100\nA,,100\n"
       expect read_file("o/rejects.csv") == "" and read_file("o/report.txt") is not none
@@ -168,5 +172,47 @@ test "a signal stops the stages, and the report is still saved" with scenarios {
     process.signal(:term)
     expect process.wait_for_exit(1m) == 143
     expect read_file("o/report.txt") == hung_report and read_file("o/batch.csv") is none
+  })
+}
+
+test "a journey comes from the run's folder alone" with scenarios {
+  with_stages("reverse", "copy", () => {
+    expect run_command("run p in --out o").exit_code == 0
+    for file in ["p", "in"] { scenarios.remove_file(file) }
+    expect run_command("journey o B") == CommandResult {
+      stdout: """
+        pipe    to     record
+        input   a      B,,100
+        a.main  b      B,,100
+        b.main  batch  B,,100
+
+        100 cents reached the batch, and 0 the rejects. The batch was released.
+
+        """,
+    }
+
+    expect run_command("journey o Z") == refused("o: claim Z wasn't in this run")
+  })
+}
+
+test "a journey doesn't call a claim missing if its stage's output never closed" with scenarios {
+  with_stages("copy", "hang", () => {
+    expect run_command("run p in --out o --timeout 10s").exit_code == 1
+    printed = run_command("journey o B").stdout
+    expect printed.contains("unsettled") and not printed.contains("missing")
+    expect printed.ends_with("The batch was NOT released.\n")
+  })
+}
+
+test "there's no journey from a run that was killed, or a damaged folder" with scenarios {
+  with_stages("copy", "hang", () => {
+    process = start_command("run p in --out o")
+    expect process.wait_for_exit(1m) is none
+    process.signal(:kill)
+    expect run_command("journey o A") == refused("o: no run has finished in this folder")
+
+    scenarios.write_file("o/pipeline.json", read_file("p") else "")
+    scenarios.write_file("o/endings.json", each("", `{"stages":[]}`))
+    expect run_command("journey o A") == refused("o: its pipeline.json or endings.json is damaged")
   })
 }

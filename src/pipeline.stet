@@ -33,7 +33,7 @@ pub data Stage {
 
 // Each pipe leads to exactly one place, which is later than its own stage. So no record can be left
 // unread, be read twice or go round in a circle.
-pub type Pipeline { pub readonly stages: List<Stage> }
+pub type Pipeline { pub readonly stages: List<Stage>, pub readonly source: List<u8> }
 
 pub data Invalid { message: Text }
 
@@ -47,7 +47,7 @@ pub fn parse(source: [u8]) -> Pipeline {
   var stages = List<Stage>()
   for at, stage in declaration.stages { stages.push(resolve(stage, at, names)) }
 
-  pipeline = Pipeline { stages }
+  pipeline = Pipeline { stages, source }
   for at, name in names {
     if pipeline.pipes_into(:stage(at)).is_empty() { fail invalid(name, "no pipe leads to it") }
   }

@@ -12,14 +12,23 @@ pub fn text(plan: Pipeline, stages: [StageAudit], max_problems: Size) -> Text {
   var out = summary(plan, stages)
   for at, stage in stages {
     if stage.is_clean() { continue }
-    lines = problems(stage)
-    out.add("\n{plan.stages[at].name} {outcome(stage)}{if lines.is_empty() { "." } else { ":" }}\n")
-    for line in lines.first_items(max_problems) { out.add("  {line}\n") }
-    if lines.size > max_problems {
-      out.add("  and {lines.size - max_problems} more, which the saved report lists\n")
+    var lines = problems(stage)
+    left_out = lines.size - max_problems
+    if left_out > 0 {
+      lines.truncate(max_problems)
+      lines.push("and {left_out} more, which the saved report lists")
     }
+
+    out.add(section(plan.stages[at].name, stage, lines))
   }
 
+  out
+}
+
+// How a stage ended, with these lines below it.
+pub fn section(name: Str, stage: StageAudit, lines: [Text]) -> Text {
+  var out = "\n{name} {outcome(stage)}{if lines.is_empty() { "." } else { ":" }}\n"
+  for line in lines { out.add("  {line}\n") }
   out
 }
 
