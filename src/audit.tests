@@ -1,3 +1,4 @@
+import random
 import ./samples { branching_pipeline, good_night, stage_run, tape }
 
 // The names of the stages that are blamed. The batch has to be cleared exactly when there are none.
@@ -66,4 +67,81 @@ test "a line that isn't a record is blamed on the stage that made it" {
   seen.runs[0].reject.bytes.extend("debug\n")
   seen.runs[1].reject.bytes.extend("debug\n")
   expect blamed(seen) == ["validate"]
+}
+
+// A model of a whole night. The stages behave, apart from at most one slip, so the right answer is
+// known without balancing anything.
+data Claim { hundreds: i8, fails_validation: Bool, fails_review: Bool, is_split: Bool }
+data Line { id: Int, item: Text, cents: Int, is_rejected: Bool = false }
+
+type Slip = drop | double | alter | renumber | overwrite_next | send_both_ways | move_a_cent
+type StageNumber = Int where 0 <= it <= 2
+data Sabotage { stage: StageNumber, slip: Slip, line: u8 }
+
+fn behave(stage: Int, line: Line, claims: [Claim]) -> List<Line> {
+  fate = claims[line.id % claims.size]
+  if stage == 0 { return [Line { ..line, is_rejected: fate.fails_validation }] }
+  if stage == 1 { return [Line { ..line, is_rejected: fate.fails_review }] }
+  if not fate.is_split { return [Line { ..line, is_rejected: false }] }
+  [
+    Line { id: line.id, item: "parts", cents: line.cents - 30 },
+    Line { id: line.id, item: "labor", cents: 30 },
+  ]
+}
+
+// Returns false if there weren't the lines to make this slip with.
+fn sabotage(edit lines: List<Line>, how: Sabotage, claim_count: Int) -> Bool {
+  if lines.is_empty() { return false }
+  at = Int(how.line) % lines.size
+  next = (at + 1) % lines.size
+  match how.slip {
+    :drop => { _ = lines.remove(at) }
+    :double => lines.push(lines[at])
+    :alter => lines[at].cents += 1
+    :renumber => lines[at].id += claim_count
+    :send_both_ways => lines.push(Line { ..lines[at], is_rejected: not lines[at].is_rejected })
+    :overwrite_next => {
+      if next == at { return false }
+      lines[next] = lines[at]
+    }
+    :move_a_cent => {
+      // A stage that splits is free to share a claim's amount among its items in any way.
+      if lines[next].id == lines[at].id { return false }
+      lines[at].cents -= 1
+      lines[next].cents += 1
+    }
+  }
+
+  true
+}
+
+fn written(lines: [Line]) -> Text {
+  lines.map(line => "C{line.id},{line.item},{line.cents}").join(" ")
+}
+
+test "the stage that slipped is blamed, and no other, in any order" (
+  claims: List<Claim>,
+  plot: Sabotage?,
+  seed: u32,
+) {
+  input =
+    List.filled_by(claims.size, id => Line { id, item: "", cents: 100 * Int(claims[id].hundreds) })
+  var rng = random.new(seed), culprits = List<Text>()
+  var seen = Traffic { input: tape(written(input)).bytes, runs: [] }
+  var waiting: List<List<Line>> = [input, [], []]
+  for stage, name in ["validate", "review", "split"] {
+    var out = waiting[stage].flat_map(line => behave(stage, line, claims))
+    rng.shuffle(edit out)
+    if plot is some(how) and how.stage == stage and sabotage(edit out, how, claims.size) {
+      culprits.push(name)
+    }
+
+    main = out.filter(line => not line.is_rejected)
+    reject = out.filter(line => line.is_rejected)
+    seen.runs.push(stage_run(written(main), written(reject)))
+    if stage == 0 { waiting[1].extend(reject) }
+    if stage < 2 { waiting[2].extend(main) }
+  }
+
+  expect blamed(seen) == culprits
 }
