@@ -17,6 +17,7 @@ pub table Flaw    | message: Str {
   bad_item        | "an item's name has to be printable UTF-8, with no quotes"
   bad_cents       | "an amount has to be a whole number of cents that fits in 64 bits"
   carriage_return | "it has a carriage return, which some programs take for the end of a line"
+  open_quote      | "a quoted field doesn't end on its line"
 }
 
 // `position` counts lines from 1.
@@ -29,7 +30,8 @@ fn parse_line(line: [u8]) -> Record {
   if line.has('\r') { fail Flaw.carriage_return }
   (number, some(after_number)) = line.cut(',') else fail Flaw.too_few_fields
   (item, some(after_item)) = after_number.cut(',') else fail Flaw.too_few_fields
-  (amount, _) = after_item.cut(',')
+  (amount, other_fields) = after_item.cut(',')
+  if other_fields is some(fields) and leaves_quote_open(fields) { fail Flaw.open_quote }
   Record {
     number: parse_number(number) else fail Flaw.bad_number,
     item: parse_item(item) else fail Flaw.bad_item,
@@ -51,6 +53,21 @@ fn parse_item(field: [u8]) -> Str? {
   }
 
   name
+}
+
+// A CSV reader would take the lines that follow as part of this one's field, and so lose their
+// claims.
+fn leaves_quote_open(fields: [u8]) -> Bool {
+  var is_open = false, may_open = true
+  for byte in fields {
+    // A quote opens at the start of a field, or straight after it closed, which makes an escaped
+    // "".
+    is_toggle = byte == '"' and (is_open or may_open)
+    if is_toggle { is_open = not is_open }
+    may_open = is_toggle or byte == ','
+  }
+
+  is_open
 }
 
 pub fn parse(bytes: [u8]) -> Contents {

@@ -22,6 +22,11 @@ test "a second record can't hide behind a carriage return" {
   expect flaws("C-1,,100,note\rC-1,,100\n") == [:carriage_return]
 }
 
+test "a quoted field can't swallow the lines after it" {
+  expect flaws(each(`A,,1,"hail`, `A,,1,x,"a ""big"" dent`, `A,,1,"a","`)) == [:open_quote]
+  expect flaws(each(`A,,1,"hail, large"`, `A,,1,"a 2"" dent",""`, `A,,1,a 2" dent`)) == []
+}
+
 test "a bad line keeps its position, and the lines after it are still read" {
   contents = parse("A,,1\n\noops\nB,,2\n")
   expect contents.records.map(record => record.cents) == [1, 2]
