@@ -6,3 +6,4 @@ limits src/main.stet
   may edit $--out
   may run sh -c -- *
   only src/runner may use programs, exec.any_program
+  only src/run_folder may use files except files.read

@@ -138,6 +138,9 @@ pub type Audit { pub readonly stages: List<StageAudit>, pub readonly cleared: Cl
 pub fn audit(plan: Pipeline, seen: Traffic) -> Audit {
   claim identical(result.stages, audit_stages(plan, seen))
   claim (result.cleared is not none) == every stage in result.stages { stage.is_clean() }
+  claim if result.cleared is some(cleared) {
+    cleared.batch == seen.sent_to(:batch, plan) and cleared.rejects == seen.sent_to(:rejects, plan)
+  }
 
   // Between them, the batch and the rejects have each claim of the input once, to the cent.
   claim if result.cleared is some(cleared) {
