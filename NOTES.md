@@ -13,3 +13,19 @@
 5. A claim is called missing only after all of that stage's outputs have closed.
 6. A lost claim and a duplicated one never cancel each other out.
 7. A claim's journey shows every pipe that it went through, as it was in that pipe.
+
+## Other rules
+- Claim numbers are compared exactly, so `007` isn't `7`. They're printable ASCII, with no spaces or quotes.
+- An amount is any whole number of cents that fits in 64 bits, and may be zero or negative.
+- A line that isn't a record holds the batch, and is blamed on the stage that made it. That includes a line with a carriage return inside it or a quoted field left open, which another program could read as more or fewer claims.
+- Empty lines are passed along and ignored. A line may end in CR LF, and a last line with no newline is given one.
+- An empty input balances, and releases an empty batch.
+- Items aren't split again, renamed or joined. A stage that may split doesn't have to, and if it may also reject, it can reject some of a claim's items.
+- A stage answers for everything that was sent its way, even if it stopped reading early.
+- A stage that fails doesn't stop the others. They finish with what it wrote, and are balanced against that.
+- Damage that a later stage undoes still holds the batch, and both stages are named.
+- A declaration is refused if a stage or the batch has no pipe leading to it, or if a reject pipe leads straight to the batch.
+- Stages have no terminal. One that's stopped gets SIGTERM, and SIGKILL at most 3 seconds later.
+- The printed report has up to 20 problems for each stage, and report.txt has them all.
+- batch.csv is written last, and the batch is released once it's there. If the disk fails just after that, the exit code can be 3 with a good batch in place.
+- A run that's killed outright leaves no report and no journeys. Run it again into a new folder.

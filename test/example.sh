@@ -1,0 +1,28 @@
+#!/bin/sh
+# The README's example, as it's written there.
+set -eu
+. "$(dirname "$0")/helpers.sh"
+cp "$(dirname "$0")"/../example/* .
+
+expect_exit 0 "$PROGRAM" run pipeline.json claims.csv --out monday
+cat > expected <<'END'
+C-1001,windshield,45000
+C-1002,mirror,45000
+C-1003,hood,416667
+C-1003,paint,416667
+C-1003,radiator,416667
+C-1004,paint,91275
+C-1004,rear bumper,91275
+END
+expect_same_lines expected monday/batch.csv
+expect_text monday/rejects.csv 'C-1005,,98000,lapsed,door;mirror,policy not active'
+
+sed 's/"sort"/"sort -u -t, -k2,2"/' pipeline.json > faulty.json
+expect_exit 1 "$PROGRAM" run faulty.json claims.csv --out tuesday
+expect_text out 'order exited successfully:'
+expect_text out 'missing: C-1003 "paint" (416667 cents) went in and never came out'
+[ ! -e tuesday/batch.csv ] || fail "a batch was released"
+
+expect_exit 0 "$PROGRAM" journey tuesday C-1003
+expect_text out 'validate.reject  review'
+expect_text out '833334 cents reached the batch, and 0 the rejects. The batch was NOT released.'
