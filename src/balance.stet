@@ -159,12 +159,10 @@ fn copying_faults(entered: [Record], gone: [Record], added: [Record]) -> List<Fa
 
 proof fn surplus_is_part(rest: [Record], records: [Record], others: [Record]) {
   require is_surplus(rest, records, others)
-  claim every record in rest { records.has(record) } by {
-    count_of_positive(rest, record)
-    count_of_positive(records, record)
-  }
+  claim every record in rest { records.has(record) }
 }
 
+// What went in, plus what was added, is a reordering of what came out, plus what's gone.
 proof fn surpluses_explain_difference(
   entered: [Record],
   left: [Record],
@@ -181,12 +179,10 @@ proof fn surpluses_explain_difference(
   surplus_is_part(gone, entered, left)
   surplus_is_part(added, left, entered)
   prove is_permutation(entered + added, left + gone)
-  permutation_sum(entered + added, left + gone, record => record.cents)
-  permutation_size(entered + added, left + gone)
   if gone.size > 0 { count_of_positive(gone, gone[0]) }
-  if added.size > 0 { count_of_positive(added, added[0]) }
 }
 
+// If the only record that went in is gone, then everything that came out was added.
 proof fn surpluses_of_one_record(
   entered: [Record],
   left: [Record],
@@ -202,22 +198,7 @@ proof fn surpluses_of_one_record(
   }
 
   if entered.size == 1 and (gone.size > 0 or not left.has(entered[0])) {
-    surplus_is_part(gone, entered, left)
-    count_of_positive(left, entered[0])
-    if gone.size > 0 { count_of_positive(gone, gone[0]) }
-    prove left.count_of(entered[0]) == 0
     prove is_permutation(gone, entered)
     prove is_permutation(added, left)
-    permutation_size(gone, entered)
-    permutation_size(added, left)
-    permutation_has_same_items(added, left)
-    prove every name: Text { times_named(added, name) == times_named(left, name) } by {
-      permutation_sum(added, left, record => Int(record.item == name))
-      permutation_filter(added, left, record => record.item == name)
-      permutation_size(
-        added.filter(record => record.item == name),
-        left.filter(record => record.item == name),
-      )
-    }
   }
 }
