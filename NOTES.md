@@ -1,9 +1,7 @@
 # Notes
 
 ## Open questions about the spec
-- **What does a record look like?** The spec gives no format. A record is one line, `CLAIM,ITEM,CENTS`, and any further fields are carried along without being compared.
-- **May the input hold a claim that can't be followed?** A validating stage might be meant to divert a repeated claim number, or an amount that isn't a number. Neither can be balanced, so such an input is refused before any stage starts.
-- **May a stage change an amount on purpose,** as for a deductible? The spec names only validating, splitting and diverting, so no stage may. A split can show a deductible as a negative item.
+None.
 
 ## Rules that must always hold
 1. The final batch is released only if every stage succeeded and everything balances.
@@ -15,6 +13,9 @@
 7. A claim's journey shows every pipe that it went through, as it was in that pipe.
 
 ## Other rules
+- A record is one line, `CLAIM,ITEM,CENTS`, and any further fields are carried along without being compared.
+- An input with a claim that can't be followed, such as a repeated claim number or an amount that isn't a number, is refused before any stage starts.
+- No stage may change an amount. A split can show a deductible as a negative item.
 - Claim numbers are compared exactly, so `007` isn't `7`. They're printable ASCII, with no spaces or quotes.
 - An amount is any whole number of cents that fits in 64 bits, and may be zero or negative.
 - A line that isn't a record holds the batch, and is blamed on the stage that made it. That includes a line with a carriage return inside it or a quoted field left open, which another program could read as more or fewer claims.
