@@ -216,3 +216,29 @@ test "there's no journey from a run that was killed, or a damaged folder" with s
     expect run_command("journey o A") == refused("o: its pipeline.json or endings.json is damaged")
   })
 }
+
+const released = "The batch was released."
+const not_released = "The batch was NOT released."
+
+// The last sentence of claim B's journey through the run in `o`.
+fn journey_ending() -> Text {
+  result = run_command("journey o B")
+  expect result.exit_code == 0
+  (result.stdout.cut_text("the rejects. ").1 else "").trim()
+}
+
+test "a batch that the payment job has collected was still released" with scenarios {
+  with_stages("copy", "copy", () => {
+    expect run_command("run p in --out o").exit_code == 0
+    for file in ["o/batch.csv", "o/rejects.csv"] { scenarios.remove_file(file) }
+    expect journey_ending() == released
+  })
+}
+
+test "a batch.csv that's put in a held run's folder wasn't released" with scenarios {
+  with_stages("copy", "overwrite", () => {
+    expect run_command("run p in --out o").exit_code == 1
+    scenarios.write_file("o/batch.csv", "A,,100\nB,,100\n")
+    expect journey_ending() == not_released
+  })
+}
