@@ -242,3 +242,78 @@ test "a batch.csv that's put in a held run's folder wasn't released" with scenar
     expect journey_ending() == not_released
   })
 }
+
+const not_known = "It isn't known whether the batch was released."
+
+fn has_no_journeys() -> Bool {
+  run_command("journey o B") == refused("o: no run has finished in this folder")
+}
+
+// The journey has to end in the same way whatever becomes of the files that a run releases.
+fn lasting_ending() -> Text {
+  ending = journey_ending()
+  for contents in ["by hand", read_file("o/pipes/b.main.csv") else ""] {
+    for file in ["o/batch.csv", "o/rejects.csv"] {
+      scenarios.write_file(file, contents)
+      expect journey_ending() == ending
+    }
+  }
+
+  for file in ["o/batch.csv", "o/rejects.csv"] {
+    scenarios.remove_file(file)
+    expect journey_ending() == ending
+  }
+
+  ending
+}
+
+test "whatever fails, and whatever becomes of the batch, a journey says nothing false"
+    with scenarios {
+  set_time_limit(120s)
+  with_stages("copy", each("copy", "overwrite"), () => {
+    result = simulate(() => run_command("run p in --out o"))
+
+    // The payment job can collect a batch as soon as it appears, even if a power cut then undoes
+    // it.
+    was_released = read_file("o/batch.csv") is not none
+    was_cut_off = read_file("o/rejects.csv") is not none
+      and (result.exit_code != 0 or not result.stderr.is_empty())
+    scenarios.power_loss()
+    if has_no_journeys() {
+      expect not was_released
+    } else {
+      ending = lasting_ending()
+      expect ending == (if was_released { released } else { not_released })
+        or (was_cut_off and ending == not_known)
+    }
+  })
+}
+
+test "a run that balanced but couldn't write its batch didn't release it" with scenarios {
+  set_time_limit(120s)
+  with_stages("copy", "copy", () => {
+    scenarios.main_host().edit_disk(disk => {
+      if each(true, false) {
+        disk.failing_changes = [each(0..120)]
+      } else {
+        disk.free_bytes = 10 * each(0..80)
+      }
+    })
+
+    result = run_command("run p in --out o")
+    scenarios.main_host().edit_disk(disk => {
+      expect disk.changes_tried < 120  // Or else the last ones are never made to fail.
+      disk.failing_changes = []
+      disk.free_bytes = 1_000_000
+    })
+
+    if read_file("o/batch.csv") is none {
+      expect result.exit_code != 0 and (has_no_journeys() or lasting_ending() == not_released)
+    }
+  })
+}
+
+test "a journey that's asked for during a run doesn't deny a release that's under way"
+    with scenarios {
+  with_stages("copy", "copy", () => check_concurrent("run p in --out o", "journey o B"))
+}
