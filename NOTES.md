@@ -1,7 +1,7 @@
 # Notes
 
 ## Open questions about the spec
-None.
+- **Is its own batch.csv enough to show that an old folder's run released it?** Such a folder has no record of the release. If its run balanced and batch.csv is byte for byte that run's batch, the journey says that it was released. That breaks rule 8 in one case, which looks just the same: the run failed to write its batch, and someone put an exact copy there. The other choice is "It isn't known" for every old folder that balanced.
 
 ## Rules that must always hold
 1. The final batch is released only if every stage succeeded and everything balances.
@@ -11,6 +11,7 @@ None.
 5. A claim is called missing only after all of that stage's outputs have closed.
 6. A lost claim and a duplicated one never cancel each other out.
 7. A claim's journey shows every pipe that it went through, as it was in that pipe.
+8. A journey never says that a batch was released when it wasn't, or that it wasn't when it was, whatever has since become of batch.csv and rejects.csv.
 
 ## Other rules
 - A record is one line, `CLAIM,ITEM,CENTS`, and any further fields are carried along without being compared.
@@ -28,5 +29,6 @@ None.
 - A declaration is refused if a stage or the batch has no pipe leading to it, or if a reject pipe leads straight to the batch.
 - Stages have no terminal. One that's stopped gets SIGTERM, and SIGKILL at most 3 seconds later.
 - The printed report has up to 20 problems for each stage, and report.txt has them all.
-- batch.csv is written last, and the batch is released once it's there. If the disk fails just after that, the exit code can be 3 with a good batch in place.
-- A run that's killed outright leaves no report and no journeys. Run it again into a new folder.
+- batch.csv is the last file to appear, and the batch is released once it's there. If the disk fails just after that, the exit code can be 3 with a good batch in place. If all that fails is recording the release, there's a warning and the exit code is 0.
+- A journey that's asked for while a run is saving its files waits until the run has finished.
+- A run that's killed outright before it has saved its evidence leaves no journeys. Run it again into a new folder. One that's cut off later may leave .batch-draft, which isn't a released batch.

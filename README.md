@@ -58,6 +58,13 @@ A run waits until every output has closed, even one that's held by a process tha
 
 The pipes are kept in memory until the run ends. A million claims through three stages take about 6 seconds and 750 MB. A stage that writes without end can use up the memory, and then there's no batch and no report.
 
+## Was the batch released?
+A journey ends by saying whether its run released the batch. The run records that in endings.json, so the answer stays the same when batch.csv or rejects.csv is moved, compressed, deleted or put there. A run that balanced but couldn't write its batch didn't release it.
+
+In two cases a journey ends "It isn't known whether the batch was released." Ask the payment job before you send those claims through again.
+- **The run was cut off in the act of releasing,** by a kill, a power cut or a failing disk, just before or after batch.csv appeared.
+- **The folder is from a version that didn't record the release,** its run balanced, and batch.csv is gone or has changed. While that file is byte for byte the run's batch, it's taken as released, even if someone copied it there. Whether such a run balanced or was held is read from its report.txt, so without that it isn't known either.
+
 ## What's proved
 For any records that were read from the pipes:
 - The batch is cleared for release only if every stage exited with 0, closed both outputs and balances, and only a cleared batch is released.
@@ -67,4 +74,4 @@ For any records that were read from the pipes:
 
 **Checked on every run,** just before a release: the batch and the rejects together account for each claim of the input, to the cent.
 
-**Only tested:** reading lines and the declaration; which pipes lead where; running the stages, relaying their lines and seeing their pipes close; which word a problem gets, such as doubled or altered; that a stage isn't blamed for splitting a claim that arrived doubled; the report and the journey; and that a crash or a full disk leaves a whole batch or none. The scripts in test/ use real processes, pipes and signals.
+**Only tested:** reading lines and the declaration; which pipes lead where; running the stages, relaying their lines and seeing their pipes close; which word a problem gets, such as doubled or altered; that a stage isn't blamed for splitting a claim that arrived doubled; the report and the journey, including what it says of the release; and that a crash or a full disk leaves a whole batch or none. The scripts in test/ use real processes, pipes and signals.

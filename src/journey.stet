@@ -4,6 +4,7 @@ import ./audit
 import ./pipeline { Destination, Pipeline }
 import ./records
 import ./report
+import ./run_folder { Release }
 import ./traffic { Traffic }
 
 // The lines of a tape that begin with this claim number, even if the rest can't be read.
@@ -17,7 +18,7 @@ pub fn lines_about(number: Str, tape: [u8]) -> List<u8> {
 }
 
 // `seen` has only the lines about one claim. Returns none if there are none.
-pub fn text(plan: Pipeline, seen: Traffic, was_released: Bool) -> Text? {
+pub fn text(plan: Pipeline, seen: Traffic, release: Release) -> Text? {
   hops = hops_of(plan, seen)
   if hops.is_empty() { return none }
   var out = unicode.format_table([["pipe", "to", "record"]] + hops, [])
@@ -32,8 +33,14 @@ pub fn text(plan: Pipeline, seen: Traffic, was_released: Bool) -> Text? {
 
   out.add("\n{cents_in(:batch, plan, seen)} cents reached the batch, ")
   out.add("and {cents_in(:rejects, plan, seen)} the rejects. ")
-  out.add(if was_released { "The batch was released.\n" } else { "The batch was NOT released.\n" })
+  out.add("{release_text(release)}\n")
   out
+}
+
+table release_text(release: Release) -> Str {
+  :released     => "The batch was released."
+  :not_released => "The batch was NOT released."
+  :unknown      => "It isn't known whether the batch was released."
 }
 
 fn hops_of(plan: Pipeline, seen: Traffic) -> List<List<Text>> {

@@ -1,17 +1,17 @@
 import ./samples { branching_pipeline, good_night, stage_run }
 
-fn journey_of(number: Str, take seen: Traffic, was_released: Bool) -> Text? {
+fn journey_of(number: Str, take seen: Traffic, release: Release) -> Text? {
   seen.input = lines_about(number, seen.input)
   for edit run in seen.runs {
     run.main.bytes = lines_about(number, run.main.bytes)
     run.reject.bytes = lines_about(number, run.reject.bytes)
   }
 
-  text(branching_pipeline(), seen, was_released)
+  text(branching_pipeline(), seen, release)
 }
 
 test "a claim that's rejected, passes on review and is split" {
-  expect journey_of("B", good_night(), was_released: true) == """
+  expect journey_of("B", good_night(), :released) == """
     pipe             to        record
     input            validate  B,,100
     validate.reject  review    B,,100,late
@@ -27,7 +27,7 @@ test "a journey shows its own claim's problems, and no other's" {
   var seen = good_night()
   seen.runs[1] = stage_run("B,,100")
   seen.runs[2] = stage_run("A,,1 B,,100")
-  expect journey_of("C", seen, was_released: false) == """
+  expect journey_of("C", seen, :not_released) == """
     pipe             to        record
     input            validate  C,,7
     validate.reject  review    C,,7,lapsed
@@ -43,10 +43,10 @@ test "a journey shows its own claim's problems, and no other's" {
 test "a claim that a stage made up has a journey too" {
   var seen = good_night()
   seen.runs[2].main.bytes.extend("Z,,5\n")
-  expect (journey_of("Z", seen, was_released: false) else "").contains("invented: Z")
+  expect (journey_of("Z", seen, :not_released) else "").contains("invented: Z")
 }
 
 test "only the whole number matches" {
   expect lines_about("C1", "C1,,1\nC10,,1\nXC1,,1\nC2,C1,1\nC1,oops\n") == "C1,,1\nC1,oops\n".bytes
-  expect journey_of(each("", "Z", "A,door"), good_night(), was_released: true) is none
+  expect journey_of(each("", "Z", "A,door"), good_night(), :released) is none
 }

@@ -92,11 +92,21 @@ fn run_stages(
 }
 
 fn save_and_release(folder: Path, plan: Pipeline, seen: Traffic, outcome: Audit) {
-  claim before run_folder.release(_, _) { run_folder.save_evidence returned _ }
+  claim before run_folder.release(_, _, _) { run_folder.save_evidence returned _ }
+  claim before run_folder.confirm_release(_, _) { run_folder.release returned _ }
   claim if outcome.cleared is none { run_folder.release never called }
 
+  _lock = run_folder.lock(folder)
   run_folder.save_evidence(folder, plan, seen, report.text(plan, outcome.stages, system.no_limit))
-  if outcome.cleared is some(cleared) { run_folder.release(folder, cleared) }
+  cleared = outcome.cleared else return
+  run_folder.release(folder, seen, cleared)
+
+  // The batch is out by now, and a run that seemed to have failed might be run again.
+  run_folder.confirm_release(folder, seen) catch e {
+    io.print_error(
+      "claimwatch: the batch is released, but that couldn't be recorded: {e.unquoted()}"
+    )
+  }
 }
 
 // A report that can't be printed doesn't change the exit code, which says whether there's a batch.
@@ -122,7 +132,7 @@ fn print_journey(folder: cli.File, number: Str) -> Exit {
     }
   }
 
-  text = journey.text(past.plan, past.seen, past.was_released)
+  text = journey.text(past.plan, past.seen, past.release)
     else fail refusal(folder, "claim {number} wasn't in this run")
   io.write_stdout(text) catch e { fail breakdown(e) }
   :done

@@ -313,7 +313,58 @@ test "a run that balanced but couldn't write its batch didn't release it" with s
   })
 }
 
+test "the exit code says that the batch is released, even if that can't be recorded"
+    with scenarios {
+  with_stages("copy", "copy", () => {
+    // A first run counts the changes to the disk, so that the second can fail at its last.
+    expect run_command("run p in --out first").exit_code == 0
+    scenarios.main_host().edit_disk(disk => { disk.failing_changes = [disk.changes_tried - 1] })
+    result = run_command("run p in --out o")
+    expect result.exit_code == 0 and read_file("o/batch.csv") is not none
+    expect result.stderr.starts_with("claimwatch: the batch is released, but that couldn't be")
+  })
+}
+
 test "a journey that's asked for during a run doesn't deny a release that's under way"
     with scenarios {
   with_stages("copy", "copy", () => check_concurrent("run p in --out o", "journey o B"))
+}
+
+// Makes `o` a folder from before runs recorded their release.
+fn forget_release() {
+  stage = `{"ending":{"exited":0},"main_closed":true,"reject_closed":true}`
+  scenarios.write_file("o/endings.json", `{"stages":[STAGE,STAGE]}`.replace("STAGE", stage))
+}
+
+test "an old folder whose run was held says so, whatever is put in it" with scenarios {
+  with_stages("copy", each("overwrite", "fail", "hang"), () => {
+    expect run_command("run p in --out o --timeout 10s").exit_code == 1
+    forget_release()
+    expect lasting_ending() == not_released
+  })
+}
+
+test "an old folder whose run balanced only shows a release while it has that batch"
+    with scenarios {
+  with_stages("copy", "copy", () => {
+    expect run_command("run p in --out o").exit_code == 0
+    forget_release()
+    expect journey_ending() == released
+    scenarios.write_file("o/batch.csv", "B,,100\n")
+    expect journey_ending() == not_known
+    scenarios.remove_file("o/batch.csv")
+    expect journey_ending() == not_known
+  })
+}
+
+test "an old folder still gives a journey if its report is gone or has been written over"
+    with scenarios {
+  with_stages("copy", each("copy", "fail"), () => {
+    _ = run_command("run p in --out o")
+    forget_release()
+    scenarios.write_file("o/report.txt", each("", "see\nthe\nticket\n"))
+    expect lasting_ending() == not_known
+    scenarios.remove_file("o/report.txt")
+    expect lasting_ending() == not_known
+  })
 }

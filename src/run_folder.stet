@@ -6,15 +6,19 @@ import ./audit { Cleared }
 import ./pipeline { Pipe, Pipeline }
 import ./traffic { Ending, StageRun, Tape, Traffic }
 
-// What the tapes don't show.
+// What a run did with its batch. The folder's other files can't tell, since people move them.
+pub type Release = released | not_released | unknown
+
+// What the tapes don't show. An old folder has no `release`.
 data SavedStage { ending: Ending, main_closed: Bool, reject_closed: Bool }
-data SavedRun { stages: List<SavedStage> }
+data SavedRun { stages: List<SavedStage>, release: Release? = none }
 
 SavedRun is Json { is_saved = true }
 
 pub fn batch_file(folder: Path) -> Path { "{folder}/batch.csv" }
 pub fn report_file(folder: Path) -> Path { "{folder}/report.txt" }
 pub fn log_file(folder: Path, stage: Str) -> Path { "{folder}/logs/{stage}.log" }
+fn draft_file(folder: Path) -> Path { "{folder}/.batch-draft" }
 fn pipeline_file(folder: Path) -> Path { "{folder}/pipeline.json" }
 fn endings_file(folder: Path) -> Path { "{folder}/endings.json" }
 
@@ -33,28 +37,54 @@ pub fn reserve(folder: Path) -> Bool {
   true
 }
 
+// Keeps `load` waiting, so that it can't call a batch unreleased just before it's released.
+pub fn lock(folder: Path) -> io.Lock { io.lock("{folder}/") }
+
 pub fn save_evidence(folder: Path, plan: Pipeline, seen: Traffic, report: Str) {
   io.save(report_file(folder), report)
   for pipe in plan.pipes() { io.save(tape_file(folder, plan, pipe), seen.bytes_in(pipe)) }
   io.save(pipeline_file(folder), plan.source)
 
   // This comes last, so that `load` never takes a part of the evidence for the whole.
+  save_endings(folder, seen, :not_released)
+}
+
+fn save_endings(folder: Path, seen: Traffic, status: Release) {
   stages = seen.runs.map(run => SavedStage {
     ending: run.ending,
     main_closed: run.main.is_closed,
     reject_closed: run.reject.is_closed,
   })
 
-  io.save(endings_file(folder), json.encode(SavedRun { stages }))
+  io.save(endings_file(folder), json.encode(SavedRun { stages, release: status }))
 }
 
 // The batch appears whole or not at all, and last, so whoever finds it finds everything else too.
-pub fn release(folder: Path, cleared: Cleared) {
+// Its record can't change in the same step, so that says `unknown` until `confirm_release`.
+pub fn release(folder: Path, seen: Traffic, cleared: Cleared) {
   io.save("{folder}/rejects.csv", cleared.rejects)
-  io.save(batch_file(folder), cleared.batch)
+
+  // This is slow and may fill the disk, so the record stays `not_released` until it's done.
+  io.save(draft_file(folder), cleared.batch)
+  {
+    save_endings(folder, seen, :unknown)
+    io.rename(draft_file(folder), batch_file(folder))
+  } catch e {
+    withdraw_draft(folder, seen) catch _ {}  // The record is true without this, only less exact.
+    fail e
+  }
 }
 
-pub data PastRun { plan: Pipeline, seen: Traffic, was_released: Bool }
+// A rename can fail after it has taken effect, but then the draft is gone.
+fn withdraw_draft(folder: Path, seen: Traffic) {
+  if not io.exists(draft_file(folder)) { return }
+  io.remove(draft_file(folder))
+  save_endings(folder, seen, :not_released)
+}
+
+pub fn confirm_release(folder: Path, seen: Traffic) { save_endings(folder, seen, :released) }
+
+pub data PastRun { plan: Pipeline, seen: Traffic, release: Release }
 
 pub table Unreadable | message: Str {
   unfinished         | "no run has finished in this folder"
@@ -63,7 +93,9 @@ pub table Unreadable | message: Str {
 
 // Reads a run back, with only what `select` keeps of each tape.
 pub fn load(folder: Path, select: fn([u8]) -> List<u8>) -> PastRun {
-  endings = io.read(endings_file(folder)) catch io.Error { reason: :missing, .. } {
+  (_lock, endings) = {
+    (io.Folder.open_to_read(folder).lock(shared: true), io.read(endings_file(folder)))
+  } catch io.Error { reason: :missing, .. } {
     fail Unreadable.unfinished
   }
 
@@ -83,5 +115,19 @@ pub fn load(folder: Path, select: fn([u8]) -> List<u8>) -> PastRun {
     })
   }
 
-  PastRun { plan, seen, was_released: io.exists(batch_file(folder)) }
+  PastRun { plan, seen, release: saved.release else infer_release(folder, plan) }
+}
+
+// An old folder's report shows whether its run was held. If it wasn't, only the batch itself shows
+// that it was written.
+fn infer_release(folder: Path, plan: Pipeline) -> Release {
+  report = io.read_text(report_file(folder)) catch _ { return :unknown }
+  stage_rows = report.lines().slice(1, plan.stages.size + 1) else return :unknown
+  verdicts = stage_rows.map(row => row.words().last() else "")
+  if verdicts.any(word => word is "UNBALANCED" | "UNFINISHED" | "FAILED") { return :not_released }
+  if not verdicts.all(word => word == "balanced") { return :unknown }
+
+  found = io.read(batch_file(folder)) catch _ { return :unknown }
+  batch = plan.pipes_into(:batch).flat_map(pipe => io.read(tape_file(folder, plan, pipe)))
+  if found == batch { :released } else { :unknown }
 }

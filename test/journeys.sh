@@ -1,0 +1,45 @@
+#!/bin/sh
+# What a journey says once people and other jobs have been at the run's folder.
+set -eu
+. "$(dirname "$0")/helpers.sh"
+
+# Declares a pipeline of one stage, with this command and this list of permissions.
+declare_stage() {
+  printf '{"stages": [{"name": "a", "run": "%s", "may": [%s], "main_to": "batch"}]}\n' \
+    "$1" "${2:-}" > pipeline.json
+}
+
+expect_ending() {
+  expect_exit 0 "$PROGRAM" journey night C-2
+  cat > expected <<END
+pipe    to     record
+input   a      C-2,,200
+a.main  batch  C-2,,200
+
+200 cents reached the batch, and 0 the rejects. $1
+END
+  cmp -s expected out || fail "expected the journey to end with '$1'"
+}
+
+printf 'C-1,,100\nC-2,,200\n' > in
+
+# The payment job collects the batch.
+declare_stage cat
+expect_run 0
+mv night/batch.csv paid.csv
+rm night/rejects.csv
+expect_ending 'The batch was released.'
+
+# A held run is corrected by hand.
+declare_stage 'sed 1d'
+expect_run 1
+cp in night/batch.csv
+expect_ending 'The batch was NOT released.'
+
+# The run balances, but something is in the way of its batch, which is then put there by hand.
+rm -r night
+declare_stage 'mkdir night/batch.csv; cat'
+expect_exit 3 "$PROGRAM" run pipeline.json in --out night
+rmdir night/batch.csv
+cp in night/batch.csv
+expect_ending 'The batch was NOT released.'
