@@ -74,3 +74,19 @@ test "a long list of problems says how many it leaves out" {
   expect details(seen, 1)[2..] == ["  and 1 more, which the saved report lists"]
   expect details(seen, 2)[2..] == ["  missing: B (100 cents) went in and never came out"]
 }
+
+// What the report says, if these records go into the splitting stage and these come out.
+fn split_problems(entered: Str, left: Str) -> List<Text> {
+  seen = Traffic { input: [], runs: [stage_run(entered), stage_run(""), stage_run(left)] }
+  problems(audit.audit_stages(branching_pipeline(), seen)[2])
+}
+
+test "a split's total says when it leaves out the items that are doubled" {
+  expect split_problems("A,,900", "A,paint,300 A,hood,300 A,paint,300") == [
+    "doubled: an extra A \"paint\" (300 cents) came out",
+    "bad split: the items of A add up to 600 cents without the extras, not 900",
+  ]
+
+  expect split_problems("A,,900", "A,paint,300 A,hood,300")
+    == ["bad split: the items of A add up to 600 cents, not 900"]
+}

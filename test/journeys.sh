@@ -1,5 +1,5 @@
 #!/bin/sh
-# What a journey says once people and other jobs have been at the run's folder.
+# What a journey says of a split's total, and of the release once others have been at the folder.
 set -eu
 . "$(dirname "$0")/helpers.sh"
 
@@ -43,3 +43,19 @@ expect_exit 3 "$PROGRAM" run pipeline.json in --out night
 rmdir night/batch.csv
 cp in night/batch.csv
 expect_ending 'The batch was NOT released.'
+
+# The report and the journey both say what a split's total leaves out.
+echo C-1,,90000 > in
+printf 'C-1,paint,30000\nC-1,hood,30000\nC-1,paint,30000\n' > items
+declare_stage 'cat items' '"split"'
+total='  bad split: the items of C-1 add up to 60000 cents without the extras, not 90000'
+expect_run 1
+expect_text out '  doubled: an extra C-1 "paint" (30000 cents) came out'
+expect_text out "$total"
+expect_exit 0 "$PROGRAM" journey night C-1
+expect_text out "$total"
+expect_text out '90000 cents reached the batch, and 0 the rejects. The batch was NOT released.'
+
+declare_stage 'head -n 2 items' '"split"'
+expect_run 1
+expect_text out '  bad split: the items of C-1 add up to 60000 cents, not 90000'
