@@ -90,3 +90,34 @@ test "a split's total says when it leaves out the items that are doubled" {
   expect split_problems("A,,900", "A,paint,300 A,hood,300")
     == ["bad split: the items of A add up to 600 cents, not 900"]
 }
+
+// Few names and amounts, so that records often repeat, or come out as they went in.
+type Part = whole | door | paint | hood
+type Cents = Int where -1 <= it <= 3
+data Piece { part: Part, cents: Cents }
+
+fn written(pieces: [Piece]) -> Text {
+  pieces
+    .map(piece => "A,{if piece.part is :whole { "" } else { piece.part.name }},{piece.cents}")
+    .join(" ")
+}
+
+fn number_after(words: Str, line: Str) -> Int {
+  (line.cut_text(words).1 else "").cut(' ').0.to_int() else panic("no number in: {line}")
+}
+
+test "a total is the sum of all the items that came out, unless it says what it leaves out" (
+  amount: Cents,
+  kept: List<Piece>,
+  made: List<Piece>,
+) {
+  left = kept + made
+  lines = split_problems("A,,{amount} {written(kept)}", written(left))
+  extras = lines.filter(line => line.starts_with("doubled:")).map(line => number_after("(", line))
+  all_items = left.filter(piece => piece.part is not :whole).sum(piece => Int(piece.cents))
+  for line in lines.filter(line => line.contains("add up to")) {
+    expect line.contains(" cents without the extras, ") == not extras.is_empty()
+    expect number_after("add up to ", line) == all_items - extras.sum()
+    expect number_after("add up to ", line) != number_after(", not ", line)
+  }
+}
