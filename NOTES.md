@@ -12,6 +12,7 @@
 6. A lost claim and a duplicated one never cancel each other out.
 7. A claim's journey shows every pipe that it went through, as it was in that pipe.
 8. A journey never says that a batch was released when it wasn't, or that it wasn't when it was, whatever has since become of batch.csv and rejects.csv.
+9. A total that's given as what a claim's items add up to is the sum of all that came out, unless the line says what it leaves out.
 
 ## Other rules
 - A record is one line, `CLAIM,ITEM,CENTS`, and any further fields are carried along without being compared.
@@ -23,6 +24,7 @@
 - Empty lines are passed along and ignored. A line may end in CR LF, and a last line with no newline is given one.
 - An empty input balances, and releases an empty batch.
 - Items aren't split again, renamed or joined. A stage that may split doesn't have to, and if it may also reject, it can reject some of a claim's items.
+- A bad split's total leaves out the items that are reported as doubled, and then says "without the extras". If a claim reached the stage both whole and as items, the items that were only passed on count in both of the line's figures.
 - A stage answers for everything that was sent its way, even if it stopped reading early.
 - A stage that fails doesn't stop the others. They finish with what it wrote, and are balanced against that.
 - Damage that a later stage undoes still holds the batch, and both stages are named.

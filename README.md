@@ -74,4 +74,4 @@ For any records that were read from the pipes:
 
 **Checked on every run,** just before a release: the batch and the rejects together account for each claim of the input, to the cent.
 
-**Only tested:** reading lines and the declaration; which pipes lead where; running the stages, relaying their lines and seeing their pipes close; which word a problem gets, such as doubled or altered; that a stage isn't blamed for splitting a claim that arrived doubled; the report and the journey, including what it says of the release; and that a crash or a full disk leaves a whole batch or none. The scripts in test/ use real processes, pipes and signals.
+**Only tested:** reading lines and the declaration; which pipes lead where; running the stages, relaying their lines and seeing their pipes close; which word a problem gets, such as doubled or altered, and the figures that it gives; that a stage isn't blamed for splitting a claim that arrived doubled; the report and the journey, including what it says of the release; and that a crash or a full disk leaves a whole batch or none. The scripts in test/ use real processes, pipes and signals.

@@ -8,7 +8,7 @@ pub type Fault =
   | doubled(Record)
   | invented(Record)
   | altered(from: Record, to: Record)
-  | bad_total(claimed: i128, itemized: i128)
+  | bad_total(claimed: i128, itemized: i128)  // `itemized` leaves out only what's `doubled`.
   | forbidden_split
   | unsettled  // It hasn't all come out, but an output is still open.
 
@@ -64,7 +64,7 @@ pub fn faults(entered: [Record], left: [Record], may_split: Bool) -> List<Fault>
   proof surpluses_explain_difference(entered, left, gone, added)
   proof surpluses_of_one_record(entered, left, gone, added)
   if looks_like_split(gone, added) {
-    split_faults(gone, added, may_split)
+    split_faults(gone, added, entered.filter(record => not record.is_whole()), may_split)
   } else {
     copying_faults(entered, gone, added)
   }
@@ -106,8 +106,14 @@ fn looks_like_split(gone: [Record], added: [Record]) -> Bool {
     and added.all(record => not record.is_whole())
 }
 
-// There's more than one of `wholes` only if the claim arrived doubled.
-fn split_faults(wholes: [Record], items: [Record], may_split: Bool) -> List<Fault> {
+// `passed_on` are items that came out as they went in. There are any, or more than one of `wholes`,
+// only if the claim arrived doubled.
+fn split_faults(
+  wholes: [Record],
+  items: [Record],
+  passed_on: [Record],
+  may_split: Bool,
+) -> List<Fault> {
   claim result.is_empty()
     == (may_split and cents_in(items) == cents_in(wholes) and names_fit(items, wholes.size))
 
@@ -130,7 +136,11 @@ fn split_faults(wholes: [Record], items: [Record], may_split: Bool) -> List<Faul
   }
 
   claimed = wholes.sum(whole => i128(whole.cents))
-  if itemized != claimed { found.push(:bad_total(claimed, itemized)) }
+  carried = passed_on.sum(item => i128(item.cents))
+  if itemized != claimed {
+    found.push(:bad_total(claimed + carried, itemized + carried))
+  }
+
   found
 }
 

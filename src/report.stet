@@ -73,7 +73,8 @@ pub fn problems(stage: StageAudit) -> List<Text> {
   }
 
   for number, faults in stage.discrepancies {
-    lines.append(faults.filter_map(fault => fault_text(number, fault)))
+    has_extras = faults.any(fault => fault is :doubled(_))
+    lines.append(faults.filter_map(fault => fault_text(number, fault, has_extras)))
   }
 
   for record in stage.forbidden_rejects {
@@ -86,14 +87,16 @@ pub fn problems(stage: StageAudit) -> List<Text> {
 }
 
 // Unsettled claims are only counted, since nothing is known against them.
-fn fault_text(number: Str, fault: Fault) -> Text? {
+fn fault_text(number: Str, fault: Fault, has_extras: Bool) -> Text? {
   match fault {
     :missing(record) => "missing: {subject(record)} went in and never came out"
     :doubled(record) => "doubled: an extra {subject(record)} came out"
     :invented(record) => "invented: {subject(record)} came out and never went in"
     :altered(from, to) => "altered: {subject(from)} came out as {to.cents} cents"
-    :bad_total(claimed, itemized) =>
-      "bad split: the items of {number} add up to {itemized} cents, not {claimed}"
+    :bad_total(claimed, itemized) => {
+      caveat = if has_extras { " without the extras" } else { "" }
+      "bad split: the items of {number} add up to {itemized} cents{caveat}, not {claimed}"
+    }
     :forbidden_split => "not allowed: {number} was split"
     :unsettled => none
   }

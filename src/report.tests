@@ -91,6 +91,11 @@ test "a split's total says when it leaves out the items that are doubled" {
     == ["bad split: the items of A add up to 600 cents, not 900"]
 }
 
+test "a split's total counts the items that the stage only passed on" {
+  expect split_problems("A,,100 A,door,60", "A,door,60 A,paint,30")
+    == ["bad split: the items of A add up to 90 cents, not 160"]
+}
+
 // Few names and amounts, so that records often repeat, or come out as they went in.
 type Part = whole | door | paint | hood
 type Cents = Int where -1 <= it <= 3
