@@ -277,7 +277,7 @@ test "whatever fails, and whatever becomes of the batch, a journey says nothing 
     // it.
     was_released = read_file("o/batch.csv") is not none
     was_cut_off = read_file("o/rejects.csv") is not none
-      and (result.exit_code != 0 or not result.stderr.is_empty())
+      and (result.exit_code != 0 or not Stderr.write.calls.is_empty())
     scenarios.power_loss()
     if has_no_journeys() {
       expect not was_released
