@@ -26,7 +26,67 @@ pub data BadLine { position: Int, bytes: List<u8>, flaw: Flaw }
 // All that a pipe or a file held, apart from empty lines.
 pub data Contents { records: List<Record> = [], bad_lines: List<BadLine> = [] }
 
+// The spec functions below say what README.md and NOTES.md do about lines. Claims in other modules
+// use them, and not `parse`, so that a slip in `parse` can't change those claims too.
+
+// A line may end in CR LF, and empty lines don't count.
+pub spec fn lines_in(bytes: [u8]) -> [List<u8>] {
+  bytes.parts('\n').map(part => without_return(part)).filter(line => line.size > 0)
+}
+
+pub spec fn without_return(part: [u8]) -> [u8] {
+  if part.last() == '\r' { part[..part.size - 1] } else { part }
+}
+
+pub spec fn records_in(bytes: [u8]) -> [Record] {
+  lines_in(bytes).filter_map(line => record_in(line))
+}
+
+pub spec fn unreadable_in(bytes: [u8]) -> [List<u8>] {
+  lines_in(bytes).filter(line => record_in(line) is none)
+}
+
+pub spec fn record_in(line: [u8]) -> Record? {
+  opaque
+  if line.size > Size.max_items() { return none }  // No program could hold such a line.
+  fields = line.parts(',')
+  if fields.size < 3 or line.has('\r') { return none }
+  number = try fields[0].utf8()
+  item = try fields[1].utf8()
+  cents = try parsed_int(fields[2])
+  other_fields = line.slice(number.size + item.size + fields[2].size + 3, line.size) else []
+  if not is_number(number) or not is_item(item) or quoting_after(other_fields) is :quoted {
+    return none
+  }
+
+  if Int.min_value() <= cents <= Int.max_value() { Record { number, item, cents } } else { none }
+}
+
+spec fn is_number(field: [u8]) -> Bool {
+  field.size > 0 and every byte in field { ' ' < byte < 0x7f and byte != '"' }
+}
+
+spec fn is_item(name: Str) -> Bool {
+  every char in name.chars { char != '"' and not char.is_unsafe_to_print() }
+}
+
+// Where a CSV reader stands.
+spec type Quoting = field_start | plain | quoted | after_quote
+
+spec fn quoting_after(bytes: [u8]) -> Quoting {
+  last = bytes.last() else return :field_start
+  match (quoting_after(bytes[..bytes.size - 1]), last) {
+    (:quoted, '"') => :after_quote
+    (:quoted, _) | (:field_start | :after_quote, '"') => :quoted
+    (_, ',') => :field_start
+    else => :plain
+  }
+}
+
 fn parse_line(line: [u8]) -> Record {
+  claim if succeeds { record_in(line) == result } else { record_in(line) is none }
+
+  proof parts_three(line, ',')
   if line.has('\r') { fail Flaw.carriage_return }
   (number, some(after_number)) = line.cut(',') else fail Flaw.too_few_fields
   (item, some(after_item)) = after_number.cut(',') else fail Flaw.too_few_fields
@@ -42,24 +102,31 @@ fn parse_line(line: [u8]) -> Record {
 // Quotes are refused here and in an item's name, since a CSV reader would see other fields in such
 // a line than we do.
 fn parse_number(field: [u8]) -> Str? {
+  claim result == if is_number(field) { field.utf8() } else { none }
+
   if field.is_empty() or not field.all(byte => byte is '!'..='~' and byte != '"') { return none }
   field.utf8()
 }
 
 fn parse_item(field: [u8]) -> Str? {
-  name = try field.utf8()
-  for char in name.chars {
-    if char == '"' or char.is_unsafe_to_print() { return none }
-  }
+  claim if result is some(text) { text.bytes == field and is_item(text) }
+  claim if field.utf8() is some(text) and is_item(text) { result is not none }
 
+  name = try field.utf8()
+  if name.chars.any(char => char == '"' or char.is_unsafe_to_print()) { return none }
   name
 }
 
 // A CSV reader would take the lines that follow as part of this one's field, and so lose their
 // claims.
 fn leaves_quote_open(fields: [u8]) -> Bool {
+  claim result == (quoting_after(fields) is :quoted)
+
   var is_open = false, may_open = true
-  for byte in fields {
+  for at, byte in fields {
+    invariant is_open == (quoting_after(fields[..at]) is :quoted)
+    invariant is_open or may_open == (quoting_after(fields[..at]) is not :plain)
+
     // A quote opens at the start of a field, or straight after it closed, which makes an escaped
     // "".
     is_toggle = byte == '"' and (is_open or may_open)
@@ -71,11 +138,25 @@ fn leaves_quote_open(fields: [u8]) -> Bool {
 }
 
 pub fn parse(bytes: [u8]) -> Contents {
+  claim result.records == records_in(bytes)
+  claim result.bad_lines.map(line => line.bytes) == unreadable_in(bytes)
+
   var contents = Contents {}, position = 0
+  spec parts = bytes.parts('\n')
+  spec var lines: List<List<u8>> = []
   for raw_line in bytes.split('\n') {
+    invariant position <= parts.size and _rest.remaining() == parts[position..]
+    invariant contents.records == lines.filter_map(each => record_in(each))
+    invariant contents.bad_lines.map(each => each.bytes)
+      == lines.filter(each => record_in(each) is none)
+    invariant lines
+      == parts[..position].map(part => without_return(part)).filter(each => each.size > 0)
+
     position += 1
     line = raw_line.strip_suffix("\r") else raw_line
+    prove line == without_return(parts[position - 1])
     if line.is_empty() { continue }
+    spec lines += [line]
     record = parse_line(line) catch flaw {
       contents.bad_lines.push(BadLine { position, bytes: line, flaw })
       continue

@@ -1,6 +1,6 @@
 // What was seen of a run: the bytes in each pipe, and how each stage ended.
 import ./pipeline { Destination, Pipe, Pipeline }
-import ./records
+import ./records { records_in, unreadable_in }
 
 // All that came out of one pipe, as whole lines that each end in a newline. It's closed if every
 // process that could write to the pipe had let go of it.
@@ -38,8 +38,19 @@ pub fn end_last_line(edit bytes: List<u8>) {
 
 pub data BadInput { message: Text }
 
-// Refuses an input whose claims couldn't be followed. Each has to be whole, with its own number.
+// Every line is a whole claim, with its own number.
+pub spec fn can_be_followed(input: [u8]) -> Bool {
+  claims = records_in(input)
+  unreadable_in(input).size == 0
+    and (every record in claims { record.item == "" })
+    and every j in 0..claims.size {
+      every i in 0..j { claims[i].number != claims[j].number }
+    }
+}
+
 pub fn check_input(input: [u8]) {
+  claim succeeds == can_be_followed(input)
+
   contents = records.parse(input)
   if contents.bad_lines.first() is some(line) {
     fail BadInput { message: "line {line.position}: {line.flaw.message}" }
