@@ -34,6 +34,47 @@ pub data Stage {
 // Each pipe leads to exactly one place, which is later than its own stage. So no record can be left
 // unread, be read twice or go round in a circle.
 pub type Pipeline { pub readonly stages: List<Stage>, pub readonly source: List<u8> }
+  claim every at, stage in @stages { leads_onward(stage, at, @stages.size) }
+
+pub spec fn leads_onward(stage: Stage, at: Int, stage_count: Int) -> Bool {
+  (if stage.main_to is :stage(to) { at < to < stage_count })
+    and (if stage.reject_to is :stage(to) { at < to < stage_count })
+    and stage.reject_to is not :batch
+}
+
+spec fn follows(stages: [Stage], declared: [DeclaredStage]) -> Bool {
+  names = declared.map(stage => stage.name)
+  stages.size == declared.size and every at, stage in stages {
+    is_as_declared(stage, declared[at], names) and has_own_name(at, names)
+  }
+}
+
+// The stage has the command and the permissions that were declared, and its pipes lead to the
+// places that were named. `names` are those of all the stages.
+spec fn is_as_declared(stage: Stage, declared: DeclaredStage, names: [Text]) -> Bool {
+  stage.name == declared.name
+    and stage.command == declared.run
+    and stage.may_split == declared.may.has(:split)
+    and stage.may_reject == declared.may.has(:reject)
+    and is_called(stage.main_to, declared.main_to, names)
+    and is_called(stage.reject_to, declared.reject_to else "rejects", names)
+}
+
+spec fn is_called(place: Destination, name: Str, names: [Text]) -> Bool {
+  match place {
+    :stage(at) => 0 <= at < names.size and names[at] == name
+    :batch => name == "batch"
+    :rejects => name == "rejects"
+  }
+}
+
+// No other place has this stage's name, so a name can't mean two places.
+spec fn has_own_name(at: Int, names: [Text]) -> Bool {
+  names.get(at) is some(name)
+    and name != "batch"
+    and name != "rejects"
+    and not names[..at].has(name)
+}
 
 pub data Invalid { message: Text }
 
@@ -42,14 +83,18 @@ fn invalid(stage: Str, problem: Str) -> Invalid {
 }
 
 pub fn parse(source: [u8]) -> Pipeline {
-  declaration = json.decode_strict<Declaration>(source) catch e { fail Invalid { message: "{e}" } }
-  names = declaration.stages.map(stage => stage.name)
-  var stages = List<Stage>()
-  for at, stage in declaration.stages { stages.push(resolve(stage, at, names)) }
+  claim if succeeds {
+    result.source == source
+      and json.decode_strict<Declaration>(source) returns declaration
+      and follows(result.stages, declaration.stages)
+  }
 
-  pipeline = Pipeline { stages, source }
-  for at, name in names {
-    if pipeline.pipes_into(:stage(at)).is_empty() { fail invalid(name, "no pipe leads to it") }
+  declaration = json.decode_strict<Declaration>(source) catch e { fail Invalid { message: "{e}" } }
+  pipeline = Pipeline { stages: resolve_all(declaration.stages), source }
+  for at, stage in pipeline.stages {
+    if pipeline.pipes_into(:stage(at)).is_empty() {
+      fail invalid(stage.name, "no pipe leads to it")
+    }
   }
 
   if pipeline.pipes_into(:batch).is_empty() {
@@ -59,10 +104,29 @@ pub fn parse(source: [u8]) -> Pipeline {
   pipeline
 }
 
+fn resolve_all(declared: [DeclaredStage]) -> List<Stage> {
+  claim if succeeds { follows(result, declared) }
+  claim if succeeds {
+    every at, stage in result { leads_onward(stage, at, result.size) }
+  }
+
+  names = declared.map(stage => stage.name)
+  var stages = List<Stage>()
+  for at, stage in declared { stages.push(resolve(stage, at, names)) }
+  stages
+}
+
 // A stage's name becomes part of file names.
 const name_characters = ascii_set_where(c => c is 'a'..='z' | 'A'..='Z' | '0'..='9' | '-' | '_')
 
 fn resolve(declared: DeclaredStage, at: Int, names: [Text]) -> Stage {
+  proved require names.get(at) == declared.name
+  claim if succeeds {
+    is_as_declared(result, declared, names)
+      and has_own_name(at, names)
+      and leads_onward(result, at, names.size)
+  }
+
   name = declared.name
   if name.is_empty() or not name.bytes.all(byte => name_characters.has(byte)) {
     fail invalid(name, "a name has to be made of letters, digits, - and _")
