@@ -2,8 +2,8 @@
 import ./balance { is_allowed }
 import ./ledger { Discrepancies, calls_nothing_missing, is_fair, of_claim }
 import ./pipeline { Pipeline, Stage }
-import ./records { BadLine, Contents, Record }
-import ./traffic { Ending, StageRun, Traffic }
+import ./records { BadLine, Contents, Record, records_in, unreadable_in }
+import ./traffic { Ending, StageRun, Traffic, routed_to }
 
 // For people to read. No decision rests on these, since errors can cancel out in a total.
 pub data Totals { records: Int, cents: i128 }
@@ -55,21 +55,16 @@ spec fn is_all_allowed(entered: [Record], left: [Record], may_split: Bool) -> Bo
 
 // `found` is clean only if the stage ended well and balances, and is always clean if the stage kept
 // to what it's allowed. It calls nothing missing unless both outputs have closed.
-spec fn is_just(
-  found: StageAudit,
-  stage: Stage,
-  run: StageRun,
-  received: Contents,
-  main: Contents,
-  reject: Contents,
-) -> Bool {
-  left = main.records + reject.records
+spec fn is_just(found: StageAudit, stage: Stage, sent: [u8], run: StageRun) -> Bool {
+  entered = records_in(sent)
+  rejected = records_in(run.reject.bytes)
+  left = records_in(run.main.bytes) + rejected
   is_right = if found.is_clean() {
-    ended_well(stage, run, reject.records) and balances(received.records, left, stage.may_split)
+    ended_well(stage, run, rejected) and balances(entered, left, stage.may_split)
   } else {
-    not ended_well(stage, run, reject.records)
-      or not is_all_allowed(received.records, left, stage.may_split)
-      or main.bad_lines.size + reject.bad_lines.size > 0
+    not ended_well(stage, run, rejected)
+      or not is_all_allowed(entered, left, stage.may_split)
+      or unreadable_in(run.main.bytes).size + unreadable_in(run.reject.bytes).size > 0
   }
 
   is_right
@@ -78,14 +73,7 @@ spec fn is_just(
 }
 
 fn audit_stage(stage: Stage, sent: [u8], run: StageRun) -> StageAudit {
-  claim is_just(
-    result,
-    stage,
-    run,
-    records.parse(sent),
-    records.parse(run.main.bytes),
-    records.parse(run.reject.bytes),
-  )
+  claim is_just(result, stage, sent, run)
 
   received = records.parse(sent)
   main = records.parse(run.main.bytes)
@@ -115,14 +103,7 @@ fn audit_stage(stage: Stage, sent: [u8], run: StageRun) -> StageAudit {
 pub fn audit_stages(plan: Pipeline, seen: Traffic) -> List<StageAudit> {
   claim result.size == plan.stages.size
   claim every at, found in result {
-    is_just(
-      found,
-      plan.stages[at],
-      seen.runs[at],
-      records.parse(seen.sent_to(:stage(at), plan)),
-      records.parse(seen.runs[at].main.bytes),
-      records.parse(seen.runs[at].reject.bytes),
-    )
+    is_just(found, plan.stages[at], routed_to(:stage(at), plan, seen), seen.runs[at])
   }
 
   List.filled_by(plan.stages.size, at => {
@@ -139,16 +120,13 @@ pub fn audit(plan: Pipeline, seen: Traffic) -> Audit {
   claim identical(result.stages, audit_stages(plan, seen))
   claim (result.cleared is not none) == every stage in result.stages { stage.is_clean() }
   claim if result.cleared is some(cleared) {
-    cleared.batch == seen.sent_to(:batch, plan) and cleared.rejects == seen.sent_to(:rejects, plan)
+    cleared.batch == routed_to(:batch, plan, seen)
+      and cleared.rejects == routed_to(:rejects, plan, seen)
   }
 
   // Between them, the batch and the rejects have each claim of the input once, to the cent.
   claim if result.cleared is some(cleared) {
-    balances(
-      records.parse(seen.input).records,
-      records.parse(cleared.batch).records + records.parse(cleared.rejects).records,
-      true,
-    )
+    balances(records_in(seen.input), records_in(cleared.batch) + records_in(cleared.rejects), true)
   }
 
   stages = audit_stages(plan, seen)
@@ -166,11 +144,7 @@ pub fn audit(plan: Pipeline, seen: Traffic) -> Audit {
 
 fn balances_end_to_end(input: [u8], batch: [u8], rejects: [u8]) -> Bool {
   claim if result {
-    balances(
-      records.parse(input).records,
-      records.parse(batch).records + records.parse(rejects).records,
-      true,
-    )
+    balances(records_in(input), records_in(batch) + records_in(rejects), true)
   }
 
   paid = records.parse(batch)

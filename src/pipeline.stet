@@ -163,7 +163,27 @@ fn destination(name: Str, from: Int, names: [Text]) -> Destination {
   fail invalid(names[from], "{json.quote(name)} isn't a later stage, \"batch\" or \"rejects\"")
 }
 
+// The input, and both pipes of each of the first `count` stages.
+pub spec fn pipes_of(count: Size) -> [Pipe] {
+  if count == 0 { return [:input] }
+  pipes_of(count - 1) + [Pipe.main(count - 1), Pipe.reject(count - 1)]
+}
+
+// The pipes from the input and the first `count` stages that lead to `place`.
+pub spec fn pipes_to(place: Destination, stages: [Stage], count: Size) -> [Pipe] {
+  if count == 0 {
+    return if place is :stage(0) { [:input] } else { [] }
+  }
+
+  stage = stages.get(count - 1) else return []
+  pipes_to(place, stages, count - 1)
+    + (if stage.main_to == place { [Pipe.main(count - 1)] } else { [] })
+    + (if stage.reject_to == place { [Pipe.reject(count - 1)] } else { [] })
+}
+
 pub fn Pipeline.pipes(self) -> List<Pipe> {
+  claim result == pipes_of(@stages.size)
+
   var pipes: List<Pipe> = [:input]
   for at in 0..@stages.size { pipes.extend([Pipe.main(at), Pipe.reject(at)]) }
   pipes
@@ -178,6 +198,8 @@ pub fn Pipeline.end_of(self, pipe: Pipe) -> Destination {
 }
 
 pub fn Pipeline.pipes_into(self, place: Destination) -> List<Pipe> {
+  claim result == pipes_to(place, @stages, @stages.size)
+
   @pipes().filter(pipe => @end_of(pipe) == place)
 }
 

@@ -8,7 +8,11 @@ pub data Record {
   cents: Int,
 }
 
-pub fn Record.is_whole(self) -> Bool { @item.is_empty() }
+pub fn Record.is_whole(self) -> Bool {
+  claim result == (@item == "")
+
+  @item.is_empty()
+}
 
 // Why a line isn't a record.
 pub table Flaw    | message: Str {
@@ -39,10 +43,12 @@ pub spec fn without_return(part: [u8]) -> [u8] {
 }
 
 pub spec fn records_in(bytes: [u8]) -> [Record] {
+  opaque
   lines_in(bytes).filter_map(line => record_in(line))
 }
 
 pub spec fn unreadable_in(bytes: [u8]) -> [List<u8>] {
+  opaque
   lines_in(bytes).filter(line => record_in(line) is none)
 }
 

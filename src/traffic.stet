@@ -1,10 +1,13 @@
 // What was seen of a run: the bytes in each pipe, and how each stage ended.
-import ./pipeline { Destination, Pipe, Pipeline }
+import ./pipeline { Destination, Pipe, Pipeline, pipes_to }
 import ./records { records_in, unreadable_in }
 
-// All that came out of one pipe, as whole lines that each end in a newline. It's closed if every
-// process that could write to the pipe had let go of it.
-pub data Tape { bytes: List<u8> = [], is_closed: Bool = false }
+// The last line has its newline, so that it can't run into a line from another pipe.
+pub type Lines = List<u8> where it.size == 0 or it[it.size - 1] == '\n'
+
+// All that came out of one pipe. It's closed if every process that could write to the pipe had let
+// go of it.
+pub data Tape { bytes: Lines = [], is_closed: Bool = false }
 
 // A stage is `stopped` if it was still running when the run was cut short.
 pub type Ending = exited(Int) | killed(Int) | stopped
@@ -14,9 +17,24 @@ pub data StageRun { main: Tape, reject: Tape, ending: Ending }
 pub fn StageRun.outputs_closed(self) -> Bool { @main.is_closed and @reject.is_closed }
 
 // `runs` is in the order of the pipeline's stages.
-pub data Traffic { input: List<u8>, runs: List<StageRun> }
+pub data Traffic { input: Lines, runs: List<StageRun> }
+
+// Claims use these two, and not the code's own routing, so that a slip there can't change them too.
+pub spec fn carried_by(pipe: Pipe, seen: Traffic) -> [u8] {
+  match pipe {
+    :input => seen.input
+    :main(at) => if seen.runs.get(at) is some(run) { run.main.bytes } else { [] }
+    :reject(at) => if seen.runs.get(at) is some(run) { run.reject.bytes } else { [] }
+  }
+}
+
+pub spec fn routed_to(place: Destination, plan: Pipeline, seen: Traffic) -> [u8] {
+  pipes_to(place, plan.stages, plan.stages.size).flat_map(pipe => carried_by(pipe, seen))
+}
 
 pub fn Traffic.bytes_in(self, pipe: Pipe) -> [u8] {
+  claim result == carried_by(pipe, self)
+
   match pipe {
     :input => @input
     :main(at) => @runs[at].main.bytes
@@ -26,12 +44,13 @@ pub fn Traffic.bytes_in(self, pipe: Pipe) -> [u8] {
 
 // A stage answers for all that was sent its way, even if it stopped reading before the end.
 pub fn Traffic.sent_to(self, place: Destination, plan: Pipeline) -> List<u8> {
+  claim result == routed_to(place, plan, self)
+
   var sent = List<u8>()
   for pipe in plan.pipes_into(place) { sent.extend(@bytes_in(pipe)) }
   sent
 }
 
-// Ends a last line that has no newline, so that it can't run into a line from another pipe.
 pub fn end_last_line(edit bytes: List<u8>) {
   if bytes.last() is some(last) and last != '\n' { bytes.push('\n') }
 }
