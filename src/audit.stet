@@ -1,9 +1,11 @@
 // Judges each stage of a run, and decides whether the batch may be released.
+part proofs/audit
+
 import ./balance { is_allowed }
 import ./ledger { Discrepancies, calls_nothing_missing, is_fair, of_claim }
-import ./pipeline { Pipeline, Stage }
+import ./pipeline { Destination, Pipe, Pipeline, Stage, pipes_to }
 import ./records { BadLine, Contents, Record, records_in, unreadable_in }
-import ./traffic { Ending, StageRun, Traffic, routed_to }
+import ./traffic { Ending, StageRun, Traffic, can_be_followed, carried_by, routed_to }
 
 // For people to read. No decision rests on these, since errors can cancel out in a total.
 pub data Totals { records: Int, cents: i128 }
@@ -53,21 +55,30 @@ spec fn is_all_allowed(entered: [Record], left: [Record], may_split: Bool) -> Bo
   }
 }
 
-// `found` is clean only if the stage ended well and balances, and is always clean if the stage kept
-// to what it's allowed. It calls nothing missing unless both outputs have closed.
+// The lines of an output that aren't records, apart from those that the stage only passed along.
+spec fn new_bad_lines(sent: [u8], output: [u8]) -> [List<u8>] {
+  unreadable_in(output).filter(line => not unreadable_in(sent).has(line))
+}
+
+// `found` is clean only if the stage ended well, balances and made no bad line, and is always clean
+// if the stage kept to what it's allowed. It has exactly the bad lines that the stage made, and
+// calls nothing missing unless both outputs have closed.
 spec fn is_just(found: StageAudit, stage: Stage, sent: [u8], run: StageRun) -> Bool {
   entered = records_in(sent)
   rejected = records_in(run.reject.bytes)
   left = records_in(run.main.bytes) + rejected
+  bad_main = new_bad_lines(sent, run.main.bytes)
+  bad_reject = new_bad_lines(sent, run.reject.bytes)
+  behaved = ended_well(stage, run, rejected) and bad_main.size == 0 and bad_reject.size == 0
   is_right = if found.is_clean() {
-    ended_well(stage, run, rejected) and balances(entered, left, stage.may_split)
+    behaved and balances(entered, left, stage.may_split)
   } else {
-    not ended_well(stage, run, rejected)
-      or not is_all_allowed(entered, left, stage.may_split)
-      or unreadable_in(run.main.bytes).size + unreadable_in(run.reject.bytes).size > 0
+    not behaved or not is_all_allowed(entered, left, stage.may_split)
   }
 
   is_right
+    and found.bad_main_lines.map(line => line.bytes) == bad_main
+    and found.bad_reject_lines.map(line => line.bytes) == bad_reject
     and ((run.main.is_closed and run.reject.is_closed)
       or calls_nothing_missing(found.discrepancies))
 }
@@ -79,9 +90,10 @@ fn audit_stage(stage: Stage, sent: [u8], run: StageRun) -> StageAudit {
   main = records.parse(run.main.bytes)
   reject = records.parse(run.reject.bytes)
   left = main.records + reject.records
-
-  // A bad line is blamed on the stage that made it, and not on those that passed it along.
-  inherited = Set.of(received.bad_lines.map(line => line.bytes))
+  bad_main_lines = not_inherited(main.bad_lines, received.bad_lines)
+  bad_reject_lines = not_inherited(reject.bad_lines, received.bad_lines)
+  prove bad_main_lines.map(line => line.bytes) == new_bad_lines(sent, run.main.bytes)
+  prove bad_reject_lines.map(line => line.bytes) == new_bad_lines(sent, run.reject.bytes)
   StageAudit {
     entered: totals(received),
     passed: totals(main),
@@ -93,11 +105,21 @@ fn audit_stage(stage: Stage, sent: [u8], run: StageRun) -> StageAudit {
       run.outputs_closed(),
     ),
     forbidden_rejects: if stage.may_reject { [] } else { reject.records },
-    bad_main_lines: main.bad_lines.filter(line => not inherited.has(line.bytes)),
-    bad_reject_lines: reject.bad_lines.filter(line => not inherited.has(line.bytes)),
+    bad_main_lines,
+    bad_reject_lines,
     ending: run.ending,
     outputs_closed: run.outputs_closed(),
   }
+}
+
+// A bad line is blamed on the stage that made it, and not on those that passed it along.
+fn not_inherited(written: [BadLine], received: [BadLine]) -> List<BadLine> {
+  spec known = received.map(line => line.bytes)
+  claim result.map(line => line.bytes)
+    == written.map(line => line.bytes).filter(bytes => not known.has(bytes))
+
+  inherited = Set.of(received.map(line => line.bytes))
+  written.filter(line => not inherited.has(line.bytes))
 }
 
 pub fn audit_stages(plan: Pipeline, seen: Traffic) -> List<StageAudit> {
@@ -117,11 +139,17 @@ pub check Cleared { pub batch: List<u8>, pub rejects: List<u8> }
 pub type Audit { pub readonly stages: List<StageAudit>, pub readonly cleared: Cleared? }
 
 pub fn audit(plan: Pipeline, seen: Traffic) -> Audit {
+  require seen.runs.size == plan.stages.size
   claim identical(result.stages, audit_stages(plan, seen))
   claim (result.cleared is not none) == every stage in result.stages { stage.is_clean() }
   claim if result.cleared is some(cleared) {
     cleared.batch == routed_to(:batch, plan, seen)
       and cleared.rejects == routed_to(:rejects, plan, seen)
+  }
+
+  // A line that isn't a record holds the batch, whichever pipe it's in.
+  claim if result.cleared is not none and can_be_followed(seen.input) {
+    every pipe: Pipe { unreadable_in(carried_by(pipe, seen)).size == 0 }
   }
 
   // Between them, the batch and the rejects have each claim of the input once, to the cent.
@@ -131,6 +159,9 @@ pub fn audit(plan: Pipeline, seen: Traffic) -> Audit {
 
   stages = audit_stages(plan, seen)
   if not stages.all(stage => stage.is_clean()) { return Audit { stages, cleared: none } }
+
+  prove every at in 0..plan.stages.size { is_sound(at, plan, seen) }
+  proof no_bad_lines(plan, seen, plan.stages.size)
 
   // This follows from the stages' balances, but it's checked again on the very bytes that go out.
   batch = seen.sent_to(:batch, plan)

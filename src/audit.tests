@@ -69,6 +69,23 @@ test "a line that isn't a record is blamed on the stage that made it" {
   expect blamed(seen) == ["validate"]
 }
 
+test "a line that isn't a record holds the batch from any pipe, though the next stage drops it" {
+  var seen = good_night()
+  at = each(0..3)
+  edit run = seen.runs[at]
+  edit pipe = if each(true, false) { run.main } else { run.reject }
+  pipe.bytes.extend(each("debug\n", " \n", "\r\r\n", "Z,,1,\"open\n"))
+  expect blamed(seen) == [branching_pipeline().stages[at].name]
+}
+
+test "a stage is blamed for a bad line that wasn't sent to it, though another made the same" {
+  var seen = good_night()
+  seen.runs[0].main.bytes.extend("debug\n")
+  seen.runs[1].main.bytes.extend("debug\n")
+  seen.runs[2].main.bytes.extend("debug\n")
+  expect blamed(seen) == ["validate", "review"]
+}
+
 // A model of a whole night. The stages behave, apart from at most one slip, so the right answer is
 // known without balancing anything.
 data Claim { hundreds: i8, fails_validation: Bool, fails_review: Bool, is_split: Bool }

@@ -173,3 +173,23 @@ pub fn parse(bytes: [u8]) -> Contents {
 
   contents
 }
+
+// Joining two pipes' bytes neither makes nor loses a line, if the first ends in a newline.
+pub proof fn lines_join(first: [u8], second: [u8]) {
+  require first.size == 0 or first[first.size - 1] == '\n'
+  claim records_in(first + second) == records_in(first) + records_in(second)
+  claim unreadable_in(first + second) == unreadable_in(first) + unreadable_in(second)
+
+  prove lines_in([]).size == 0
+
+  if first.size > 0 {
+    body = first[..first.size - 1]
+    parts_join(body, '\n', second)
+    parts_join(body, '\n', [])
+    prove first == body + ['\n']
+    prove lines_in(first) == lines_in(body)
+    prove lines_in(first + second) == lines_in(body) + lines_in(second)
+  }
+
+  prove lines_in(first + second) == lines_in(first) + lines_in(second)
+}
