@@ -1,7 +1,7 @@
 // Judges each stage of a run, and decides whether the batch may be released.
 part proofs/audit
 
-import ./balance { is_allowed }
+import ./balance { are_items, is_allowed }
 import ./ledger { Discrepancies, calls_nothing_missing, is_fair, of_claim }
 import ./pipeline { Destination, Pipe, Pipeline, Stage, pipes_to }
 import ./records { BadLine, Contents, Record, records_in, unreadable_in }
@@ -139,7 +139,7 @@ pub check Cleared { pub batch: List<u8>, pub rejects: List<u8> }
 pub type Audit { pub readonly stages: List<StageAudit>, pub readonly cleared: Cleared? }
 
 pub fn audit(plan: Pipeline, seen: Traffic) -> Audit {
-  require seen.runs.size == plan.stages.size
+  proved require seen.runs.size == plan.stages.size and can_be_followed(seen.input)
   claim identical(result.stages, audit_stages(plan, seen))
   claim (result.cleared is not none) == every stage in result.stages { stage.is_clean() }
   claim if result.cleared is some(cleared) {
@@ -148,13 +148,13 @@ pub fn audit(plan: Pipeline, seen: Traffic) -> Audit {
   }
 
   // A line that isn't a record holds the batch, whichever pipe it's in.
-  claim if result.cleared is not none and can_be_followed(seen.input) {
+  claim if result.cleared is not none {
     every pipe: Pipe { unreadable_in(carried_by(pipe, seen)).size == 0 }
   }
 
   // Between them, the batch and the rejects have each claim of the input once, to the cent.
   claim if result.cleared is some(cleared) {
-    balances(records_in(seen.input), records_in(cleared.batch) + records_in(cleared.rejects), true)
+    is_delivered(seen.input, cleared.batch, cleared.rejects)
   }
 
   stages = audit_stages(plan, seen)
@@ -162,21 +162,33 @@ pub fn audit(plan: Pipeline, seen: Traffic) -> Audit {
 
   prove every at in 0..plan.stages.size { is_sound(at, plan, seen) }
   proof no_bad_lines(plan, seen, plan.stages.size)
+  proof run_balances(plan, seen)
 
-  // This follows from the stages' balances, but it's checked again on the very bytes that go out.
+  // This is proved from the stages' balances, but checked again on the very bytes that go out.
   batch = seen.sent_to(:batch, plan)
   rejects = seen.sent_to(:rejects, plan)
   if not balances_end_to_end(seen.input, batch, rejects) {
+    prove false  // So a run whose stages are all clean is really cleared, and doesn't end here.
     panic("every stage balances, but the run as a whole doesn't")
   }
 
   Audit { stages, cleared: Cleared { batch, rejects } }
 }
 
+// The batch and the rejects have only records. Each claim of the input is there as it went in, or
+// as items that add up to it, and there's no other.
+spec fn is_delivered(input: [u8], batch: [u8], rejects: [u8]) -> Bool {
+  unreadable_in(batch).size == 0
+    and unreadable_in(rejects).size == 0
+    and is_all_allowed(records_in(input), records_in(batch) + records_in(rejects), true)
+}
+
 fn balances_end_to_end(input: [u8], batch: [u8], rejects: [u8]) -> Bool {
   claim if result {
     balances(records_in(input), records_in(batch) + records_in(rejects), true)
   }
+
+  claim if is_delivered(input, batch, rejects) { result }
 
   paid = records.parse(batch)
   refused = records.parse(rejects)

@@ -11,7 +11,7 @@ import ./pipeline { Pipeline }
 import ./report
 import ./run_folder
 import ./runner
-import ./traffic { Traffic }
+import ./traffic { Lines, Traffic }
 
 // Follows claim numbers and amounts through a pipeline of commands, and releases the final batch
 // only if everything balances.
@@ -75,10 +75,14 @@ fn run(pipeline_file: cli.File, claims_file: cli.File, options: RunOptions) -> E
 // A signal or the time limit only stops the stages. What they did until then is still reported.
 fn run_stages(
   plan: Pipeline,
-  input: [u8],
+  input: Lines,
   folder: Path,
   time_limit: Duration,
 ) -> (Traffic, unix.SignalKind?) {
+  claim if succeeds {
+    result.0.input == input and result.0.runs.size == plan.stages.size
+  }
+
   sockets.until_signal([:int, :term, :hup], runner.grace + 10s, () => {
     tasks.cancel_when(
       () => runner.run(plan, input, folder),

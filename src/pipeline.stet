@@ -34,6 +34,7 @@ pub data Stage {
 // Each pipe leads to exactly one place, which is later than its own stage. So no record can be left
 // unread, be read twice or go round in a circle.
 pub type Pipeline { pub readonly stages: List<Stage>, pub readonly source: List<u8> }
+  claim @stages.size > 0
   claim every at, stage in @stages { leads_onward(stage, at, @stages.size) }
 
 pub spec fn leads_onward(stage: Stage, at: Int, stage_count: Int) -> Bool {
@@ -82,6 +83,10 @@ fn invalid(stage: Str, problem: Str) -> Invalid {
   Invalid { message: "stage {json.quote(stage)}: {problem}" }
 }
 
+fn no_batch() -> Invalid {
+  Invalid { message: "no stage's main pipe leads to \"batch\"" }
+}
+
 pub fn parse(source: [u8]) -> Pipeline {
   claim if succeeds {
     result.source == source
@@ -90,6 +95,7 @@ pub fn parse(source: [u8]) -> Pipeline {
   }
 
   declaration = json.decode_strict<Declaration>(source) catch e { fail Invalid { message: "{e}" } }
+  if declaration.stages.is_empty() { fail no_batch() }
   pipeline = Pipeline { stages: resolve_all(declaration.stages), source }
   for at, stage in pipeline.stages {
     if pipeline.pipes_into(:stage(at)).is_empty() {
@@ -97,10 +103,7 @@ pub fn parse(source: [u8]) -> Pipeline {
     }
   }
 
-  if pipeline.pipes_into(:batch).is_empty() {
-    fail Invalid { message: "no stage's main pipe leads to \"batch\"" }
-  }
-
+  if pipeline.pipes_into(:batch).is_empty() { fail no_batch() }
   pipeline
 }
 

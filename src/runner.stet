@@ -7,16 +7,20 @@ import tasks
 import ./inboxes { AllInboxes, Inboxes }
 import ./pipeline { Destination, Pipeline, Stage }
 import ./run_folder
-import ./traffic { Ending, StageRun, Tape, Traffic }
+import ./traffic { Ending, Lines, StageRun, Tape, Traffic }
 
 pub data CannotStart { stage: Text, reason: system.FsError }
 
 // How long a stage that's stopped has to clean up, between SIGTERM and SIGKILL.
 pub const grace = 3s
 
-// `input` has to end in a newline. The stages' logs go in the run's `folder`. If the task is
+// The stages' logs go in the run's `folder`. If the task is
 // canceled, this stops the stages and returns what it has seen so far.
-pub fn run(plan: Pipeline, take input: List<u8>, folder: Path) -> Traffic {
+pub fn run(plan: Pipeline, take input: Lines, folder: Path) -> Traffic {
+  claim if succeeds {
+    result.input == input and result.runs.size == plan.stages.size
+  }
+
   with Inboxes = AllInboxes.new(plan) {
     Inboxes.deliver(plan.end_of(:input), input)
     Inboxes.close_pipe(plan.end_of(:input))
