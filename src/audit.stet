@@ -2,7 +2,7 @@
 part proofs/audit
 
 import ./balance { are_items, is_allowed }
-import ./ledger { Discrepancies, calls_nothing_missing, is_fair, of_claim }
+import ./ledger { Discrepancies, calls_losses_missing, calls_nothing_missing, is_fair, of_claim }
 import ./pipeline { Destination, Pipe, Pipeline, Stage, pipes_to }
 import ./records { BadLine, Contents, Record, records_in, unreadable_in }
 import ./traffic { Ending, StageRun, Traffic, can_be_followed, carried_by, routed_to }
@@ -61,8 +61,8 @@ spec fn new_bad_lines(sent: [u8], output: [u8]) -> [List<u8>] {
 }
 
 // `found` is clean only if the stage ended well, balances and made no bad line, and is always clean
-// if the stage kept to what it's allowed. It has exactly the bad lines that the stage made, and
-// calls nothing missing unless both outputs have closed.
+// if the stage kept to what it's allowed. It has exactly the bad lines that the stage made. It
+// calls a lost claim missing once both outputs have closed, and nothing missing before.
 spec fn is_just(found: StageAudit, stage: Stage, sent: [u8], run: StageRun) -> Bool {
   entered = records_in(sent)
   rejected = records_in(run.reject.bytes)
@@ -79,8 +79,11 @@ spec fn is_just(found: StageAudit, stage: Stage, sent: [u8], run: StageRun) -> B
   is_right
     and found.bad_main_lines.map(line => line.bytes) == bad_main
     and found.bad_reject_lines.map(line => line.bytes) == bad_reject
-    and ((run.main.is_closed and run.reject.is_closed)
-      or calls_nothing_missing(found.discrepancies))
+    and if run.main.is_closed and run.reject.is_closed {
+      calls_losses_missing(found.discrepancies, entered, left)
+    } else {
+      calls_nothing_missing(found.discrepancies)
+    }
 }
 
 fn audit_stage(stage: Stage, sent: [u8], run: StageRun) -> StageAudit {

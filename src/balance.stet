@@ -49,6 +49,23 @@ pub spec fn is_unharmed(entered: [Record], left: [Record]) -> Bool {
   (entered.size == 0) == (left.size == 0) and cents_in(entered) == cents_in(left)
 }
 
+// Nothing came out that could be this record, whether altered or split.
+pub spec fn is_lost(record: Record, left: [Record]) -> Bool {
+  every other in left { not record.is_whole() and other.item != record.item }
+}
+
+// Each record that was lost is called missing, nothing is called missing that all came out, and
+// nothing is left unsettled.
+pub spec fn names_losses(found: [Fault], entered: [Record], left: [Record]) -> Bool {
+  (every record in entered {
+    if is_lost(record, left) { found.has(:missing(record)) }
+  })
+    and every fault in found {
+      fault is not :unsettled
+        and if fault is :missing(record) { left.count_of(record) < entered.count_of(record) }
+    }
+}
+
 // Returns every way in which the stage mishandled the claim. A claim that an earlier stage had
 // already damaged is judged as it arrived, so that the stages after the culprit aren't blamed.
 pub fn faults(entered: [Record], left: [Record], may_split: Bool) -> List<Fault> {
@@ -58,11 +75,13 @@ pub fn faults(entered: [Record], left: [Record], may_split: Bool) -> List<Fault>
   }
 
   claim if result.is_empty() { is_unharmed(entered, left) }
+  claim names_losses(result, entered, left)
 
   gone = without(entered, left)
   added = without(left, entered)
   proof surpluses_explain_difference(entered, left, gone, added)
   proof surpluses_of_one_record(entered, left, gone, added)
+  proof losses_are_gone(entered, left, gone, added)
   if looks_like_split(gone, added) {
     split_faults(gone, added, entered.filter(record => not record.is_whole()), may_split)
   } else {
@@ -116,11 +135,13 @@ fn split_faults(
 ) -> List<Fault> {
   claim result.is_empty()
     == (may_split and cents_in(items) == cents_in(wholes) and names_fit(items, wholes.size))
+  claim every fault in result { fault is not :missing(_) | :unsettled }
 
   var found = List<Fault>(), seen = Map<Text, Int>(), itemized: i128 = 0
   if not may_split { found.push(:forbidden_split) }
   for at, item in items {
     invariant found.is_empty() == (may_split and names_fit(items[..at], wholes.size))
+    invariant every fault in found { fault is not :missing(_) | :unsettled }
     invariant if found.is_empty() {
       itemized == cents_in(items[..at])
         and every name: Text { (seen.get(name) else 0) == times_named(items[..at], name) }
@@ -147,6 +168,13 @@ fn split_faults(
 // Explains each record that's gone or was added. One of each with the same name is an alteration.
 fn copying_faults(entered: [Record], gone: [Record], added: [Record]) -> List<Fault> {
   claim result.is_empty() == (gone.is_empty() and added.is_empty())
+  claim every record in gone {
+    if every other in added { other.item != record.item } { result.has(:missing(record)) }
+  }
+
+  claim every fault in result {
+    fault is not :unsettled and if fault is :missing(record) { gone.has(record) }
+  }
 
   known_items = Set.of(entered.map(record => record.item))
   var found = List<Fault>(), unexplained = gone.group_by(record => record.item)
@@ -154,6 +182,16 @@ fn copying_faults(entered: [Record], gone: [Record], added: [Record]) -> List<Fa
     invariant found.size == at
     invariant at > 0 or gone.is_empty() or (unexplained.get(gone[0].item) else []).size > 0
     invariant not gone.is_empty() or unexplained.is_empty()
+    invariant every fault in found { fault is not :missing(_) | :unsettled }
+    invariant every _, lost in unexplained {
+      every each in lost { gone.has(each) }
+    }
+
+    invariant every each in gone {
+      if every other in added { other.item != each.item } {
+        (unexplained.get(each.item) else []).has(each)
+      }
+    }
 
     if edit unexplained.get(record.item) is some(originals) and originals.pop() is some(original) {
       found.push(:altered(original, record))
@@ -164,7 +202,19 @@ fn copying_faults(entered: [Record], gone: [Record], added: [Record]) -> List<Fa
     }
   }
 
-  found + unexplained.values().flat_map(lost => lost.map(record => Fault.missing(record)))
+  found + all_missing(unexplained.values())
+}
+
+fn all_missing(groups: [List<Record>]) -> List<Fault> {
+  claim every lost in groups {
+    every record in lost { result.has(:missing(record)) }
+  }
+
+  claim every fault in result {
+    fault is :missing(record) and any lost in groups { lost.has(record) }
+  }
+
+  groups.flat_map(lost => lost.map(record => Fault.missing(record)))
 }
 
 proof fn surplus_is_part(rest: [Record], records: [Record], others: [Record]) {
@@ -210,5 +260,22 @@ proof fn surpluses_of_one_record(
   if entered.size == 1 and (gone.size > 0 or not left.has(entered[0])) {
     prove is_permutation(gone, entered)
     prove is_permutation(added, left)
+  }
+}
+
+proof fn losses_are_gone(entered: [Record], left: [Record], gone: [Record], added: [Record]) {
+  require is_surplus(gone, entered, left), is_surplus(added, left, entered)
+  claim every record in entered {
+    if is_lost(record, left) { gone.has(record) }
+  }
+
+  claim every record in gone { left.count_of(record) < entered.count_of(record) }
+
+  prove every record in entered {
+    if is_lost(record, left) { gone.has(record) }
+  } by {
+    count_of_positive(entered, record)
+    count_of_positive(left, record)
+    count_of_positive(gone, record)
   }
 }

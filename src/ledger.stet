@@ -1,6 +1,6 @@
 // Balances all the claims that went through a stage. Each claim number is balanced by itself, and
 // never as part of a count or a total, so a lost claim and a duplicated one can't cancel out.
-import ./balance { Fault, is_allowed, is_intact, is_unharmed }
+import ./balance { Fault, is_allowed, is_intact, is_unharmed, names_losses }
 import ./records { Record }
 
 // The claims that don't balance, by number.
@@ -13,6 +13,12 @@ pub spec fn of_claim(records: [Record], number: Text) -> [Record] {
 pub spec fn calls_nothing_missing(found: Discrepancies) -> Bool {
   every _, faults in found {
     every fault in faults { fault is not :missing(_) | :bad_total(_, _) }
+  }
+}
+
+pub spec fn calls_losses_missing(found: Discrepancies, entered: [Record], left: [Record]) -> Bool {
+  every number: Text {
+    names_losses(found.get(number) else [], of_claim(entered, number), of_claim(left, number))
   }
 }
 
@@ -31,6 +37,9 @@ pub fn discrepancies(
     every fault in faults { fault is not :missing(_) | :bad_total(_, _) }
   }
 
+  // Once no more can come out, what was lost is called missing, and nothing is unsettled.
+  claim if outputs_closed { calls_losses_missing(result, entered, left) }
+
   before = entered.group_by(record => record.number)
   after = left.group_by(record => record.number)
   prove every number: Text { (before.get(number) else []) == of_claim(entered, number) }
@@ -46,6 +55,12 @@ pub fn discrepancies(
       }
     }
 
+    invariant every each: Text {
+      if outputs_closed and before.has(each) and not _rest.has(each) {
+        names_losses(found.get(each) else [], of_claim(entered, each), of_claim(left, each))
+      }
+    }
+
     faults = faults_so_far(records, after.get(number) else [], may_split, outputs_closed)
     if not faults.is_empty() { found[number] = faults }
   }
@@ -56,6 +71,12 @@ pub fn discrepancies(
         is_fair(found.has(each), of_claim(entered, each), of_claim(left, each), may_split)
       } else {
         not found.has(each)
+      }
+    }
+
+    invariant every each: Text {
+      if outputs_closed {
+        names_losses(found.get(each) else [], of_claim(entered, each), of_claim(left, each))
       }
     }
 
@@ -85,6 +106,7 @@ fn faults_so_far(
 ) -> List<Fault> {
   claim is_fair(not result.is_empty(), entered, left, may_split)
   claim outputs_closed or every fault in result { fault is not :missing(_) | :bad_total(_, _) }
+  claim if outputs_closed { names_losses(result, entered, left) }
 
   balance.faults(entered, left, may_split).map(fault => {
     if not outputs_closed and fault is :missing(_) | :bad_total(_, _) { :unsettled } else { fault }
