@@ -1,7 +1,7 @@
 // Judges each stage of a run, and decides whether the batch may be released.
 part proofs/audit
 
-import ./balance { are_items, is_allowed }
+import ./balance { are_items, has_true_totals, is_allowed }
 import ./ledger { Discrepancies, calls_losses_missing, calls_nothing_missing, is_fair, of_claim }
 import ./pipeline { Destination, Pipe, Pipeline, Stage, pipes_to }
 import ./records { BadLine, Contents, Record, records_in, unreadable_in }
@@ -79,6 +79,9 @@ spec fn is_just(found: StageAudit, stage: Stage, sent: [u8], run: StageRun) -> B
   is_right
     and found.bad_main_lines.map(line => line.bytes) == bad_main
     and found.bad_reject_lines.map(line => line.bytes) == bad_reject
+    and (every number, faults in found.discrepancies {
+      has_true_totals(faults, of_claim(left, number))
+    })
     and if run.main.is_closed and run.reject.is_closed {
       calls_losses_missing(found.discrepancies, entered, left)
     } else {

@@ -66,6 +66,23 @@ pub spec fn names_losses(found: [Fault], entered: [Record], left: [Record]) -> B
     }
 }
 
+spec fn cents_in_items(records: [Record]) -> Int {
+  records.sum(record => if record.is_whole() { 0 } else { record.cents })
+}
+
+spec fn cents_in_extras(found: [Fault]) -> Int {
+  found.sum(fault => if fault is :doubled(extra) { extra.cents } else { 0 })
+}
+
+// A bad split's total is of all the items that came out, apart from those that are called doubled.
+pub spec fn has_true_totals(found: [Fault], left: [Record]) -> Bool {
+  every fault in found {
+    if fault is :bad_total(claimed, itemized) {
+      itemized != claimed and itemized + cents_in_extras(found) == cents_in_items(left)
+    }
+  }
+}
+
 // Returns every way in which the stage mishandled the claim. A claim that an earlier stage had
 // already damaged is judged as it arrived, so that the stages after the culprit aren't blamed.
 pub fn faults(entered: [Record], left: [Record], may_split: Bool) -> List<Fault> {
@@ -76,6 +93,7 @@ pub fn faults(entered: [Record], left: [Record], may_split: Bool) -> List<Fault>
 
   claim if result.is_empty() { is_unharmed(entered, left) }
   claim names_losses(result, entered, left)
+  claim has_true_totals(result, left)
 
   gone = without(entered, left)
   added = without(left, entered)
@@ -83,7 +101,14 @@ pub fn faults(entered: [Record], left: [Record], may_split: Bool) -> List<Fault>
   proof surpluses_of_one_record(entered, left, gone, added)
   proof losses_are_gone(entered, left, gone, added)
   if looks_like_split(gone, added) {
-    split_faults(gone, added, entered.filter(record => not record.is_whole()), may_split)
+    passed_on = entered.filter(record => not record.is_whole())
+    prove is_permutation(entered + added, left + gone)
+    prove cents_in_items(entered + added) == cents_in_items(left + gone)
+    prove cents_in_items(gone) == 0
+    prove cents_in_items(added) == cents_in(added)
+    prove cents_in_items(entered) == cents_in(passed_on)
+    prove cents_in(added) + cents_in(passed_on) == cents_in_items(left)
+    split_faults(gone, added, passed_on, may_split)
   } else {
     copying_faults(entered, gone, added)
   }
@@ -136,12 +161,19 @@ fn split_faults(
   claim result.is_empty()
     == (may_split and cents_in(items) == cents_in(wholes) and names_fit(items, wholes.size))
   claim every fault in result { fault is not :missing(_) | :unsettled }
+  claim every fault in result {
+    if fault is :bad_total(claimed, itemized) {
+      itemized != claimed
+        and itemized + cents_in_extras(result) == cents_in(items) + cents_in(passed_on)
+    }
+  }
 
   var found = List<Fault>(), seen = Map<Text, Int>(), itemized: i128 = 0
   if not may_split { found.push(:forbidden_split) }
   for at, item in items {
     invariant found.is_empty() == (may_split and names_fit(items[..at], wholes.size))
-    invariant every fault in found { fault is not :missing(_) | :unsettled }
+    invariant every fault in found { fault is not :missing(_) | :unsettled | :bad_total(_, _) }
+    invariant itemized + cents_in_extras(found) == cents_in(items[..at])
     invariant if found.is_empty() {
       itemized == cents_in(items[..at])
         and every name: Text { (seen.get(name) else 0) == times_named(items[..at], name) }
@@ -173,7 +205,7 @@ fn copying_faults(entered: [Record], gone: [Record], added: [Record]) -> List<Fa
   }
 
   claim every fault in result {
-    fault is not :unsettled and if fault is :missing(record) { gone.has(record) }
+    fault is not :unsettled | :bad_total(_, _) and if fault is :missing(record) { gone.has(record) }
   }
 
   known_items = Set.of(entered.map(record => record.item))
@@ -182,7 +214,7 @@ fn copying_faults(entered: [Record], gone: [Record], added: [Record]) -> List<Fa
     invariant found.size == at
     invariant at > 0 or gone.is_empty() or (unexplained.get(gone[0].item) else []).size > 0
     invariant not gone.is_empty() or unexplained.is_empty()
-    invariant every fault in found { fault is not :missing(_) | :unsettled }
+    invariant every fault in found { fault is not :missing(_) | :unsettled | :bad_total(_, _) }
     invariant every _, lost in unexplained {
       every each in lost { gone.has(each) }
     }

@@ -1,6 +1,6 @@
 // Balances all the claims that went through a stage. Each claim number is balanced by itself, and
 // never as part of a count or a total, so a lost claim and a duplicated one can't cancel out.
-import ./balance { Fault, is_allowed, is_intact, is_unharmed, names_losses }
+import ./balance { Fault, has_true_totals, is_allowed, is_intact, is_unharmed, names_losses }
 import ./records { Record }
 
 // The claims that don't balance, by number.
@@ -40,6 +40,8 @@ pub fn discrepancies(
   // Once no more can come out, what was lost is called missing, and nothing is unsettled.
   claim if outputs_closed { calls_losses_missing(result, entered, left) }
 
+  claim every number, faults in result { has_true_totals(faults, of_claim(left, number)) }
+
   before = entered.group_by(record => record.number)
   after = left.group_by(record => record.number)
   prove every number: Text { (before.get(number) else []) == of_claim(entered, number) }
@@ -61,6 +63,8 @@ pub fn discrepancies(
       }
     }
 
+    invariant every each, listed in found { has_true_totals(listed, of_claim(left, each)) }
+
     faults = faults_so_far(records, after.get(number) else [], may_split, outputs_closed)
     if not faults.is_empty() { found[number] = faults }
   }
@@ -79,6 +83,8 @@ pub fn discrepancies(
         names_losses(found.get(each) else [], of_claim(entered, each), of_claim(left, each))
       }
     }
+
+    invariant every each, listed in found { has_true_totals(listed, of_claim(left, each)) }
 
     if not before.has(number) {
       found[number] = faults_so_far([], records, may_split, outputs_closed)
@@ -107,6 +113,7 @@ fn faults_so_far(
   claim is_fair(not result.is_empty(), entered, left, may_split)
   claim outputs_closed or every fault in result { fault is not :missing(_) | :bad_total(_, _) }
   claim if outputs_closed { names_losses(result, entered, left) }
+  claim has_true_totals(result, left)
 
   balance.faults(entered, left, may_split).map(fault => {
     if not outputs_closed and fault is :missing(_) | :bad_total(_, _) { :unsettled } else { fault }
