@@ -1,7 +1,7 @@
 // The lines on their way to each stage. They wait here until the stage reads them, so a stage that
 // hangs doesn't hold up the ones before it, and is the first that a report shows as unfinished.
 import tasks
-import ./pipeline { Destination, Pipeline }
+import ./pipeline { Destination, Pipeline, pipes_to }
 
 type Inbox { lines: List<u8> = [], open_pipes: Int, changed: tasks.Notify }
 
@@ -10,6 +10,12 @@ pub type AllInboxes { by_stage: List<Inbox> }
 pub shared port Inboxes = AllInboxes { deliver, close_pipe, collect, changes }
 
 pub fn AllInboxes.new(plan: Pipeline) -> AllInboxes {
+  claim result.by_stage.size == plan.stages.size
+  claim every at, inbox in result.by_stage {
+    inbox.lines.size == 0
+      and inbox.open_pipes == pipes_to(:stage(at), plan.stages, plan.stages.size).size
+  }
+
   AllInboxes {
     by_stage: List.filled_by(plan.stages.size, at => {
       Inbox { open_pipes: plan.pipes_into(:stage(at)).size, changed: tasks.Notify.new() }
@@ -20,12 +26,25 @@ pub fn AllInboxes.new(plan: Pipeline) -> AllInboxes {
 // `lines` have to be whole, since other pipes may lead to the same place. The batch and the rejects
 // have no inbox: they're made from the tapes, after the audit.
 pub fn AllInboxes.deliver(edit self, to: Destination, lines: [u8]) {
+  claim @by_stage.size == old @by_stage.size
+  claim every at, inbox in old @by_stage {
+    @by_stage[at].lines == (if to == :stage(at) { inbox.lines + lines } else { inbox.lines })
+      and @by_stage[at].open_pipes == inbox.open_pipes
+  }
+
   :stage(at) = to else return
   @by_stage[at].lines.extend(lines)
   @by_stage[at].changed.wake_all()
 }
 
 pub fn AllInboxes.close_pipe(edit self, to: Destination) {
+  claim @by_stage.size == old @by_stage.size
+  claim every at, inbox in old @by_stage {
+    @by_stage[at].open_pipes
+        == (if to == :stage(at) { inbox.open_pipes - 1 } else { inbox.open_pipes })
+      and @by_stage[at].lines == inbox.lines
+  }
+
   :stage(at) = to else return
   @by_stage[at].open_pipes -= 1
   @by_stage[at].changed.wake_all()
@@ -34,6 +53,19 @@ pub fn AllInboxes.close_pipe(edit self, to: Destination) {
 pub type Delivery = lines(List<u8>) | end
 
 pub fn AllInboxes.collect(edit self, stage: Int) -> Delivery? {
+  // A stage's input ends only when it has had every line, and every pipe into it has closed.
+  claim match result {
+    some(:lines(lines)) => lines == (old @by_stage)[stage].lines
+    some(:end) => (old @by_stage)[stage].lines.size == 0 and @by_stage[stage].open_pipes == 0
+    none => (old @by_stage)[stage].lines.size == 0 and @by_stage[stage].open_pipes != 0
+  }
+
+  claim @by_stage.size == old @by_stage.size
+  claim every at, inbox in old @by_stage {
+    @by_stage[at].lines == (if at == stage { [] } else { inbox.lines })
+      and @by_stage[at].open_pipes == inbox.open_pipes
+  }
+
   edit inbox = @by_stage[stage]
   if not inbox.lines.is_empty() { return :lines(replace(edit inbox.lines, [])) }
   if inbox.open_pipes == 0 { :end } else { none }

@@ -193,6 +193,11 @@ pub fn Pipeline.pipes(self) -> List<Pipe> {
 }
 
 pub fn Pipeline.end_of(self, pipe: Pipe) -> Destination {
+  claim every place: Destination {
+    pipes_to(place, @stages, @stages.size).count_of(pipe) == if place == result { 1 } else { 0 }
+  }
+
+  proof pipe_has_one_end(pipe, @stages, @stages.size)
   match pipe {
     :input => :stage(0)
     :main(at) => @stages[at].main_to
@@ -220,4 +225,19 @@ pub fn Pipeline.place_name(self, place: Destination) -> Text {
     :batch => "batch"
     :rejects => "rejects"
   }
+}
+
+proof fn pipe_has_one_end(pipe: Pipe, stages: [Stage], count: Size) {
+  require count <= stages.size
+  claim every place: Destination {
+    leads_there = match pipe {
+      :input => place == :stage(0)
+      :main(at) => 0 <= at < count and stages[at].main_to == place
+      :reject(at) => 0 <= at < count and stages[at].reject_to == place
+    }
+
+    pipes_to(place, stages, count).count_of(pipe) == if leads_there { 1 } else { 0 }
+  }
+
+  if count > 0 { pipe_has_one_end(pipe, stages, count - 1) }
 }

@@ -5,7 +5,7 @@ import net
 import system
 import tasks
 import ./inboxes { AllInboxes, Inboxes }
-import ./pipeline { Destination, Pipeline, Stage }
+import ./pipeline { Pipe, Pipeline, Stage, pipes_to }
 import ./run_folder
 import ./traffic { Ending, Lines, StageRun, Tape, Traffic }
 
@@ -14,8 +14,8 @@ pub data CannotStart { stage: Text, reason: system.FsError }
 // How long a stage that's stopped has to clean up, between SIGTERM and SIGKILL.
 pub const grace = 3s
 
-// The stages' logs go in the run's `folder`. If the task is
-// canceled, this stops the stages and returns what it has seen so far.
+// The stages' logs go in the run's `folder`. If the task is canceled, this stops the stages and
+// returns what it has seen so far.
 pub fn run(plan: Pipeline, take input: Lines, folder: Path) -> Traffic {
   claim if succeeds {
     result.input == input and result.runs.size == plan.stages.size
@@ -24,12 +24,19 @@ pub fn run(plan: Pipeline, take input: Lines, folder: Path) -> Traffic {
   with Inboxes = AllInboxes.new(plan) {
     Inboxes.deliver(plan.end_of(:input), input)
     Inboxes.close_pipe(plan.end_of(:input))
-    runs = tasks.map_index(plan.stages.size, at => watch(plan.stages[at], at, folder))
+    runs = tasks.map_index(plan.stages.size, at => watch(plan, at, folder))
     Traffic { input, runs }
   }
 }
 
-fn watch(stage: Stage, at: Int, folder: Path) -> StageRun {
+fn watch(plan: Pipeline, at: Int, folder: Path) -> StageRun {
+  claim if succeeds {
+    relay(pipe: :main(at)) returned result.main and relay(pipe: :reject(at)) returned result.reject
+  }
+
+  claim before feed(_, fed) { fed == at }
+
+  stage = plan.stages[at]
   (child, reject_pipe) = start(stage, run_folder.log_file(folder, stage.name))
   input = Exec.stream(child, :input) else panic("the input is a pipe")
   main_pipe = Exec.stream(child, :output) else panic("the output is a pipe")
@@ -38,8 +45,8 @@ fn watch(stage: Stage, at: Int, folder: Path) -> StageRun {
   // left behind may have more to write. Once they have, no more input can make a difference.
   (main, reject) = tasks.cancel_when(
     () => tasks.all(
-      () => relay(main_pipe, stage.main_to),
-      () => relay(reject_pipe, stage.reject_to),
+      () => relay(main_pipe, :main(at), plan),
+      () => relay(reject_pipe, :reject(at), plan),
     ),
     () => {
       feed(input, at)
@@ -79,6 +86,17 @@ fn start(stage: Stage, log: Path) -> (exec.Child, net.Conn) {
 
 // Returns when the stage has had all its lines, or has stopped reading them.
 fn feed(input: net.ConnId, at: Int) {
+  // Each delivery is written once, before the next is asked for.
+  claim before inboxes.next(stage) {
+    stage == at and Net.write.calls.size == inboxes.next.calls.size
+  }
+
+  claim before Net.write(_, bytes) {
+    last inboxes.next returned some(:lines(lines)) and bytes == lines
+  }
+
+  claim before Net.close(_) { last inboxes.next returned some(:end) }
+
   while inboxes.next(at) is some(delivery) {
     :lines(lines) = delivery else return Net.close(input)
     if Net.write(input, lines) is not :sent { return }
@@ -86,11 +104,29 @@ fn feed(input: net.ConnId, at: Int) {
 }
 
 // Records what comes out of a pipe, and passes it on a whole line at a time.
-fn relay(pipe: net.Conn, to: Destination) -> Tape {
+fn relay(source: net.Conn, pipe: Pipe, plan: Pipeline) -> Tape {
+  // It passes on exactly what's on the tape, to the place where the audit will look for it.
+  claim Inboxes.deliver.calls.flat_map(call => call.args.lines) == result.bytes
+  claim before Inboxes.deliver(to, lines) {
+    pipes_to(to, plan.stages, plan.stages.size).has(pipe)
+      and (lines.size == 0 or lines[lines.size - 1] == '\n')
+      and Inboxes.close_pipe never called
+  }
+
+  // A pipe counts as closed only once the system has said so.
+  claim result.is_closed == Net.read returned :closed
+  claim Inboxes.close_pipe.calls.size == if result.is_closed { 1 } else { 0 }
+  claim before Inboxes.close_pipe(to) { pipes_to(to, plan.stages, plan.stages.size).has(pipe) }
+
+  to = plan.end_of(pipe)
   var bytes = List<u8>(), delivered = 0
   loop {
+    invariant 0 <= delivered <= bytes.size
+    invariant Inboxes.deliver.calls.flat_map(call => call.args.lines) == bytes[..delivered]
+    invariant Inboxes.close_pipe.calls.size == 0 and not Net.read returned :closed
+
     searched = bytes.size
-    match Net.read(pipe, edit bytes, 1 << 16) {
+    match Net.read(source, edit bytes, 1 << 16) {
       :ok(_) => if bytes[searched..].find_last('\n') is some(at) {
         Inboxes.deliver(to, bytes[delivered..searched + at + 1])
         delivered = searched + at + 1
