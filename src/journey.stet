@@ -10,8 +10,11 @@ import ./traffic { Traffic }
 // The lines of a tape that begin with this claim number, even if the rest can't be read.
 pub fn lines_about(number: Str, tape: [u8]) -> List<u8> {
   var kept = List<u8>()
-  for line in tape.split('\n') {
-    if not line.is_empty() and line.cut(',').0 == number.bytes { kept.extend(concat([line, "\n"])) }
+  for raw_line in tape.split('\n') {
+    line = records.line_of(raw_line)
+    if not line.is_empty() and line.cut(',').0 == number.bytes {
+      kept.extend(concat([raw_line, "\n"]))
+    }
   }
 
   kept
@@ -46,8 +49,10 @@ table release_text(release: Release) -> Str {
 fn hops_of(plan: Pipeline, seen: Traffic) -> List<List<Text>> {
   var hops = List<List<Text>>()
   for pipe in plan.pipes() {
-    for line in seen.bytes_in(pipe).utf8_lossy().lines() {
-      hops.push([plan.pipe_name(pipe), plan.place_name(plan.end_of(pipe)), line])
+    for raw_line in seen.bytes_in(pipe).split('\n') {
+      line = records.line_of(raw_line)
+      if line.is_empty() { continue }
+      hops.push([plan.pipe_name(pipe), plan.place_name(plan.end_of(pipe)), line.utf8_lossy()])
     }
   }
 

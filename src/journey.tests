@@ -50,3 +50,89 @@ test "only the whole number matches" {
   expect lines_about("C1", "C1,,1\nC10,,1\nXC1,,1\nC2,C1,1\nC1,oops\n") == "C1,,1\nC1,oops\n".bytes
   expect journey_of(each("", "Z", "A,door"), good_night(), :released) is none
 }
+
+// The table of a journey, with one space between its columns.
+fn rows(number: Str, seen: Traffic) -> List<Text> {
+  printed = journey_of(number, seen, :not_released) else return []
+  printed.cut_text("\n\n").0.lines()[1..].map(row => row.words().list().join(" "))
+}
+
+test "a claim that's cut down to its number is still shown, however its line ends" {
+  var seen = good_night()
+  seen.runs[1].reject.bytes = each("C\n", "C\r\n").bytes
+  expect rows("C", seen)
+    == ["input validate C,,7", "validate.reject review C,,7,lapsed", "review.reject rejects C"]
+}
+
+test "an empty line is about no claim, however it ends" {
+  expect lines_about(each("", "\r"), "\n\r\n") == []
+}
+
+// Any line may be in any pipe, as after stages that went wrong. The numbers resemble each other.
+table Number | text: Str {
+  short      | "C1"
+  longer     | "C10"
+  suffixed   | "XC1"
+  lowercase  | "c1"
+  marked     | "\u{feff}C1"
+}
+
+table Rest   | text: Str {
+  whole      | ",,100"
+  altered    | ",,+099"
+  item       | ",C1,60,né"
+  bad_cents  | ",,1.5"
+  open_quote | `,,1,"C1`
+  nothing    | ""
+}
+
+table LineEnd | text: Str {
+  lf          | "\n"
+  cr_lf       | "\r\n"
+  then_empty  | "\n\r\n\n"
+}
+
+const pipes = [
+  "input validate",
+  "validate.main split",
+  "validate.reject review",
+  "review.main split",
+  "review.reject rejects",
+  "split.main batch",
+  "split.reject rejects",
+]
+
+type PipeIndex = Int where 0 <= it < 7
+data Line { pipe: PipeIndex, number: Number, rest: Rest, end: LineEnd }
+
+fn night_with(lines: [Line]) -> Traffic {
+  var tapes = List.filled(pipes.size, traffic.Tape { is_closed: true })
+  for line in lines {
+    tapes[line.pipe].bytes.extend("{line.number.text}{line.rest.text}{line.end.text}")
+  }
+
+  runs = List.filled_by(3, at => {
+    traffic.StageRun { main: tapes[2 * at + 1], reject: tapes[2 * at + 2], ending: :exited(0) }
+  })
+
+  Traffic { input: tapes[0].bytes, runs }
+}
+
+test "a journey shows each of its claim's lines in each pipe, and no other" (lines: List<Line>) {
+  for number in Number.all {
+    expected = lines.filter(line => line.number == number).sorted_by(line => line.pipe)
+    expect rows(number.text, night_with(lines))
+      == expected.map(line => "{pipes[line.pipe]} {number.text}{line.rest.text}")
+  }
+}
+
+test "a journey has the problems that the report has for its claim" (lines: List<Line>) {
+  seen = night_with(
+    lines.filter(line => line.number is :short | :lowercase and line.rest is :whole | :altered)
+  )
+  reported =
+    audit.audit_stages(branching_pipeline(), seen).flat_map(stage => report.problems(stage))
+  printed = journey_of("C1", seen, :not_released) else ""
+  expect printed.lines().filter_map(line => line.strip_prefix("  ")).map(line => "{line}")
+    == reported.filter(problem => problem.contains("C1"))
+}

@@ -143,6 +143,13 @@ fn leaves_quote_open(fields: [u8]) -> Bool {
   is_open
 }
 
+// `raw_line` is what comes before a newline.
+pub fn line_of(raw_line: [u8]) -> [u8] {
+  claim result == without_return(raw_line)
+
+  raw_line.strip_suffix("\r") else raw_line
+}
+
 pub fn parse(bytes: [u8]) -> Contents {
   claim result.records == records_in(bytes)
   claim result.bad_lines.map(line => line.bytes) == unreadable_in(bytes)
@@ -159,7 +166,7 @@ pub fn parse(bytes: [u8]) -> Contents {
       == parts[..position].map(part => without_return(part)).filter(each => each.size > 0)
 
     position += 1
-    line = raw_line.strip_suffix("\r") else raw_line
+    line = line_of(raw_line)
     prove line == without_return(parts[position - 1])
     if line.is_empty() { continue }
     spec lines += [line]
