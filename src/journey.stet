@@ -1,30 +1,56 @@
 // One claim's way through a run.
+part proofs/journey
+
 import unicode
 import ./audit
-import ./pipeline { Destination, Pipeline }
-import ./records
+import ./ledger { of_claim }
+import ./pipeline { Destination, Pipe, Pipeline, pipes_of }
+import ./records { lines_among, lines_in, record_in, records_in }
 import ./report
 import ./run_folder { Release }
-import ./traffic { Traffic }
+import ./traffic { Traffic, carried_by }
+
+spec fn is_about(number: Str, line: [u8]) -> Bool { line.parts(',')[0] == number.bytes }
+
+spec fn lines_with(number: Str, lines: [List<u8>]) -> [List<u8>] {
+  lines.filter(line => is_about(number, line))
+}
 
 // The lines of a tape that begin with this claim number, even if the rest can't be read.
 pub fn lines_about(number: Str, tape: [u8]) -> List<u8> {
+  claim lines_in(result) == lines_with(number, lines_in(tape))
+
+  // So the journey's audit sees just the records of this claim that the run's audit saw.
+  claim records_in(result) == of_claim(records_in(tape), number)
+
   var kept = List<u8>()
+  spec var done: List<List<u8>> = []
   for raw_line in tape.split('\n') {
+    invariant done + _rest.remaining() == tape.parts('\n')
+    invariant kept.size == 0 or kept[kept.size - 1] == '\n'
+    invariant lines_in(kept) == lines_with(number, lines_among(done))
+
+    proof one_more_line(number, kept, done, raw_line)
+    spec done += [raw_line]
     line = records.line_of(raw_line)
+    prove is_about(number, line) == (line.cut(',').0 == number.bytes)
     if not line.is_empty() and line.cut(',').0 == number.bytes {
       kept.extend(concat([raw_line, "\n"]))
     }
   }
 
+  proof records_follow_lines(number, lines_in(tape))
   kept
 }
 
 // `seen` has only the lines about one claim. Returns none if there are none.
 pub fn text(plan: Pipeline, seen: Traffic, release: Release) -> Text? {
+  claim (result is none) == hops_of(plan, seen).is_empty()
+  claim if result is some(printed) { printed.starts_with(hop_table(plan, hops_of(plan, seen))) }
+
   hops = hops_of(plan, seen)
   if hops.is_empty() { return none }
-  var out = unicode.format_table([["pipe", "to", "record"]] + hops, [])
+  var out = hop_table(plan, hops)
 
   // Claims are balanced one at a time, so these are the same problems that the run's report has.
   for at, stage in audit.audit_stages(plan, seen) {
@@ -46,17 +72,41 @@ table release_text(release: Release) -> Str {
   :unknown      => "It isn't known whether the batch was released."
 }
 
-fn hops_of(plan: Pipeline, seen: Traffic) -> List<List<Text>> {
-  var hops = List<List<Text>>()
-  for pipe in plan.pipes() {
-    for raw_line in seen.bytes_in(pipe).split('\n') {
-      line = records.line_of(raw_line)
-      if line.is_empty() { continue }
-      hops.push([plan.pipe_name(pipe), plan.place_name(plan.end_of(pipe)), line.utf8_lossy()])
-    }
+data Hop { pipe: Pipe, line: List<u8> }
+
+fn hops_of(plan: Pipeline, seen: Traffic) -> List<Hop> {
+  // Every line of every pipe is there, once and unchanged, in the order of the pipeline.
+  claim result.map(hop => (hop.pipe, hop.line)) == pipes_of(plan.stages.size)
+    .flat_map(pipe => lines_in(carried_by(pipe, seen)).map(line => (pipe, line)))
+
+  var hops = List<Hop>()
+  pipes = plan.pipes()
+  for at, pipe in pipes {
+    invariant hops.map(hop => (hop.pipe, hop.line))
+      == pipes[..at].flat_map(each => lines_in(carried_by(each, seen)).map(line => (each, line)))
+
+    hops.append(hops_in(pipe, seen.bytes_in(pipe)))
   }
 
   hops
+}
+
+fn hops_in(pipe: Pipe, tape: [u8]) -> List<Hop> {
+  claim result.map(hop => (hop.pipe, hop.line)) == lines_in(tape).map(line => (pipe, line))
+
+  lines =
+    tape.split('\n').map(raw_line => copy records.line_of(raw_line)).filter(line => line.size > 0)
+  prove lines == lines_in(tape)
+  lines.map(line => Hop { pipe, line })
+}
+
+fn hop_table(plan: Pipeline, hops: [Hop]) -> Text {
+  rows: List<List<Text>> = hops.map(hop => [
+    plan.pipe_name(hop.pipe),
+    plan.place_name(plan.end_of(hop.pipe)),
+    hop.line.utf8_lossy(),
+  ])
+  unicode.format_table([["pipe", "to", "record"]] + rows, [])
 }
 
 fn cents_in(place: Destination, plan: Pipeline, seen: Traffic) -> i128 {

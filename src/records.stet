@@ -34,8 +34,10 @@ pub data Contents { records: List<Record> = [], bad_lines: List<BadLine> = [] }
 // use them, and not `parse`, so that a slip in `parse` can't change those claims too.
 
 // A line may end in CR LF, and empty lines don't count.
-pub spec fn lines_in(bytes: [u8]) -> [List<u8>] {
-  bytes.parts('\n').map(part => without_return(part)).filter(line => line.size > 0)
+pub spec fn lines_in(bytes: [u8]) -> [List<u8>] { lines_among(bytes.parts('\n')) }
+
+pub spec fn lines_among(parts: [List<u8>]) -> [List<u8>] {
+  parts.map(part => without_return(part)).filter(line => line.size > 0)
 }
 
 pub spec fn without_return(part: [u8]) -> [u8] {
@@ -162,8 +164,7 @@ pub fn parse(bytes: [u8]) -> Contents {
     invariant contents.records == lines.filter_map(each => record_in(each))
     invariant contents.bad_lines.map(each => each.bytes)
       == lines.filter(each => record_in(each) is none)
-    invariant lines
-      == parts[..position].map(part => without_return(part)).filter(each => each.size > 0)
+    invariant lines == lines_among(parts[..position])
 
     position += 1
     line = line_of(raw_line)
@@ -184,6 +185,7 @@ pub fn parse(bytes: [u8]) -> Contents {
 // Joining two pipes' bytes neither makes nor loses a line, if the first ends in a newline.
 pub proof fn lines_join(first: [u8], second: [u8]) {
   require first.size == 0 or first[first.size - 1] == '\n'
+  claim lines_in(first + second) == lines_in(first) + lines_in(second)
   claim records_in(first + second) == records_in(first) + records_in(second)
   claim unreadable_in(first + second) == unreadable_in(first) + unreadable_in(second)
 
@@ -199,4 +201,8 @@ pub proof fn lines_join(first: [u8], second: [u8]) {
   }
 
   prove lines_in(first + second) == lines_in(first) + lines_in(second)
+}
+
+pub proof fn number_comes_first(line: [u8]) {
+  claim if record_in(line) is some(record) { record.number.bytes == line.parts(',')[0] }
 }
