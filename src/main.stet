@@ -38,6 +38,11 @@ data Failure { exit: Exit, message: Text }
 
 const max_printed_problems = 20
 
+// A release is recorded only once it has happened, and nothing else is recorded after it.
+claim before run_folder.save_endings(_, _, status) {
+  (status is :released) == run_folder.release returned _
+}
+
 fn read_given(file: cli.File) -> List<u8> {
   io.read(file.path()) catch e { fail Failure { exit: :refused, message: e.unquoted() } }
 }
@@ -49,6 +54,21 @@ fn refusal(file: cli.File, message: Str) -> Failure {
 fn breakdown(e: io.Error) -> Failure { Failure { exit: :broken, message: e.unquoted() } }
 
 fn run(pipeline_file: cli.File, claims_file: cli.File, options: RunOptions) -> Exit {
+  // What's audited is what the stages did, and what's released is what that audit cleared.
+  claim before audit.audit(plan, seen) {
+    any run_stages(ran, _, _, _) returned (traffic_seen, _) { ran == plan and traffic_seen == seen }
+  }
+
+  claim before run_folder.release(_, _, cleared) {
+    last audit.audit returned outcome and outcome.cleared == cleared
+  }
+
+  // It says that it's done exactly when it has released, and holds only what wasn't cleared.
+  claim (succeeds and result is :done) == run_folder.release returned _
+  claim if succeeds and result is not :done {
+    last audit.audit returned outcome and outcome.cleared is none
+  }
+
   declaration = read_given(pipeline_file)
   plan = pipeline.parse(declaration) catch e { fail refusal(pipeline_file, e.message) }
   var input = read_given(claims_file)
@@ -81,6 +101,10 @@ fn run_stages(
 ) -> (Traffic, unix.SignalKind?) {
   claim if succeeds {
     result.0.input == input and result.0.runs.size == plan.stages.size
+  }
+
+  claim if succeeds {
+    any runner.run(ran, _, _) returned seen { ran == plan and seen == result.0 }
   }
 
   sockets.until_signal([:int, :term, :hup], runner.grace + 10s, () => {

@@ -3,8 +3,8 @@
 import io
 import json { Json }
 import ./audit { Cleared }
-import ./pipeline { Pipe, Pipeline }
-import ./traffic { Ending, StageRun, Tape, Traffic }
+import ./pipeline { Pipe, Pipeline, pipes_of }
+import ./traffic { Ending, StageRun, Tape, Traffic, carried_by }
 
 // What a run did with its batch. The folder's other files can't tell, since people move them.
 pub type Release = released | not_released | unknown
@@ -18,6 +18,7 @@ SavedRun is Json { is_saved = true }
 pub fn batch_file(folder: Path) -> Path { "{folder}/batch.csv" }
 pub fn report_file(folder: Path) -> Path { "{folder}/report.txt" }
 pub fn log_file(folder: Path, stage: Str) -> Path { "{folder}/logs/{stage}.log" }
+fn rejects_file(folder: Path) -> Path { "{folder}/rejects.csv" }
 fn draft_file(folder: Path) -> Path { "{folder}/.batch-draft" }
 fn pipeline_file(folder: Path) -> Path { "{folder}/pipeline.json" }
 fn endings_file(folder: Path) -> Path { "{folder}/endings.json" }
@@ -40,7 +41,19 @@ pub fn reserve(folder: Path) -> Bool {
 // Keeps `load` waiting, so that it can't call a batch unreleased just before it's released.
 pub fn lock(folder: Path) -> io.Lock { io.lock("{folder}/") }
 
+spec fn has_saved(file: Path, contents: [u8]) -> Bool {
+  any io.save(path, bytes, _) returned _ { path.display() == file.display() and bytes == contents }
+}
+
 pub fn save_evidence(folder: Path, plan: Pipeline, seen: Traffic, report: Str) {
+  claim before save_endings(_, _, status) {
+    status is :not_released and every pipe in pipes_of(plan.stages.size) {
+      has_saved(tape_file(folder, plan, pipe), carried_by(pipe, seen))
+    }
+  }
+
+  claim if succeeds { save_endings returned _ }
+
   io.save(report_file(folder), report)
   for pipe in plan.pipes() { io.save(tape_file(folder, plan, pipe), seen.bytes_in(pipe)) }
   io.save(pipeline_file(folder), plan.source)
@@ -62,7 +75,18 @@ fn save_endings(folder: Path, seen: Traffic, status: Release) {
 // The batch appears whole or not at all, and last, so whoever finds it finds everything else too.
 // Its record can't change in the same step, so that says `unknown` until `confirm_release`.
 pub fn release(folder: Path, seen: Traffic, cleared: Cleared) {
-  io.save("{folder}/rejects.csv", cleared.rejects)
+  // What becomes batch.csv is the cleared batch, and by then the record doesn't deny a release.
+  claim before io.rename(from, to) {
+    to.display() == batch_file(folder).display()
+      and has_saved(from, cleared.batch)
+      and has_saved(rejects_file(folder), cleared.rejects)
+      and last save_endings(_, _, status) returned _
+      and status is :unknown
+  }
+
+  claim succeeds == io.rename returned _
+
+  io.save(rejects_file(folder), cleared.rejects)
 
   // This is slow and may fill the disk, so the record stays `not_released` until it's done.
   io.save(draft_file(folder), cleared.batch)

@@ -21,6 +21,12 @@ pub fn run(plan: Pipeline, take input: Lines, folder: Path) -> Traffic {
     result.input == input and result.runs.size == plan.stages.size
   }
 
+  claim if succeeds {
+    every at, found in result.runs {
+      any watch(_, watched, _) returned stage_run { watched == at and stage_run == found }
+    }
+  }
+
   with Inboxes = AllInboxes.new(plan) {
     Inboxes.deliver(plan.end_of(:input), input)
     Inboxes.close_pipe(plan.end_of(:input))
@@ -113,8 +119,9 @@ fn relay(source: net.Conn, pipe: Pipe, plan: Pipeline) -> Tape {
       and Inboxes.close_pipe never called
   }
 
-  // A pipe counts as closed only once the system has said so.
+  // A pipe counts as closed exactly when the system has said so, and is read until then or a stop.
   claim result.is_closed == Net.read returned :closed
+  claim result.is_closed or last Net.read returned :timed_out | :canceled
   claim Inboxes.close_pipe.calls.size == if result.is_closed { 1 } else { 0 }
   claim before Inboxes.close_pipe(to) { pipes_to(to, plan.stages, plan.stages.size).has(pipe) }
 
