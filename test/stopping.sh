@@ -26,6 +26,29 @@ expect_no_text out missing
 await is_gone sleeper
 [ ! -e saw-end ] || fail "a stage saw the end of an input that was cut short"
 
+# Nor does its journey call it missing, whichever of the two outputs was left open.
+expect_unsettled() {
+  expect_exit 0 "$PROGRAM" journey night C1
+  expect_text out 'unsettled: 1 claim had'
+  expect_no_text out missing
+}
+
+expect_unsettled
+declare_stages 'sed 1d; sleep 120 3>&- & echo $! > sleeper' cat cat
+expect_run 1 --timeout 3s
+expect_no_text out missing
+await is_gone sleeper
+expect_unsettled
+
+# If both have closed, it's missing, though the stage itself had to be stopped.
+declare_stages cat cat 'sed 1d; exec >&- 3>&-; sleep 120'
+sed -i 's/sh split.sh/exec &/' pipeline.json
+expect_run 1 --timeout 3s
+expect_text out 'missing: C1 (100 cents)'
+expect_exit 0 "$PROGRAM" journey night C1
+expect_text out 'missing: C1 (100 cents)'
+expect_no_text out unsettled
+
 # A stage that never reads, and ignores SIGTERM, doesn't hold up the stages before it.
 make_claims 40000
 declare_stages cat cat 'trap "" TERM; echo $$ > sleeper; sleep 120'
