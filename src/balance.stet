@@ -249,11 +249,6 @@ fn all_missing(groups: [List<Record>]) -> List<Fault> {
   groups.flat_map(lost => lost.map(record => Fault.missing(record)))
 }
 
-proof fn surplus_is_part(rest: [Record], records: [Record], others: [Record]) {
-  require is_surplus(rest, records, others)
-  claim every record in rest { records.has(record) }
-}
-
 // What went in, plus what was added, is a reordering of what came out, plus what's gone.
 proof fn surpluses_explain_difference(
   entered: [Record],
@@ -268,9 +263,8 @@ proof fn surpluses_explain_difference(
   claim every record in gone { entered.has(record) }
   claim every record in added { left.has(record) }
 
-  surplus_is_part(gone, entered, left)
-  surplus_is_part(added, left, entered)
   prove is_permutation(entered + added, left + gone)
+
   if gone.size > 0 { count_of_positive(gone, gone[0]) }
 }
 
@@ -302,12 +296,4 @@ proof fn losses_are_gone(entered: [Record], left: [Record], gone: [Record], adde
   }
 
   claim every record in gone { left.count_of(record) < entered.count_of(record) }
-
-  prove every record in entered {
-    if is_lost(record, left) { gone.has(record) }
-  } by {
-    count_of_positive(entered, record)
-    count_of_positive(left, record)
-    count_of_positive(gone, record)
-  }
 }

@@ -27,8 +27,10 @@ pub fn lines_about(number: Str, tape: [u8]) -> List<u8> {
   spec var done: List<List<u8>> = []
   for raw_line in tape.split('\n') {
     invariant done + _rest.remaining() == tape.parts('\n')
-    invariant kept.size == 0 or kept[kept.size - 1] == '\n'
+
+    // `kept` has the claim's lines so far, and ends where another can be added.
     invariant lines_in(kept) == lines_with(number, lines_among(done))
+      and (kept.size == 0 or kept[kept.size - 1] == '\n')
 
     proof one_more_line(number, kept, done, raw_line)
     spec done += [raw_line]
@@ -80,14 +82,7 @@ fn hops_of(plan: Pipeline, seen: Traffic) -> List<Hop> {
     .flat_map(pipe => lines_in(carried_by(pipe, seen)).map(line => (pipe, line)))
 
   var hops = List<Hop>()
-  pipes = plan.pipes()
-  for at, pipe in pipes {
-    invariant hops.map(hop => (hop.pipe, hop.line))
-      == pipes[..at].flat_map(each => lines_in(carried_by(each, seen)).map(line => (each, line)))
-
-    hops.append(hops_in(pipe, seen.bytes_in(pipe)))
-  }
-
+  for pipe in plan.pipes() { hops.append(hops_in(pipe, seen.bytes_in(pipe))) }
   hops
 }
 

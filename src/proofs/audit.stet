@@ -36,10 +36,7 @@ proof fn lines_are_whole(place: Destination, plan: Pipeline, seen: Traffic, coun
   spec sent = sent_so_far(place, plan, seen, count)
   claim sent.size == 0 or sent[sent.size - 1] == '\n'
 
-  if count > 0 {
-    lines_are_whole(place, plan, seen, count - 1)
-    stage_adds_bytes(place, plan, seen, count - 1)
-  }
+  if count > 0 { lines_are_whole(place, plan, seen, count - 1) }
 }
 
 proof fn stage_adds_lines(place: Destination, plan: Pipeline, seen: Traffic, at: Size) {
@@ -234,7 +231,6 @@ proof fn claim_is_kept(number: Text, plan: Pipeline, seen: Traffic, count: Size)
     prove is_sound(at, plan, seen)
     prove left == of_claim(records_in(run.main.bytes) + records_in(run.reject.bytes), number)
     share_is_replaced(original, entered, left, rest, plan.stages[at].may_split)
-    prove under_way(number, count, plan, seen, count) == rest + left
   }
 }
 
@@ -256,8 +252,6 @@ proof fn run_balances(plan: Pipeline, seen: Traffic) {
 
   count = plan.stages.size
   no_bad_lines(plan, seen, count)
-  prove batch == sent_so_far(:batch, plan, seen, count)
-  prove rejects == sent_so_far(:rejects, plan, seen, count)
   prove every number: Text {
     is_allowed(
       claim_in(seen.input, number),
