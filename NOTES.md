@@ -2,6 +2,7 @@
 
 ## Open questions about the spec
 - **Is its own batch.csv enough to show that an old folder's run released it?** Such a folder has no record of the release. If its run balanced and batch.csv is byte for byte that run's batch, the journey says that it was released. That breaks rule 8 in one case, which looks just the same: the run failed to write its batch, and someone put an exact copy there. The other choice is "It isn't known" for every old folder that balanced.
+- **Should a journey spell out the bytes that a terminal can't safely show?** Rule 7 asks for each line as it was. Today a tab, another control character or a byte that isn't UTF-8 is shown as �, and an invisible direction mark is left out. So two lines that differ only in those look the same, though pipes/ has the exact bytes. A record can only have them in its further fields. The other choice is an escape such as `\xfc`, which a line could also have as plain text.
 
 ## Rules that must always hold
 1. The final batch is released only if every stage succeeded and everything balances.
@@ -32,5 +33,6 @@
 - Stages have no terminal. One that's stopped gets SIGTERM, and SIGKILL at most 3 seconds later.
 - The printed report has up to 20 problems for each stage, and report.txt has them all.
 - batch.csv is the last file to appear, and the batch is released once it's there. If the disk fails just after that, the exit code can be 3 with a good batch in place. If all that fails is recording the release, there's a warning and the exit code is 0.
+- A journey also shows a line that isn't a record, if all that comes before its first comma, or the whole line, is the claim's number.
 - A journey that's asked for while a run is saving its files waits until the run has finished.
 - A run that's killed outright before it has saved its evidence leaves no journeys. Run it again into a new folder. One that's cut off later may leave .batch-draft, which isn't a released batch.

@@ -66,12 +66,28 @@ In two cases a journey ends "It isn't known whether the batch was released." Ask
 - **The folder is from a version that didn't record the release,** its run balanced, and batch.csv is gone or has changed. While that file is byte for byte the run's batch, it's taken as released, even if someone copied it there. Whether such a run balanced or was held is read from its report.txt, so without that it isn't known either.
 
 ## What's proved
-For any records that were read from the pipes:
-- The batch is cleared for release only if every stage exited with 0, closed both outputs and balances, and only a cleared batch is released.
+These hold for any declaration that's accepted, and whatever the stages write. The claims have their own description of a line and of where a pipe leads, and the code is proved against that.
+
+**Lines and pipes**
+- Every line that isn't empty is read as the record that it spells, or else counts as unreadable. An input is accepted exactly if it has only whole claims, each with its own number.
+- Each stage has the permissions that were declared, and each pipe leads to the one place that was named. A stage's pipe never leads back, and a reject pipe never leads straight to the batch.
+- A stage is balanced against all that was in the pipes that lead to it. The lines that are recorded for a stage's pipe are the ones that are put in the queue for that same place. That the stage then gets them all, from the real pipes, is only tested.
+
+**Blame**
 - A stage balances only if each claim, taken by itself, came out exactly as it went in, or was split with permission into differently named items that add up to the cent. So a lost claim and a duplicated one never cancel out. Nor does a stage balance if it rejects without permission. (For a claim that reaches a splitting stage already doubled, it's only proved that it doesn't vanish or change its total there.)
-- A stage that exits with 0, closes its outputs, writes only readable lines and keeps to its permissions is never blamed, whatever the order. If no stage is blamed, the batch is cleared.
-- No claim is called missing, or short of its total, unless both of that stage's outputs were seen to close.
+- A line that isn't a record is blamed on a stage exactly if that stage wrote it and wasn't sent the same line.
+- A stage that exits with 0, closes its outputs, makes no unreadable line and keeps to its permissions is never blamed, whatever the order.
+- No claim is called missing, or short of its total, unless both of that stage's outputs were seen to close. Once they have, nothing is unsettled: a claim of which nothing came out is called missing, and so is an item if nothing of its name did. A record that came out as often as it went in is never called missing.
+- A bad split's total is the sum of all the claim's items that came out, apart from those that are called doubled.
 
-**Checked on every run,** just before a release: the batch and the rejects together account for each claim of the input, to the cent.
+**The batch**
+- The batch is cleared exactly if no stage is blamed, so only if every stage exited with 0, closed both outputs and balances. An unreadable line in any pipe holds it.
+- Between them, a cleared batch and its rejects have each claim of the input once, whole or as items that add up to it, and nothing else. That's also checked again on every run, just before a release.
+- What's released is the cleared batch, after a copy of every pipe has been saved. A cleared batch is released unless saving fails, and the release is recorded only after it has happened.
 
-**Only tested:** reading lines and the declaration; which pipes lead where; running the stages, relaying their lines and seeing their pipes close; which word a problem gets, such as doubled or altered, and the figures that it gives; that a stage isn't blamed for splitting a claim that arrived doubled; the report and the journey, including what it says of the release; and that a crash or a full disk leaves a whole batch or none. The scripts in test/ use real processes, pipes and signals.
+**A journey**
+- From a pipe's copy, a journey keeps every line of its claim and no other. Its table is made from all the lines that it kept, unchanged, each with its own pipe. Reading the copies back and laying out the table are only tested.
+
+The proofs of these stop at the audit's findings and at the calls to the system. They cover calls that finish, so they say nothing of a run that hangs or uses up the memory.
+
+**Only tested:** reading the declaration's JSON, and which declarations are refused; starting and stopping the stages, which real pipe is which, and how a stage ended; whether a problem is called doubled, altered or invented, and its other figures; that a stage isn't blamed for splitting a claim that arrived doubled; the text of the report and the journey, including what a journey says of the release; and that a crash or a full disk leaves a whole batch or none. The scripts in test/ use real processes, pipes and signals. One of them tries every way to connect three stages, and checks what each stage read and each claim's journey.
