@@ -13,6 +13,7 @@ fn play(command: Str) -> u8 {
   var lines = io.read_stdin().utf8_lossy().lines().map(line => "{line}\n")
   match command {
     "copy" | "fail" => {}
+    "slow" => { _ = tasks.sleep(1h) }
     "reverse" => lines.reverse()
     "overwrite" => if lines.size > 1 { lines[1] = lines[0] }
     "hang" => {
@@ -113,6 +114,19 @@ test "of two runs that want the same folder at once, one gets it" with scenarios
   with_stages("copy", "copy", () => {
     scenarios.write_file("other", "C,,5\n")
     check_concurrent("run p in --out o", "run p other --out o")
+  })
+}
+
+test "a run that's given up on doesn't write over the one that took its place" with scenarios {
+  with_stages("copy", "slow", () => {
+    stuck = start_command("run p in --out o --timeout 30m")
+    expect stuck.wait_for_exit(1m) is none
+    scenarios.main_host().run_function(() => io.remove_tree("o"))
+    scenarios.write_file("p", (read_file("p") else "").replace("slow", "copy"))
+    expect run_command("run p in --out o").exit_code == 0
+
+    exit_code = stuck.wait_for_exit(1h)
+    expect journey_ending() == released and exit_code == 3
   })
 }
 
