@@ -1,6 +1,7 @@
 // These tests run the real main on a simulated machine. A simulated stage can't write to its reject
 // pipe, so the scripts in test/ cover that with real processes.
 import io
+import sim
 import tasks
 import server/scenarios { CommandResult, check_concurrent, read_file, run_command, start_command }
 
@@ -117,16 +118,63 @@ test "of two runs that want the same folder at once, one gets it" with scenarios
   })
 }
 
+// What an operator may do to the folder `o`, to use its name again.
+type Clearing = removed | moved | emptied
+
+fn clear_away(how: Clearing) {
+  scenarios.main_host().run_function(() => match how {
+    :removed => io.remove_tree("o")
+    :moved => io.rename("o", "old")
+    :emptied => for name in io.list_names("o") { io.remove_tree("o/{name}") }
+  })
+}
+
+fn files_in(folder: Str) -> Map<Text, List<u8>> {
+  files = scenarios.main_host().edit_disk(disk => copy disk.files)
+  Map.of_pairs(files.filter_map((path, bytes) => {
+    (copy try path.strip_prefix("{folder}/"), bytes)
+  }))
+}
+
 test "a run that's given up on doesn't write over the one that took its place" with scenarios {
   with_stages("copy", "slow", () => {
-    stuck = start_command("run p in --out o --timeout 30m")
+    stuck = start_command("run p in --out o --timeout {each("30m", "2h")}")
     expect stuck.wait_for_exit(1m) is none
-    scenarios.main_host().run_function(() => io.remove_tree("o"))
-    scenarios.write_file("p", (read_file("p") else "").replace("slow", "copy"))
-    expect run_command("run p in --out o").exit_code == 0
+    clear_away(each(Clearing.all))
+    second = each("copy", "overwrite")
+    scenarios.write_file("p", (read_file("p") else "").replace("slow", second))
+    expect run_command("run p in --out o").exit_code == if second == "copy" { 0 } else { 1 }
 
-    exit_code = stuck.wait_for_exit(1h)
-    expect journey_ending() == released and exit_code == 3
+    files = files_in("o")
+    exit_code = stuck.wait_for_exit(2h)
+    expect journey_ending() == if second == "copy" { released } else { not_released }
+    expect files_in("o") == files and exit_code == 3
+  })
+}
+
+test "whenever another run's folder takes the place of its own, a run leaves that one alone"
+    with scenarios {
+  set_time_limit(120s)
+  with_stages("copy", "copy", () => {
+    scenarios.write_file("other", "C,,5\n")
+    expect run_command("run p other --out theirs").exit_code == 0
+    files = files_in("theirs")
+    operation = each(1..=250)
+    (result, swap) = sim.pause_at_file_operation(
+      operation,
+      1m,
+      () => run_command("run p in --out o"),
+      _ => scenarios.main_host().run_function(() => {
+        if io.exists("o") { io.rename("o", "old") }
+        io.rename("theirs", "o")
+      }),
+    )
+
+    if operation == 250 { expect swap is none }  // So no operation was left out.
+    if swap is not none {
+      expect files_in("o") == files
+      expect (result.exit_code == 0) == (read_file("old/batch.csv") is not none)
+    }
   })
 }
 
