@@ -33,6 +33,7 @@
 - Stages have no terminal. One that's stopped gets SIGTERM, and SIGKILL at most 3 seconds later.
 - The printed report has up to 20 problems for each stage, and report.txt has them all.
 - batch.csv is the last file to appear, and the batch is released once it's there. If the disk fails just after that, the exit code can be 3 with a good batch in place. If all that fails is recording the release, there's a warning and the exit code is 0.
+- A run whose folder is moved, removed or emptied while its stages run saves and releases nothing, and exits with 3. So does one whose `--out` is a link that has come to lead elsewhere. Another run may have that name by then.
 - A journey also shows a line that isn't a record, if all that comes before its first comma, or the whole line, is the claim's number.
 - A journey that's asked for while a run is saving its files waits until the run has finished.
 - A run that's killed outright before it has saved its evidence leaves no journeys. Run it again into a new folder. One that's cut off later may leave .batch-draft, which isn't a released batch.

@@ -9,7 +9,7 @@ import ./audit { Audit }
 import ./journey
 import ./pipeline { Pipeline }
 import ./report
-import ./run_folder
+import ./run_folder { RunFolder }
 import ./runner
 import ./traffic { Lines, Traffic }
 
@@ -75,16 +75,14 @@ fn run(pipeline_file: cli.File, claims_file: cli.File, options: RunOptions) -> E
   traffic.end_last_line(edit input)
   traffic.check_input(input) catch e { fail refusal(claims_file, e.message) }
 
-  folder = options.out.path()
-  is_ours = run_folder.reserve(folder) catch e { fail breakdown(e) }
-  if not is_ours {
-    fail refusal(options.out, "it isn't empty, and each run needs its own folder")
-  }
+  reserved = run_folder.reserve(options.out.path()) catch e { fail breakdown(e) }
+  folder = take reserved
+    else fail refusal(options.out, "it isn't empty, and each run needs its own folder")
 
-  (seen, signal) = run_stages(plan, input, folder, options.timeout else forever)
+  (seen, signal) = run_stages(plan, input, folder.path, options.timeout else forever)
   outcome = audit.audit(plan, seen)
-  save_and_release(folder, plan, seen, outcome) catch e { fail breakdown(e) }
-  announce(folder, plan, outcome)
+  save_and_release(folder, plan, seen, outcome) catch io.Error(e) { fail breakdown(e) }
+  announce(folder.path, plan, outcome)
   if outcome.cleared is not none { return :done }
 
   // Shells expect a program to end by the signal that it received.
@@ -119,12 +117,17 @@ fn run_stages(
   }
 }
 
-fn save_and_release(folder: Path, plan: Pipeline, seen: Traffic, outcome: Audit) {
+fn save_and_release(folder: RunFolder, plan: Pipeline, seen: Traffic, outcome: Audit) {
+  claim before run_folder.save_evidence(_, _, _, _) { run_folder.lock returned some(_) }
   claim before run_folder.release(_, _, _) { run_folder.save_evidence returned _ }
   claim before run_folder.confirm_release(_, _) { run_folder.release returned _ }
   claim if outcome.cleared is none { run_folder.release never called }
 
-  _lock = run_folder.lock(folder)
+  _lock = run_folder.lock(folder) else fail Failure {
+    exit: :broken,
+    message: "{folder.path.text()} was moved, removed or emptied, so this run saved nothing",
+  }
+
   run_folder.save_evidence(folder, plan, seen, report.text(plan, outcome.stages, system.no_limit))
   cleared = outcome.cleared else return
   run_folder.release(folder, seen, cleared)
@@ -140,9 +143,9 @@ fn save_and_release(folder: Path, plan: Pipeline, seen: Traffic, outcome: Audit)
 // A report that can't be printed doesn't change the exit code, which says whether there's a batch.
 fn announce(folder: Path, plan: Pipeline, outcome: Audit) {
   verdict = if outcome.cleared is none {
-    "HELD: no batch was released. See {run_folder.report_file(folder).text()}"
+    "HELD: no batch was released. See {folder.text()}/{run_folder.report_file}"
   } else {
-    "Everything balances. Released {run_folder.batch_file(folder).text()}"
+    "Everything balances. Released {folder.text()}/{run_folder.batch_file}"
   }
 
   io.write_stdout(

@@ -15,84 +15,94 @@ data SavedRun { stages: List<SavedStage>, release: Release? = none }
 
 SavedRun is Json { is_saved = true }
 
-pub fn batch_file(folder: Path) -> Path { "{folder}/batch.csv" }
-pub fn report_file(folder: Path) -> Path { "{folder}/report.txt" }
+pub const batch_file = "batch.csv"
+pub const report_file = "report.txt"
+const rejects_file = "rejects.csv"
+const draft_file = ".batch-draft"
+const pipeline_file = "pipeline.json"
+const endings_file = "endings.json"
+
+fn tape_file(plan: Pipeline, pipe: Pipe) -> Text { "pipes/{plan.pipe_name(pipe)}.csv" }
+
 pub fn log_file(folder: Path, stage: Str) -> Path { "{folder}/logs/{stage}.log" }
-fn rejects_file(folder: Path) -> Path { "{folder}/rejects.csv" }
-fn draft_file(folder: Path) -> Path { "{folder}/.batch-draft" }
-fn pipeline_file(folder: Path) -> Path { "{folder}/pipeline.json" }
-fn endings_file(folder: Path) -> Path { "{folder}/endings.json" }
 
-fn tape_file(folder: Path, plan: Pipeline, pipe: Pipe) -> Path {
-  "{folder}/pipes/{plan.pipe_name(pipe)}.csv"
-}
+// A run's own folder. It's kept open and written through `top`, because by the end of a long run
+// `path` may lead to another run's. `pipes` tells a folder that has been emptied and used again.
+pub type RunFolder { pub readonly path: Path, top: io.Folder, pipes: io.Folder }
 
-// Takes a new or empty folder for this run, and returns false for any other. If a folder could be
+// Takes a new or empty folder for this run, and returns none for any other. If a folder could be
 // used again, an earlier night's batch could pass for the batch of a run that was held.
-pub fn reserve(folder: Path) -> Bool {
-  io.make_folders(folder)
-  _lock = io.lock("{folder}/")
-  if not io.list_names(folder).is_empty() { return false }
-  io.make_folders("{folder}/logs")
-  io.make_folders("{folder}/pipes")
-  true
+pub fn reserve(path: Path) -> RunFolder? {
+  top = io.Folder.open_or_create(path)
+  _lock = top.lock()
+  if not top.list_names().is_empty() { return none }
+  top.make_folders("logs")
+  top.make_folders("pipes")
+  pipes = top.subfolder("pipes")
+  RunFolder { path, top, pipes }
 }
 
-// Keeps `load` waiting, so that it can't call a batch unreleased just before it's released.
-pub fn lock(folder: Path) -> io.Lock { io.lock("{folder}/") }
-
-spec fn has_saved(file: Path, contents: [u8]) -> Bool {
-  any io.save(path, bytes, _) returned _ { path.display() == file.display() and bytes == contents }
+// Keeps `load` waiting, so that it can't call a batch unreleased just before it's released, and
+// keeps `reserve` waiting too. Returns none if the run no longer has this folder under its name.
+pub fn lock(folder: RunFolder) -> io.Lock? {
+  held = folder.top.lock()
+  ours = try folder.pipes.stat()
+  found = try io.stat("{folder.path}/pipes")
+  if found.is_same_file(ours) { held } else { none }
 }
 
-pub fn save_evidence(folder: Path, plan: Pipeline, seen: Traffic, report: Str) {
+spec fn has_saved(file: Str, contents: [u8]) -> Bool {
+  any io.Folder.save(_, name, bytes, _, _) returned _ { name == file and bytes == contents }
+}
+
+pub fn save_evidence(folder: RunFolder, plan: Pipeline, seen: Traffic, report: Str) {
   claim before save_endings(_, _, status) {
     status is :not_released and every pipe in pipes_of(plan.stages.size) {
-      has_saved(tape_file(folder, plan, pipe), carried_by(pipe, seen))
+      has_saved(tape_file(plan, pipe), carried_by(pipe, seen))
     }
   }
 
   claim if succeeds { save_endings returned _ }
 
-  io.save(report_file(folder), report)
-  for pipe in plan.pipes() { io.save(tape_file(folder, plan, pipe), seen.bytes_in(pipe)) }
-  io.save(pipeline_file(folder), plan.source)
+  folder.top.save(report_file, report)
+  for pipe in plan.pipes() { folder.top.save(tape_file(plan, pipe), seen.bytes_in(pipe)) }
+  folder.top.save(pipeline_file, plan.source)
 
   // This comes last, so that `load` never takes a part of the evidence for the whole.
   save_endings(folder, seen, :not_released)
 }
 
-fn save_endings(folder: Path, seen: Traffic, status: Release) {
+fn save_endings(folder: RunFolder, seen: Traffic, status: Release) {
   stages = seen.runs.map(run => SavedStage {
     ending: run.ending,
     main_closed: run.main.is_closed,
     reject_closed: run.reject.is_closed,
   })
 
-  io.save(endings_file(folder), json.encode(SavedRun { stages, release: status }))
+  folder.top.save(endings_file, json.encode(SavedRun { stages, release: status }))
 }
 
 // The batch appears whole or not at all, and last, so whoever finds it finds everything else too.
 // Its record can't change in the same step, so that says `unknown` until `confirm_release`.
-pub fn release(folder: Path, seen: Traffic, cleared: Cleared) {
+pub fn release(folder: RunFolder, seen: Traffic, cleared: Cleared) {
   // What becomes batch.csv is the cleared batch, and by then the record doesn't deny a release.
-  claim before io.rename(from, to) {
-    to.display() == batch_file(folder).display()
+  claim before io.Folder.rename(_, from, to) {
+    to == batch_file
       and has_saved(from, cleared.batch)
-      and has_saved(rejects_file(folder), cleared.rejects)
+      and has_saved(rejects_file, cleared.rejects)
       and last save_endings(_, _, status) returned _
       and status is :unknown
   }
 
-  claim succeeds == io.rename returned _
+  claim succeeds == io.Folder.rename returned _
 
-  io.save(rejects_file(folder), cleared.rejects)
+  folder.top.save(rejects_file, cleared.rejects)
 
   // This is slow and may fill the disk, so the record stays `not_released` until it's done.
-  io.save(draft_file(folder), cleared.batch)
+  folder.top.save(draft_file, cleared.batch)
   {
     save_endings(folder, seen, :unknown)
-    io.rename(draft_file(folder), batch_file(folder))
+    folder.top.rename(draft_file, batch_file)
   } catch e {
     withdraw_draft(folder, seen) catch _ {}  // The record is true without this, only less exact.
     fail e
@@ -100,13 +110,13 @@ pub fn release(folder: Path, seen: Traffic, cleared: Cleared) {
 }
 
 // A rename can fail after it has taken effect, but then the draft is gone.
-fn withdraw_draft(folder: Path, seen: Traffic) {
-  if not io.exists(draft_file(folder)) { return }
-  io.remove(draft_file(folder))
+fn withdraw_draft(folder: RunFolder, seen: Traffic) {
+  if not folder.top.exists(draft_file) { return }
+  folder.top.remove(draft_file)
   save_endings(folder, seen, :not_released)
 }
 
-pub fn confirm_release(folder: Path, seen: Traffic) { save_endings(folder, seen, :released) }
+pub fn confirm_release(folder: RunFolder, seen: Traffic) { save_endings(folder, seen, :released) }
 
 pub data PastRun { plan: Pipeline, seen: Traffic, release: Release }
 
@@ -116,22 +126,25 @@ pub table Unreadable | message: Str {
 }
 
 // Reads a run back, with only what `select` keeps of each tape.
-pub fn load(folder: Path, select: fn([u8]) -> List<u8>) -> PastRun {
-  (_lock, endings) = {
-    (io.Folder.open_to_read(folder).lock(shared: true), io.read(endings_file(folder)))
-  } catch io.Error { reason: :missing, .. } {
+pub fn load(path: Path, select: fn([u8]) -> List<u8>) -> PastRun {
+  folder = io.Folder.open_to_read(path) catch io.Error { reason: :missing, .. } {
+    fail Unreadable.unfinished
+  }
+
+  _lock = folder.lock(shared: true)
+  endings = folder.read(endings_file) catch io.Error { reason: :missing, .. } {
     fail Unreadable.unfinished
   }
 
   saved = json.decode<SavedRun>(endings) catch _ { fail Unreadable.damaged }
-  source = io.read(pipeline_file(folder))
+  source = folder.read(pipeline_file)
   plan = pipeline.parse(source) catch _ { fail Unreadable.damaged }
   if saved.stages.size != plan.stages.size { fail Unreadable.damaged }
 
-  var seen = Traffic { input: select(io.read(tape_file(folder, plan, :input))), runs: [] }
+  var seen = Traffic { input: select(folder.read(tape_file(plan, :input))), runs: [] }
   for at, stage in saved.stages {
-    main = select(io.read(tape_file(folder, plan, :main(at))))
-    reject = select(io.read(tape_file(folder, plan, :reject(at))))
+    main = select(folder.read(tape_file(plan, :main(at))))
+    reject = select(folder.read(tape_file(plan, :reject(at))))
     seen.runs.push(StageRun {
       main: Tape { bytes: main, is_closed: stage.main_closed },
       reject: Tape { bytes: reject, is_closed: stage.reject_closed },
@@ -144,14 +157,14 @@ pub fn load(folder: Path, select: fn([u8]) -> List<u8>) -> PastRun {
 
 // An old folder's report shows whether its run was held. If it wasn't, only the batch itself shows
 // that it was written.
-fn infer_release(folder: Path, plan: Pipeline) -> Release {
-  report = io.read_text(report_file(folder)) catch _ { return :unknown }
+fn infer_release(folder: io.Folder, plan: Pipeline) -> Release {
+  report = folder.read_text(report_file) catch _ { return :unknown }
   stage_rows = report.lines().slice(1, plan.stages.size + 1) else return :unknown
   verdicts = stage_rows.map(row => row.words().last() else "")
   if verdicts.any(word => word is "UNBALANCED" | "UNFINISHED" | "FAILED") { return :not_released }
   if not verdicts.all(word => word == "balanced") { return :unknown }
 
-  found = io.read(batch_file(folder)) catch _ { return :unknown }
-  batch = plan.pipes_into(:batch).flat_map(pipe => io.read(tape_file(folder, plan, pipe)))
+  found = folder.read(batch_file) catch _ { return :unknown }
+  batch = plan.pipes_into(:batch).flat_map(pipe => folder.read(tape_file(plan, pipe)))
   if found == batch { :released } else { :unknown }
 }

@@ -59,3 +59,14 @@ expect_text out '90000 cents reached the batch, and 0 the rejects. The batch was
 declare_stage 'head -n 2 items' '"split"'
 expect_run 1
 expect_text out '  bad split: the items of C-1 add up to 60000 cents, not 90000'
+
+# The link to the current night's folder moves on while a slow run is still going.
+mkdir monday tuesday
+ln -s monday current
+printf 'C-1,,100\nC-2,,200\n' > in
+declare_stage 'ln -sfn tuesday current; \"$PROGRAM\" run quick.json in --out current >&2; sed 1d'
+sed 's/"run": ".*", "may"/"run": "cat", "may"/' pipeline.json > quick.json
+expect_exit 3 "$PROGRAM" run pipeline.json in --out current
+expect_text err 'current was moved, removed or emptied, so this run saved nothing'
+expect_exit 0 "$PROGRAM" journey current C-1
+expect_text out '100 cents reached the batch, and 0 the rejects. The batch was released.'
