@@ -69,6 +69,14 @@ test "a line that isn't a record is blamed on the stage that made it" {
   expect blamed(seen) == ["validate"]
 }
 
+test "a stage isn't blamed for another's bad line because it added a field to it" {
+  var seen = good_night()
+  seen.runs[0] = stage_run("A,,100", reject: "C,,7,lapsed B,,1.00,late")
+  seen.runs[1] = stage_run("B,,1.00,late,approved", reject: "C,,7,lapsed")
+  seen.runs[2] = stage_run("A,,100 B,,1.00,late,approved")
+  expect blamed(seen) == ["validate"]
+}
+
 test "a line that isn't a record holds the batch from any pipe, though the next stage drops it" {
   var seen = good_night()
   at = each(0..3)
