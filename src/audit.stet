@@ -55,9 +55,18 @@ spec fn is_all_allowed(entered: [Record], left: [Record], may_split: Bool) -> Bo
   }
 }
 
+// `line` is `sent`, apart from any fields that were added or come after the third.
+spec fn is_passed_along(line: [u8], sent: [u8]) -> Bool {
+  line.parts(',').starts_with(sent.parts(',').first_items(3))
+}
+
 // The lines of an output that aren't records, apart from those that the stage only passed along.
 spec fn new_bad_lines(sent: [u8], output: [u8]) -> [List<u8>] {
-  unreadable_in(output).filter(line => not unreadable_in(sent).has(line))
+  not_passed_along(unreadable_in(output), unreadable_in(sent))
+}
+
+spec fn not_passed_along(lines: [List<u8>], received: [List<u8>]) -> [List<u8>] {
+  lines.filter(line => not received.any(sent => is_passed_along(line, sent)))
 }
 
 // `found` is clean only if the stage ended well, balances and made no bad line, and is always clean
@@ -120,9 +129,8 @@ fn audit_stage(stage: Stage, sent: [u8], run: StageRun) -> StageAudit {
 
 // A bad line is blamed on the stage that made it, and not on those that passed it along.
 fn not_inherited(written: [BadLine], received: [BadLine]) -> List<BadLine> {
-  spec known = received.map(line => line.bytes)
   claim result.map(line => line.bytes)
-    == written.map(line => line.bytes).filter(bytes => not known.has(bytes))
+    == not_passed_along(written.map(line => line.bytes), received.map(line => line.bytes))
 
   inherited = Set.of(received.map(line => line.bytes))
   written.filter(line => not inherited.has(line.bytes))

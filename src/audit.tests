@@ -94,6 +94,35 @@ test "a stage is blamed for a bad line that wasn't sent to it, though another ma
   expect blamed(seen) == ["validate", "review"]
 }
 
+// Lines that aren't records, without their further fields, and each with one of its own changed.
+table Garbled | text: Str          | changed: Str {
+  dollars     | "Z,,1.00"          | "Z,,1.001"
+  spaced      | "Z 1,door,5"       | "Z 1,hood,5"
+  header      | "claim,item,cents" | "number,item,cents"
+  two_fields  | "Z,5"              | "Z,,5x"
+  remark      | "debug"            | "debugging"
+}
+
+table Note   | text: Str {
+  nothing    | ""
+  empty      | ","
+  word       | ",approved"
+  several    | ",late,7"
+  open_quote | `,"late`
+}
+
+test "a later stage answers for a bad line's first three fields, and not for the others" {
+  line = each(Garbled.all)
+  is_changed = each(false, true)
+  first_note = if line.text.count(",") == 2 { each(Note.all).text } else { "" }
+  var seen = good_night()
+  seen.runs[0].reject.bytes.extend("{line.text}{first_note}\n")
+  seen.runs[1].reject.bytes.extend(
+    "{if is_changed { line.changed } else { line.text }}{each(Note.all).text}\n"
+  )
+  expect blamed(seen) == if is_changed { ["validate", "review"] } else { ["validate"] }
+}
+
 // A model of a whole night. The stages behave, apart from at most one slip, so the right answer is
 // known without balancing anything.
 data Claim { hundreds: i8, fails_validation: Bool, fails_review: Bool, is_split: Bool }
