@@ -75,7 +75,7 @@ These hold for any declaration that's accepted, and whatever the stages write. T
 
 **Blame**
 - A stage balances only if each claim, taken by itself, came out exactly as it went in, or was split with permission into differently named items that add up to the cent. So a lost claim and a duplicated one never cancel out. Nor does a stage balance if it rejects without permission. (For a claim that reaches a splitting stage already doubled, it's only proved that it doesn't vanish or change its total there.)
-- A line that isn't a record is blamed on a stage exactly if that stage wrote it and wasn't sent the same line.
+- A line that isn't a record is blamed on a stage exactly if that stage wrote it and wasn't sent it. Adding fields to a line, or changing those after the third, doesn't make it a new one.
 - A stage that exits with 0, closes its outputs, makes no unreadable line and keeps to its permissions is never blamed, whatever the order.
 - No claim is called missing, or short of its total, unless both of that stage's outputs were seen to close. Once they have, nothing is unsettled: a claim of which nothing came out is called missing, and so is an item if nothing of its name did. A record that came out as often as it went in is never called missing.
 - A bad split's total is the sum of all the claim's items that came out, apart from those that are called doubled.

@@ -1,5 +1,5 @@
 // Judges each stage of a run, and decides whether the batch may be released.
-part proofs/audit
+part proofs/audit, proofs/bad_lines
 
 import ./balance { are_items, has_true_totals, is_allowed }
 import ./ledger { Discrepancies, calls_losses_missing, calls_nothing_missing, is_fair, of_claim }
@@ -55,9 +55,15 @@ spec fn is_all_allowed(entered: [Record], left: [Record], may_split: Bool) -> Bo
   }
 }
 
-// `line` is `sent`, apart from any fields that were added or come after the third.
-spec fn is_passed_along(line: [u8], sent: [u8]) -> Bool {
-  line.parts(',').starts_with(sent.parts(',').first_items(3))
+// `line` is one of `received`, apart from any fields that were added or come after the third.
+spec fn is_passed_along(line: [u8], received: [List<u8>]) -> Bool {
+  any sent in received { keeps_first_fields(line.parts(','), sent.parts(',')) }
+}
+
+spec fn keeps_first_fields(written: [List<u8>], sent: [List<u8>]) -> Bool {
+  every at in 0..3 {
+    at >= sent.size or (at < written.size and written[at] == sent[at])
+  }
 }
 
 // The lines of an output that aren't records, apart from those that the stage only passed along.
@@ -66,7 +72,7 @@ spec fn new_bad_lines(sent: [u8], output: [u8]) -> [List<u8>] {
 }
 
 spec fn not_passed_along(lines: [List<u8>], received: [List<u8>]) -> [List<u8>] {
-  lines.filter(line => not received.any(sent => is_passed_along(line, sent)))
+  lines.filter(line => not is_passed_along(line, received))
 }
 
 // `found` is clean only if the stage ended well, balances and made no bad line, and is always clean
@@ -132,8 +138,35 @@ fn not_inherited(written: [BadLine], received: [BadLine]) -> List<BadLine> {
   claim result.map(line => line.bytes)
     == not_passed_along(written.map(line => line.bytes), received.map(line => line.bytes))
 
-  inherited = Set.of(received.map(line => line.bytes))
-  written.filter(line => not inherited.has(line.bytes))
+  spec known = received.map(line => line.bytes)
+  inherited = Set.of(received.map(line => first_fields(line.bytes, 3)))
+  prove are_fronts_of(inherited, known)
+  prove every line: List<u8> {
+    is_passed_along(line, known) == has_front(inherited, line.parts(','))
+  } by {
+    fronts_are_enough(line, known, inherited)
+  }
+
+  written.filter(line => not is_inherited(line.bytes, inherited))
+}
+
+type Fields = List<List<u8>>
+
+// A line that was sent may have had fewer than three fields.
+fn is_inherited(line: [u8], inherited: Set<Fields>) -> Bool {
+  claim result == has_front(inherited, line.parts(','))
+
+  inherited.has(first_fields(line, 3))
+    or inherited.has(first_fields(line, 2))
+    or inherited.has(first_fields(line, 1))
+}
+
+fn first_fields(line: [u8], count: Size) -> Fields {
+  claim result == front(line.parts(','), count)
+
+  var fields = line.split(',').map(field => copy field)
+  fields.truncate(count)
+  fields
 }
 
 pub fn audit_stages(plan: Pipeline, seen: Traffic) -> List<StageAudit> {

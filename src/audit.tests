@@ -107,7 +107,7 @@ table Note   | text: Str {
   nothing    | ""
   empty      | ","
   word       | ",approved"
-  several    | ",late,7"
+  several    | ",late,ok"
   open_quote | `,"late`
 }
 
@@ -121,6 +121,13 @@ test "a later stage answers for a bad line's first three fields, and not for the
     "{if is_changed { line.changed } else { line.text }}{each(Note.all).text}\n"
   )
   expect blamed(seen) == if is_changed { ["validate", "review"] } else { ["validate"] }
+}
+
+test "a stage is blamed if the fields that it adds make a record out of a bad line" {
+  var seen = good_night()
+  seen.runs[0].reject.bytes.extend("debug\n")
+  seen.runs[1].reject.bytes.extend("debug,late,7\n")
+  expect blamed(seen) == ["validate", "review"]
 }
 
 // A model of a whole night. The stages behave, apart from at most one slip, so the right answer is
