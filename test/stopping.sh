@@ -64,6 +64,12 @@ sed -i 's/sh split.sh/exec &/' pipeline.json
 expect_run 1 --timeout 3s
 expect_text out 'split was stopped.'
 
+# A stage's own timeout(1) puts its command in another process group. That's stopped too.
+make_claims 3
+declare_stages cat cat 'timeout 120 sh -c "echo \$\$ > sleeper; sleep 120" | cat'
+expect_run 1 --timeout 3s
+await is_gone sleeper
+
 # SIGTERM stops the stages, saves a report and releases nothing.
 rm -r night sleeper
 declare_stages cat cat 'cat; echo $$ > sleeper; sleep 120'
