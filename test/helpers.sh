@@ -57,3 +57,15 @@ expect_run() {
 expect_same_lines() {
   [ "$(sort "$1" | cksum)" = "$(sort "$2" | cksum)" ] || fail "$1 and $2 have different lines"
 }
+
+# Waits up to 20 seconds for a command to succeed.
+await() {
+  for _ in $(seq 200); do
+    if "$@"; then return; fi
+    sleep 0.1
+  done
+  fail "gave up waiting for: $*"
+}
+
+# A zombie counts as gone, since not every machine has a process that reaps orphans.
+is_gone() { ! grep -qs '^State:.[^Z]' "/proc/$(cat "$1")/status"; }

@@ -3,18 +3,6 @@
 set -eu
 . "$(dirname "$0")/helpers.sh"
 
-# Waits up to 20 seconds for a command to succeed.
-await() {
-  for _ in $(seq 200); do
-    if "$@"; then return; fi
-    sleep 0.1
-  done
-  fail "gave up waiting for: $*"
-}
-
-# A zombie counts as gone, since not every machine has a process that reaps orphans.
-is_gone() { ! grep -qs '^State:.[^Z]' "/proc/$(cat "$1")/status"; }
-
 # The command has exited, but something that it left behind holds its reject pipe open. So the claim
 # that it kept isn't missing, and the stage after it isn't told that its input is complete.
 make_claims 3
