@@ -30,7 +30,7 @@
 - A stage that fails doesn't stop the others. They finish with what it wrote, and are balanced against that.
 - Damage that a later stage undoes still holds the batch, and both stages are named.
 - A declaration is refused if a stage or the batch has no pipe leading to it, or if a reject pipe leads straight to the batch.
-- Stages have no terminal. One that's stopped gets SIGTERM, and SIGKILL at most 3 seconds later.
+- Stages have no terminal. When a run is cut short, the processes that its stages started get SIGTERM, and SIGKILL if they're still there 3 seconds later. That includes those in another process group, and those that a stage left behind.
 - The printed report has up to 20 problems for each stage, and report.txt has them all.
 - batch.csv is the last file to appear, and the batch is released once it's there. If the disk fails just after that, the exit code can be 3 with a good batch in place. If all that fails is recording the release, there's a warning and the exit code is 0.
 - A run whose folder is moved, removed or emptied while its stages run saves and releases nothing, and exits with 3. So does one whose `--out` is a link that has come to lead elsewhere. Another run may have that name by then.

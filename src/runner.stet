@@ -23,19 +23,24 @@ pub fn run(plan: Pipeline, take input: Lines, folder: Path) -> Traffic {
 
   claim if succeeds {
     every at, found in result.runs {
-      any watch(_, watched, _) returned stage_run { watched == at and stage_run == found }
+      any watch(_, watched, _, _) returned stage_run { watched == at and stage_run == found }
     }
+  }
+
+  leftovers = Leftovers.adopt() catch reason {
+    fail CannotStart { stage: plan.stages[0].name, reason }
   }
 
   with Inboxes = AllInboxes.new(plan) {
     Inboxes.deliver(plan.end_of(:input), input)
     Inboxes.close_pipe(plan.end_of(:input))
-    runs = tasks.map_index(plan.stages.size, at => watch(plan, at, folder))
+    runs = tasks.map_index(plan.stages.size, at => watch(plan, at, folder, leftovers))
+    if tasks.is_canceled() { leftovers.stop() }
     Traffic { input, runs }
   }
 }
 
-fn watch(plan: Pipeline, at: Int, folder: Path) -> StageRun {
+fn watch(plan: Pipeline, at: Int, folder: Path, leftovers: Leftovers) -> StageRun {
   claim if succeeds {
     relay(pipe: :main(at)) returned result.main and relay(pipe: :reject(at)) returned result.reject
   }
@@ -62,7 +67,7 @@ fn watch(plan: Pipeline, at: Int, folder: Path) -> StageRun {
 
   // A stage that's about to be stopped keeps its input open, or it could take a part for the whole.
   if main.is_closed and reject.is_closed { Net.close(input) }
-  StageRun { main, reject, ending: finish(child) }
+  StageRun { main, reject, ending: finish(child, leftovers) }
 }
 
 // Returns the child, and our end of the pipe that it has as descriptor 3. A stage gets that pipe
@@ -78,8 +83,10 @@ fn start(stage: Stage, log: Path) -> (exec.Child, net.Conn) {
     output: :pipe,
     error: :file(log, :append),
     extra_fds: [its_end.id()],
-    // With no terminal, a command that asks for a password fails, and doesn't wait all night.
-    group: :new_session,
+    // This stops all its processes with it, whichever group they're in. It also takes away the
+    // terminal, so a command that asks for a password fails, and doesn't wait all night.
+    group: :tree_until_exit,
+    ends_group: :after(grace),
   }
 
   // Returning drops our copy of `its_end`, without which the pipe could never close.
@@ -153,11 +160,12 @@ fn relay(source: net.Conn, pipe: Pipe, plan: Pipeline) -> Tape {
   }
 }
 
-fn finish(child: exec.Child) -> Ending {
+fn finish(child: exec.Child, leftovers: Leftovers) -> Ending {
   if not tasks.is_canceled() and ending(exec.wait_for_end(child)) is some(ended) { return ended }
 
-  // Even a command that has ended is stopped, for the sake of any process that it left behind.
+  // What an ended command left behind goes first, since `exec.stop` closes its input.
   had_ended = Exec.has_ended(child)
+  if had_ended { leftovers.stop() }
   last = ending(exec.stop(child, :term, grace))
   if had_ended and last is some(ended) { ended } else { :stopped }
 }
@@ -168,4 +176,39 @@ fn ending(status: exec.StopResult) -> Ending? {
     :killed(signal) => Ending.killed(signal)
     :gone | :timed_out => none
   }
+}
+
+// The processes that stages leave behind when they exit, which become this program's children.
+// `spared` are those that it had already, such as the tee in `claimwatch … > >(tee log)`.
+type Leftovers { spared: List<Int> }
+
+fn Leftovers.adopt() -> Leftovers {
+  if Exec.adopt_orphans() is :failed(reason) { fail reason }
+  match Exec.adopted() {
+    :ok(spared) => Leftovers { spared }
+    :failed(reason) => fail reason
+  }
+}
+
+// One that ends may leave others in turn, so this keeps looking. It gives up on any that outlasts
+// SIGKILL by a second, as one under sudo can.
+fn Leftovers.stop(self) {
+  kill_at = Clock.monotonic() + grace
+  var warned = Set<Int>()
+  tasks.uncanceled(
+    grace + 1s,
+    () => loop {
+      :ok(children) = Exec.adopted() else return
+      running = children.filter(pid => not @spared.has(pid))
+      for pid in running {
+        if Clock.monotonic() >= kill_at {
+          _ = Exec.signal_adopted(pid, :kill)
+        } else if warned.add(pid) {
+          _ = Exec.signal_adopted(pid, :term)
+        }
+      }
+
+      if running.is_empty() or tasks.sleep(20ms) is not :woke { return }
+    },
+  )
 }

@@ -81,3 +81,12 @@ await test -e started
 kill -HUP "$watcher"
 wait "$watcher" || fail "SIGHUP stopped a run under nohup"
 expect_same_lines in night/batch.csv
+
+# A logger that the operator's script started before it became the run isn't stopped with the stages.
+rm -r night
+mkfifo log
+declare_stages cat cat 'sleep 120 &'
+expect_exit 1 sh -c '(cat log > logged; touch logger-done) &
+  exec "$PROGRAM" run pipeline.json in --out night --timeout 1s > log'
+await test -e logger-done
+expect_text logged 'HELD: no batch was released'
