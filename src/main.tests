@@ -237,6 +237,13 @@ test "a signal stops the stages, and the report is still saved" with scenarios {
   })
 }
 
+test "a run that's cut short while its stages are starting still reports" with scenarios {
+  with_stages("copy", "hang", () => {
+    expect run_command("run p in --out o --timeout 0s").exit_code == 1
+    expect journey_ending() == not_released
+  })
+}
+
 test "a journey comes from the run's folder alone" with scenarios {
   with_stages("reverse", "copy", () => {
     expect run_command("run p in --out o").exit_code == 0

@@ -72,6 +72,26 @@ expect_text night/report.txt 'split was stopped'
 [ ! -e night/batch.csv ] || fail "a batch was released"
 await is_gone sleeper
 
+# So it does once the stages have finished. A lock on the folder keeps the run from saving till then.
+rm -r night
+declare_stages cat cat 'cat; echo $$ > last; until [ -e locked ]; do sleep 0.1; done'
+"$PROGRAM" run pipeline.json in --out night > out 2> err &
+watcher=$!
+await test -s last
+exec 5< night
+flock 5
+touch locked
+await is_gone last
+sleep 0.5
+kill "$watcher"
+exec 5<&-
+code=0
+wait "$watcher" || code=$?
+[ "$code" = 143 ] || fail "expected to end by SIGTERM, but got $code"
+[ ! -e night/batch.csv ] || fail "a batch was released"
+expect_exit 0 "$PROGRAM" journey night C1
+expect_text out 'The batch was NOT released.'
+
 # Under nohup, the operator can log out.
 rm -r night
 declare_stages cat cat 'touch started; sleep 1; cat'
