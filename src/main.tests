@@ -244,6 +244,34 @@ test "a run that's cut short while its stages are starting still reports" with s
   })
 }
 
+test "whenever a signal comes, a run that has begun ends with its report and a true record"
+    with scenarios {
+  set_time_limit(120s)
+  with_stages("copy", "copy", () => {
+    process = start_command("run p in --out o")
+    operation = each(1..=250)
+    (exit_code, signaled) = sim.pause_at_file_operation(
+      operation,
+      1m,
+      () => process.wait_for_exit(1h),
+      _ => {
+        process.signal(:term)
+        files_in("o")
+      },
+    )
+
+    if operation == 250 { expect signaled is none }  // So no operation was left out.
+    files_then = signaled else return
+    is_released = read_file("o/batch.csv") is not none
+    expect exit_code == if is_released { 0 } else { 143 }
+    if not files_then.has("endings.json") { expect not is_released }
+    if not files_in("o").is_empty() {
+      expect read_file("o/report.txt") is not none
+      expect journey_ending() == if is_released { released } else { not_released }
+    }
+  })
+}
+
 test "a journey comes from the run's folder alone" with scenarios {
   with_stages("reverse", "copy", () => {
     expect run_command("run p in --out o").exit_code == 0
