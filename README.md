@@ -83,7 +83,7 @@ These hold for any declaration that's accepted, and whatever the stages write. T
 **The batch**
 - The batch is cleared exactly if no stage is blamed, so only if every stage exited with 0, closed both outputs and balances. An unreadable line in any pipe holds it.
 - Between them, a cleared batch and its rejects have each claim of the input once, whole or as items that add up to it, and nothing else. That's also checked again on every run, just before a release.
-- What's released is the cleared batch, after a copy of every pipe has been saved. A cleared batch is released unless saving fails, and the release is recorded only after it has happened.
+- What's released is the cleared batch, after a copy of every pipe has been saved. A cleared batch is released unless saving fails or a signal comes first, and the release is recorded only after it has happened.
 
 **A journey**
 - From a pipe's copy, a journey keeps every line of its claim and no other. Its table is made from all the lines that it kept, unchanged, each with its own pipe. Reading the copies back and laying out the table are only tested.

@@ -4,7 +4,6 @@ import io
 import sockets
 import system
 import tasks
-import unix
 import ./audit { Audit }
 import ./journey
 import ./pipeline { Pipeline }
@@ -56,17 +55,19 @@ fn breakdown(e: io.Error) -> Failure { Failure { exit: :broken, message: e.unquo
 fn run(pipeline_file: cli.File, claims_file: cli.File, options: RunOptions) -> Exit {
   // What's audited is what the stages did, and what's released is what that audit cleared.
   claim before audit.audit(plan, seen) {
-    any run_stages(ran, _, _, _) returned (traffic_seen, _) { ran == plan and traffic_seen == seen }
+    any run_stages(ran, _, _, _) returned traffic_seen { ran == plan and traffic_seen == seen }
   }
 
   claim before run_folder.release(_, _, cleared) {
     last audit.audit returned outcome and outcome.cleared == cleared
   }
 
-  // It says that it's done exactly when it has released, and holds only what wasn't cleared.
+  // It says that it's done exactly when it has released, and holds only what wasn't cleared,
+  // unless a signal came.
   claim (succeeds and result is :done) == run_folder.release returned _
   claim if succeeds and result is not :done {
-    last audit.audit returned outcome and outcome.cleared is none
+    (last audit.audit returned outcome and outcome.cleared is none)
+      or last has_had_signal returned true
   }
 
   declaration = read_given(pipeline_file)
@@ -79,73 +80,90 @@ fn run(pipeline_file: cli.File, claims_file: cli.File, options: RunOptions) -> E
   folder = take reserved
     else fail refusal(options.out, "it isn't empty, and each run needs its own folder")
 
-  (seen, signal) = run_stages(plan, input, folder.path, options.timeout else forever)
-  outcome = audit.audit(plan, seen)
-  save_and_release(folder, plan, seen, outcome) catch io.Error(e) { fail breakdown(e) }
-  announce(folder.path, plan, outcome)
-  if outcome.cleared is not none { return :done }
+  // A signal stops the stages and holds the batch. What they did until then is still reported,
+  // however long the audit takes.
+  ((outcome, is_released), signal) = sockets.until_signal([:int, :term, :hup], forever, () => {
+    seen = run_stages(plan, input, folder.path, options.timeout else forever)
+    audited = audit.audit(plan, seen)
+    has_released = save_and_release(folder, plan, seen, audited) catch io.Error(e) {
+      fail breakdown(e)
+    }
+
+    (audited, has_released)
+  })
+
+  announce(folder.path, plan, outcome, is_released)
+  if is_released { return :done }
 
   // Shells expect a program to end by the signal that it received.
   if signal is some(received) { Signals.exit_with_signal(received) }
   :held
 }
 
-// A signal or the time limit only stops the stages. What they did until then is still reported.
-fn run_stages(
-  plan: Pipeline,
-  input: Lines,
-  folder: Path,
-  time_limit: Duration,
-) -> (Traffic, unix.SignalKind?) {
+fn run_stages(plan: Pipeline, input: Lines, folder: Path, time_limit: Duration) -> Traffic {
   claim if succeeds {
-    result.0.input == input and result.0.runs.size == plan.stages.size
+    result.input == input and result.runs.size == plan.stages.size
   }
 
   claim if succeeds {
-    any runner.run(ran, _, _) returned seen { ran == plan and seen == result.0 }
+    any runner.run(ran, _, _) returned seen { ran == plan and seen == result }
   }
 
-  sockets.until_signal([:int, :term, :hup], runner.grace + 10s, () => {
-    tasks.cancel_when(
-      () => runner.run(plan, input, folder),
-      () => {
-        if tasks.sleep(time_limit) is :woke { Log.line("claimwatch: the time limit ran out") }
-      },
-    )
-  }) catch e {
+  tasks.cancel_when(
+    () => runner.run(plan, input, folder),
+    () => {
+      if tasks.sleep(time_limit) is :woke { Log.line("claimwatch: the time limit ran out") }
+    },
+  ) catch e {
     fail Failure { exit: :broken, message: "stage {e.stage} couldn't start: {e.reason}" }
   }
 }
 
-fn save_and_release(folder: RunFolder, plan: Pipeline, seen: Traffic, outcome: Audit) {
+// Returns whether the batch was released. A signal holds it, but interrupts neither the saving nor
+// a release that has begun.
+fn save_and_release(folder: RunFolder, plan: Pipeline, seen: Traffic, outcome: Audit) -> Bool {
   claim before run_folder.save_evidence(_, _, _, _) { run_folder.lock returned some(_) }
-  claim before run_folder.release(_, _, _) { run_folder.save_evidence returned _ }
+  claim before run_folder.release(_, _, _) {
+    run_folder.save_evidence returned _ and last has_had_signal returned false
+  }
+
   claim before run_folder.confirm_release(_, _) { run_folder.release returned _ }
   claim if outcome.cleared is none { run_folder.release never called }
 
-  _lock = run_folder.lock(folder) else fail Failure {
+  _lock = tasks.uncanceled(forever, () => run_folder.lock(folder)) else fail Failure {
     exit: :broken,
     message: "{folder.path.text()} was moved, removed or emptied, so this run saved nothing",
   }
 
-  run_folder.save_evidence(folder, plan, seen, report.text(plan, outcome.stages, system.no_limit))
-  cleared = outcome.cleared else return
-  run_folder.release(folder, seen, cleared)
+  full_report = report.text(plan, outcome.stages, system.no_limit)
+  tasks.uncanceled(forever, () => run_folder.save_evidence(folder, plan, seen, full_report))
+  cleared = outcome.cleared else return false
+  if has_had_signal() { return false }
+  tasks.uncanceled(forever, () => {
+    run_folder.release(folder, seen, cleared)
 
-  // The batch is out by now, and a run that seemed to have failed might be run again.
-  run_folder.confirm_release(folder, seen) catch e {
-    io.print_error(
-      "claimwatch: the batch is released, but that couldn't be recorded: {e.unquoted()}"
-    )
-  }
+    // The batch is out by now, and a run that seemed to have failed might be run again.
+    run_folder.confirm_release(folder, seen) catch e {
+      io.print_error(
+        "claimwatch: the batch is released, but that couldn't be recorded: {e.unquoted()}"
+      )
+    }
+  })
+
+  true
 }
 
+// Only a signal cancels main's task once the stages have ended.
+fn has_had_signal() -> Bool { tasks.is_canceled() }
+
 // A report that can't be printed doesn't change the exit code, which says whether there's a batch.
-fn announce(folder: Path, plan: Pipeline, outcome: Audit) {
-  verdict = if outcome.cleared is none {
+fn announce(folder: Path, plan: Pipeline, outcome: Audit, is_released: Bool) {
+  verdict = if is_released {
+    "Everything balances. Released {folder.text()}/{run_folder.batch_file}"
+  } else if outcome.cleared is none {
     "HELD: no batch was released. See {folder.text()}/{run_folder.report_file}"
   } else {
-    "Everything balances. Released {folder.text()}/{run_folder.batch_file}"
+    "HELD: no batch was released. Everything balances, but a signal stopped the run."
   }
 
   io.write_stdout(

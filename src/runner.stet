@@ -48,7 +48,10 @@ fn watch(plan: Pipeline, at: Int, folder: Path, leftovers: Leftovers) -> StageRu
   claim before feed(_, fed) { fed == at }
 
   stage = plan.stages[at]
-  (child, reject_pipe) = start(stage, run_folder.log_file(folder, stage.name))
+  log = run_folder.log_file(folder, stage.name)
+
+  // A cancel would make the start fail. The stage is stopped below instead, like the others.
+  (child, reject_pipe) = tasks.uncanceled(forever, () => start(stage, log))
   input = Exec.stream(child, :input) else panic("the input is a pipe")
   main_pipe = Exec.stream(child, :output) else panic("the output is a pipe")
 
