@@ -23,7 +23,7 @@ pub fn run(plan: Pipeline, take input: Lines, folder: Path) -> Traffic {
 
   claim if succeeds {
     every at, found in result.runs {
-      any watch(_, watched, _, _) returned stage_run { watched == at and stage_run == found }
+      any watch(_, stage, _) returned seen { stage == at and seen.run == found }
     }
   }
 
@@ -34,15 +34,19 @@ pub fn run(plan: Pipeline, take input: Lines, folder: Path) -> Traffic {
   with Inboxes = AllInboxes.new(plan) {
     Inboxes.deliver(plan.end_of(:input), input)
     Inboxes.close_pipe(plan.end_of(:input))
-    runs = tasks.map_index(plan.stages.size, at => watch(plan, at, folder, leftovers))
+    watched = tasks.map_index(plan.stages.size, at => watch(plan, at, folder))
     if tasks.is_canceled() { leftovers.stop() }
-    Traffic { input, runs }
+    Traffic { input, runs: watched.map(each => each.run) }
   }
 }
 
-fn watch(plan: Pipeline, at: Int, folder: Path, leftovers: Leftovers) -> StageRun {
+// A stopped stage's `input` is kept open until what it left behind is stopped too.
+type Watched { run: StageRun, input: net.Conn }
+
+fn watch(plan: Pipeline, at: Int, folder: Path) -> Watched {
   claim if succeeds {
-    relay(pipe: :main(at)) returned result.main and relay(pipe: :reject(at)) returned result.reject
+    relay(pipe: :main(at)) returned result.run.main
+      and relay(pipe: :reject(at)) returned result.run.reject
   }
 
   claim before feed(_, fed) { fed == at }
@@ -51,8 +55,8 @@ fn watch(plan: Pipeline, at: Int, folder: Path, leftovers: Leftovers) -> StageRu
   log = run_folder.log_file(folder, stage.name)
 
   // A cancel would make the start fail. The stage is stopped below instead, like the others.
-  (child, reject_pipe) = tasks.uncanceled(forever, () => start(stage, log))
-  input = Exec.stream(child, :input) else panic("the input is a pipe")
+  (child, input, reject_pipe) = tasks.uncanceled(forever, () => start(stage, log))
+  input_id = input.id()
   main_pipe = Exec.stream(child, :output) else panic("the output is a pipe")
 
   // The pipes are read until they close, even after the command has exited, since a process that it
@@ -63,39 +67,43 @@ fn watch(plan: Pipeline, at: Int, folder: Path, leftovers: Leftovers) -> StageRu
       () => relay(reject_pipe, :reject(at), plan),
     ),
     () => {
-      feed(input, at)
+      feed(input_id, at)
       _ = tasks.sleep(forever)
     },
   )
 
   // A stage that's about to be stopped keeps its input open, or it could take a part for the whole.
   if main.is_closed and reject.is_closed { Net.close(input) }
-  StageRun { main, reject, ending: finish(child, leftovers) }
+  Watched { run: StageRun { main, reject, ending: finish(child) }, input }
 }
 
-// Returns the child, and our end of the pipe that it has as descriptor 3. A stage gets that pipe
-// even if it may not reject, so that it's seen if it does.
-fn start(stage: Stage, log: Path) -> (exec.Child, net.Conn) {
-  (our_end, its_end) = match Exec.pipe() {
-    :ok(reading, writing) => (reading, writing)
-    :failed(reason) => fail CannotStart { stage: stage.name, reason }
-  }
-
+// Returns the child, and our ends of its input and of the pipe that it has as descriptor 3. A stage
+// gets that pipe even if it may not reject, so that it's seen if it does.
+fn start(stage: Stage, log: Path) -> (exec.Child, net.Conn, net.Conn) {
+  (its_input, our_input) = new_pipe(stage)  // With `input: :pipe`, stopping it would close this.
+  (our_rejects, its_rejects) = new_pipe(stage)
   options = exec.Start {
-    input: :pipe,
+    input: :conn(its_input.id()),
     output: :pipe,
     error: :file(log, :append),
-    extra_fds: [its_end.id()],
+    extra_fds: [its_rejects.id()],
     // This stops all its processes with it, whichever group they're in. It also takes away the
     // terminal, so a command that asks for a password fails, and doesn't wait all night.
     group: :tree_until_exit,
     ends_group: :after(grace),
   }
 
-  // Returning drops our copy of `its_end`, without which the pipe could never close.
+  // Returning drops our copies of its ends, without which the pipes could never close.
   match exec.start(exec.any_program("sh", ["-c", "--", stage.command]), options) {
-    :started(child) => (child, our_end)
+    :started(child) => (child, our_input, our_rejects)
     :not_runnable => fail CannotStart { stage: stage.name, reason: :invalid }
+    :failed(reason) => fail CannotStart { stage: stage.name, reason }
+  }
+}
+
+fn new_pipe(stage: Stage) -> (net.Conn, net.Conn) {
+  match Exec.pipe() {
+    :ok(reading, writing) => (reading, writing)
     :failed(reason) => fail CannotStart { stage: stage.name, reason }
   }
 }
@@ -163,12 +171,10 @@ fn relay(source: net.Conn, pipe: Pipe, plan: Pipeline) -> Tape {
   }
 }
 
-fn finish(child: exec.Child, leftovers: Leftovers) -> Ending {
+fn finish(child: exec.Child) -> Ending {
   if not tasks.is_canceled() and ending(exec.wait_for_end(child)) is some(ended) { return ended }
 
-  // What an ended command left behind goes first, since `exec.stop` closes its input.
   had_ended = Exec.has_ended(child)
-  if had_ended { leftovers.stop() }
   last = ending(exec.stop(child, :term, grace))
   if had_ended and last is some(ended) { ended } else { :stopped }
 }
