@@ -314,6 +314,17 @@ test "there's no journey from a run that was killed, or a damaged folder" with s
   })
 }
 
+fn changed(file: Str) -> CommandResult { refused("o: its {file} has changed since the run") }
+
+test "a journey doesn't call a paid claim missing because a pipe's copy was cut short"
+    with scenarios {
+  with_stages("copy", "copy", () => {
+    expect run_command("run p in --out o").exit_code == 0
+    scenarios.write_file("o/pipes/b.main.csv", "A,,100\n")
+    expect run_command("journey o B") == changed("pipes/b.main.csv")
+  })
+}
+
 const released = "The batch was released."
 const not_released = "The batch was NOT released."
 
