@@ -325,6 +325,38 @@ test "a journey doesn't call a paid claim missing because a pipe's copy was cut 
   })
 }
 
+type Damage = cut_at_line | cut_in_line | added_to | same_size
+
+fn damaged(contents: Str, how: Damage) -> Text {
+  match how {
+    :cut_at_line =>
+      contents.lines()[..min(1, contents.lines().size)].map(line => "{line}\n").join("")
+    :cut_in_line => contents.first_bytes(max(contents.size - 2, 0))
+    :added_to => "{contents}B,,100\n"
+    :same_size => contents
+      .replace("100", "900")
+      .replace(`"run": "copy", "main_to": "b"`, `"run": "nope", "main_to": "b"`)
+  }
+}
+
+test "whichever of a run's files is changed, a journey is as it was or is refused" with scenarios {
+  with_stages("copy", each("copy", "overwrite"), () => {
+    _ = run_command("run p in --out o")
+    journey = run_command("journey o B")
+    expect journey.exit_code == 0
+    how = each(Damage.all)
+    for file in files_in("o").keys().filter(name => name != "endings.json") {
+      original = read_file("o/{file}") else panic("it was listed")
+      contents = damaged(original, how)
+      is_evidence = file.starts_with("pipes/") or file == "pipeline.json"
+      scenarios.write_file("o/{file}", contents)
+      expect run_command("journey o B")
+        == if is_evidence and contents != original { changed(file) } else { journey }
+      scenarios.write_file("o/{file}", original)
+    }
+  })
+}
+
 const released = "The batch was released."
 const not_released = "The batch was NOT released."
 
