@@ -36,5 +36,6 @@
 - batch.csv is the last file to appear, and the batch is released once it's there. If the disk fails just after that, the exit code can be 3 with a good batch in place. If all that fails is recording the release, there's a warning and the exit code is 0.
 - A run whose folder is moved, removed or emptied while its stages run saves and releases nothing, and exits with 3. So does one whose `--out` is a link that has come to lead elsewhere. Another run may have that name by then.
 - A journey also shows a line that isn't a record, if all that comes before its first comma, or the whole line, is the claim's number.
+- A journey is refused, with exit code 2, if the folder's pipeline.json or a copy in pipes/ has changed since the run. That's told by a checksum, which catches accidents and not forgery, and which a folder from an older version doesn't have.
 - A journey that's asked for while a run is saving its files waits until the run has finished.
 - A run that's killed outright before it has saved its evidence leaves no journeys. Run it again into a new folder. One that's cut off later may leave .batch-draft, which isn't a released batch.

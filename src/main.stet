@@ -38,7 +38,7 @@ data Failure { exit: Exit, message: Text }
 const max_printed_problems = 20
 
 // A release is recorded only once it has happened, and nothing else is recorded after it.
-claim before run_folder.save_endings(_, _, status) {
+claim before run_folder.save_endings(_, _, _, status) {
   (status is :released) == run_folder.release returned _
 }
 
@@ -58,7 +58,7 @@ fn run(pipeline_file: cli.File, claims_file: cli.File, options: RunOptions) -> E
     any run_stages(ran, _, _, _) returned traffic_seen { ran == plan and traffic_seen == seen }
   }
 
-  claim before run_folder.release(_, _, cleared) {
+  claim before run_folder.release(_, _, _, cleared) {
     last audit.audit returned outcome and outcome.cleared == cleared
   }
 
@@ -123,11 +123,11 @@ fn run_stages(plan: Pipeline, input: Lines, folder: Path, time_limit: Duration) 
 // a release that has begun.
 fn save_and_release(folder: RunFolder, plan: Pipeline, seen: Traffic, outcome: Audit) -> Bool {
   claim before run_folder.save_evidence(_, _, _, _) { run_folder.lock returned some(_) }
-  claim before run_folder.release(_, _, _) {
+  claim before run_folder.release(_, _, _, _) {
     run_folder.save_evidence returned _ and last has_had_signal returned false
   }
 
-  claim before run_folder.confirm_release(_, _) { run_folder.release returned _ }
+  claim before run_folder.confirm_release(_, _, _) { run_folder.release returned _ }
   claim if outcome.cleared is none { run_folder.release never called }
 
   _lock = tasks.uncanceled(forever, () => run_folder.lock(folder)) else fail Failure {
@@ -140,10 +140,10 @@ fn save_and_release(folder: RunFolder, plan: Pipeline, seen: Traffic, outcome: A
   cleared = outcome.cleared else return false
   if has_had_signal() { return false }
   tasks.uncanceled(forever, () => {
-    run_folder.release(folder, seen, cleared)
+    run_folder.release(folder, plan, seen, cleared)
 
     // The batch is out by now, and a run that seemed to have failed might be run again.
-    run_folder.confirm_release(folder, seen) catch e {
+    run_folder.confirm_release(folder, plan, seen) catch e {
       io.print_error(
         "claimwatch: the batch is released, but that couldn't be recorded: {e.unquoted()}"
       )
@@ -176,7 +176,7 @@ fn announce(folder: Path, plan: Pipeline, outcome: Audit, is_released: Bool) {
 fn print_journey(folder: cli.File, number: Str) -> Exit {
   past = run_folder.load(folder.path(), tape => journey.lines_about(number, tape)) catch e {
     fail match e {
-      run_folder.Unreadable(why) => refusal(folder, why.message)
+      run_folder.Unreadable(why) => refusal(folder, why.message())
       io.Error(error) => breakdown(error)
     }
   }

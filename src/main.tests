@@ -436,7 +436,7 @@ test "a run that balanced but couldn't write its batch didn't release it" with s
       if each(true, false) {
         disk.failing_changes = [each(0..120)]
       } else {
-        disk.free_bytes = 10 * each(0..80)
+        disk.free_bytes = 10 * each(0..120)
       }
     })
 

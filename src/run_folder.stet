@@ -1,5 +1,6 @@
 // The folder that one run leaves behind: what went through each pipe, and the batch if it's
 // released.
+import crc
 import io
 import json { Json }
 import ./audit { Cleared }
@@ -9,9 +10,12 @@ import ./traffic { Ending, StageRun, Tape, Traffic, carried_by }
 // What a run did with its batch. The folder's other files can't tell, since people move them.
 pub type Release = released | not_released | unknown
 
-// What the tapes don't show. An old folder has no `release`.
+// The CRC-32 of each file that a journey is made from, by name.
+type Checksums = Map<Text, u32>
+
+// What the tapes don't show. An old folder has no `release` or `checksums`.
 data SavedStage { ending: Ending, main_closed: Bool, reject_closed: Bool }
-data SavedRun { stages: List<SavedStage>, release: Release? = none }
+data SavedRun { stages: List<SavedStage>, release: Release? = none, checksums: Checksums = Map() }
 
 SavedRun is Json { is_saved = true }
 
@@ -56,7 +60,7 @@ spec fn has_saved(file: Str, contents: [u8]) -> Bool {
 }
 
 pub fn save_evidence(folder: RunFolder, plan: Pipeline, seen: Traffic, report: Str) {
-  claim before save_endings(_, _, status) {
+  claim before save_endings(_, _, _, status) {
     status is :not_released and every pipe in pipes_of(plan.stages.size) {
       has_saved(tape_file(plan, pipe), carried_by(pipe, seen))
     }
@@ -69,28 +73,31 @@ pub fn save_evidence(folder: RunFolder, plan: Pipeline, seen: Traffic, report: S
   folder.top.save(pipeline_file, plan.source)
 
   // This comes last, so that `load` never takes a part of the evidence for the whole.
-  save_endings(folder, seen, :not_released)
+  save_endings(folder, plan, seen, :not_released)
 }
 
-fn save_endings(folder: RunFolder, seen: Traffic, status: Release) {
+fn save_endings(folder: RunFolder, plan: Pipeline, seen: Traffic, status: Release) {
   stages = seen.runs.map(run => SavedStage {
     ending: run.ending,
     main_closed: run.main.is_closed,
     reject_closed: run.reject.is_closed,
   })
 
-  folder.top.save(endings_file, json.encode(SavedRun { stages, release: status }))
+  var checksums: Checksums =
+    Map.of(plan.pipes(), pipe => (tape_file(plan, pipe), crc.crc32(0, seen.bytes_in(pipe))))
+  checksums[pipeline_file] = crc.crc32(0, plan.source)
+  folder.top.save(endings_file, json.encode(SavedRun { stages, release: status, checksums }))
 }
 
 // The batch appears whole or not at all, and last, so whoever finds it finds everything else too.
 // Its record can't change in the same step, so that says `unknown` until `confirm_release`.
-pub fn release(folder: RunFolder, seen: Traffic, cleared: Cleared) {
+pub fn release(folder: RunFolder, plan: Pipeline, seen: Traffic, cleared: Cleared) {
   // What becomes batch.csv is the cleared batch, and by then the record doesn't deny a release.
   claim before io.Folder.rename(_, from, to) {
     to == batch_file
       and has_saved(from, cleared.batch)
       and has_saved(rejects_file, cleared.rejects)
-      and last save_endings(_, _, status) returned _
+      and last save_endings(_, _, _, status) returned _
       and status is :unknown
   }
 
@@ -101,28 +108,45 @@ pub fn release(folder: RunFolder, seen: Traffic, cleared: Cleared) {
   // This is slow and may fill the disk, so the record stays `not_released` until it's done.
   folder.top.save(draft_file, cleared.batch)
   {
-    save_endings(folder, seen, :unknown)
+    save_endings(folder, plan, seen, :unknown)
     folder.top.rename(draft_file, batch_file)
   } catch e {
-    withdraw_draft(folder, seen) catch _ {}  // The record is true without this, only less exact.
+    // The record is true without this, only less exact.
+    withdraw_draft(folder, plan, seen) catch _ {}
     fail e
   }
 }
 
 // A rename can fail after it has taken effect, but then the draft is gone.
-fn withdraw_draft(folder: RunFolder, seen: Traffic) {
+fn withdraw_draft(folder: RunFolder, plan: Pipeline, seen: Traffic) {
   if not folder.top.exists(draft_file) { return }
   folder.top.remove(draft_file)
-  save_endings(folder, seen, :not_released)
+  save_endings(folder, plan, seen, :not_released)
 }
 
-pub fn confirm_release(folder: RunFolder, seen: Traffic) { save_endings(folder, seen, :released) }
+pub fn confirm_release(folder: RunFolder, plan: Pipeline, seen: Traffic) {
+  save_endings(folder, plan, seen, :released)
+}
 
 pub data PastRun { plan: Pipeline, seen: Traffic, release: Release }
 
-pub table Unreadable | message: Str {
-  unfinished         | "no run has finished in this folder"
-  damaged            | "its pipeline.json or endings.json is damaged"
+pub type Unreadable = unfinished | damaged | changed(Text)
+
+pub fn Unreadable.message(self) -> Text {
+  match self {
+    :unfinished => "no run has finished in this folder"
+    :damaged => "its pipeline.json or endings.json is damaged"
+    :changed(file) => "its {file} has changed since the run"
+  }
+}
+
+fn read_evidence(folder: io.Folder, file: Str, saved: SavedRun) -> List<u8> {
+  contents = folder.read(file)
+  if saved.checksums.get(file) is some(sum) and sum != crc.crc32(0, contents) {
+    fail Unreadable.changed(file)
+  }
+
+  contents
 }
 
 // Reads a run back, with only what `select` keeps of each tape.
@@ -137,14 +161,18 @@ pub fn load(path: Path, select: fn([u8]) -> List<u8>) -> PastRun {
   }
 
   saved = json.decode<SavedRun>(endings) catch _ { fail Unreadable.damaged }
-  source = folder.read(pipeline_file)
+  source = read_evidence(folder, pipeline_file, saved)
   plan = pipeline.parse(source) catch _ { fail Unreadable.damaged }
   if saved.stages.size != plan.stages.size { fail Unreadable.damaged }
 
-  var seen = Traffic { input: select(folder.read(tape_file(plan, :input))), runs: [] }
+  var seen = Traffic {
+    input: select(read_evidence(folder, tape_file(plan, :input), saved)),
+    runs: [],
+  }
+
   for at, stage in saved.stages {
-    main = select(folder.read(tape_file(plan, :main(at))))
-    reject = select(folder.read(tape_file(plan, :reject(at))))
+    main = select(read_evidence(folder, tape_file(plan, :main(at)), saved))
+    reject = select(read_evidence(folder, tape_file(plan, :reject(at)), saved))
     seen.runs.push(StageRun {
       main: Tape { bytes: main, is_closed: stage.main_closed },
       reject: Tape { bytes: reject, is_closed: stage.reject_closed },
