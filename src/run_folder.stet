@@ -55,14 +55,16 @@ pub fn lock(folder: RunFolder) -> io.Lock? {
   if found.is_same_file(ours) { held } else { none }
 }
 
-spec fn has_saved(file: Str, contents: [u8]) -> Bool {
-  any io.Folder.save(_, name, bytes, _, _) returned _ { name == file and bytes == contents }
+spec fn has_saved(folder: RunFolder, file: Str, contents: [u8]) -> Bool {
+  any io.Folder.save(place, name, bytes, _, _) returned _ {
+    place.name == folder.top.name and name == file and bytes == contents
+  }
 }
 
 pub fn save_evidence(folder: RunFolder, plan: Pipeline, seen: Traffic, report: Str) {
   claim before save_endings(_, _, _, status) {
     status is :not_released and every pipe in pipes_of(plan.stages.size) {
-      has_saved(tape_file(plan, pipe), carried_by(pipe, seen))
+      has_saved(folder, tape_file(plan, pipe), carried_by(pipe, seen))
     }
   }
 
@@ -93,10 +95,11 @@ fn save_endings(folder: RunFolder, plan: Pipeline, seen: Traffic, status: Releas
 // Its record can't change in the same step, so that says `unknown` until `confirm_release`.
 pub fn release(folder: RunFolder, plan: Pipeline, seen: Traffic, cleared: Cleared) {
   // What becomes batch.csv is the cleared batch, and by then the record doesn't deny a release.
-  claim before io.Folder.rename(_, from, to) {
-    to == batch_file
-      and has_saved(from, cleared.batch)
-      and has_saved(rejects_file, cleared.rejects)
+  claim before io.Folder.rename(place, from, to) {
+    place.name == folder.top.name
+      and to == batch_file
+      and has_saved(folder, from, cleared.batch)
+      and has_saved(folder, rejects_file, cleared.rejects)
       and last save_endings(_, _, _, status) returned _
       and status is :unknown
   }
