@@ -17,24 +17,7 @@ spec fn has_front(fronts: Set<Fields>, fields: [List<u8>]) -> Bool {
   fronts.has(front(fields, 3)) or fronts.has(front(fields, 2)) or fronts.has(front(fields, 1))
 }
 
-proof fn one_front_matches(written: [List<u8>], sent: [List<u8>]) {
-  require written.size > 0, sent.size > 0
-
-  spec kept = front(sent, 3)
-  claim keeps_first_fields(written, sent)
-    == (kept == front(written, 3) or kept == front(written, 2) or kept == front(written, 1))
-}
-
 proof fn fronts_are_enough(line: [u8], received: [List<u8>], fronts: Set<Fields>) {
   require are_fronts_of(fronts, received)
   claim is_passed_along(line, received) == has_front(fronts, line.parts(','))
-
-  spec written = line.parts(',')
-  prove every sent in received {
-    kept = front(sent.parts(','), 3)
-    keeps_first_fields(written, sent.parts(','))
-      == (kept == front(written, 3) or kept == front(written, 2) or kept == front(written, 1))
-  } by {
-    one_front_matches(written, sent.parts(','))
-  }
 }
