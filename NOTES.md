@@ -1,6 +1,9 @@
 # Notes
 
 ## Open questions about the spec
+- **May the batch pay more for a claim than was claimed?** Today it can. A claim for 100 cents is split into a door at 600 and a deductible at -500, and a stage that may reject sends the deductible to the rejects. Everything balances, and the batch that's released pays 600. The other choices are to hold such a batch, or to forbid negative items.
+- **Should there be a limit on what a stage may write?** Today there's none. A stage that loops uses up the memory, and the night has no batch and no report. `--timeout` doesn't help: `yes` took 1.4 GB with a limit of 20 ms. The other choice is to stop and name a stage at a set size, which would also stop a sound night that's larger.
+- **Should a stage be named for mishandling what was already damaged?** Today it isn't always, against rule 2. One that drops, doubles or rejects a line that isn't a record is called balanced. So is a splitting stage that gets a claim for 100 cents twice and makes one item of 200. The batch is held and the first culprit is named, so the second may only show on a later night. Naming it too would blame a validator for dropping another stage's debug line.
 - **Is its own batch.csv enough to show that an old folder's run released it?** Such a folder has no record of the release. If its run balanced and batch.csv is byte for byte that run's batch, the journey says that it was released. That breaks rule 8 in one case, which looks just the same: the run failed to write its batch, and someone put an exact copy there. The other choice is "It isn't known" for every old folder that balanced.
 - **Should a journey spell out the bytes that a terminal can't safely show?** Rule 7 asks for each line as it was. Today a tab, another control character or a byte that isn't UTF-8 is shown as �, and an invisible direction mark is left out. So two lines that differ only in those look the same, though pipes/ has the exact bytes. A record can only have them in its further fields. The other choice is an escape such as `\xfc`, which a line could also have as plain text.
 

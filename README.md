@@ -53,8 +53,8 @@ A run waits until every output has closed, even one that's held by a process tha
 |-|-|
 | 0 | The batch was released, or the journey was printed |
 | 1 | The batch was held |
-| 2 | The command line, declaration, input or folder was refused, or the run has no such claim |
-| 3 | A stage couldn't be started, or a file of the run couldn't be written or read |
+| 2 | The command line, declaration, input or folder was refused, the run has no such claim, or its copies of the pipes have changed |
+| 3 | A stage couldn't be started, or a file of the run couldn't be written or read, or its folder was moved or emptied while it ran |
 
 The pipes are kept in memory until the run ends. A million claims through three stages take about 6 seconds and 750 MB. A stage that writes without end can use up the memory, and then there's no batch and no report.
 
@@ -62,7 +62,7 @@ The pipes are kept in memory until the run ends. A million claims through three 
 A journey ends by saying whether its run released the batch. The run records that in endings.json, so the answer stays the same when batch.csv or rejects.csv is moved, compressed, deleted or put there. A run that balanced but couldn't write its batch didn't release it.
 
 In two cases a journey ends "It isn't known whether the batch was released." Ask the payment job before you send those claims through again.
-- **The run was cut off in the act of releasing,** by a kill, a power cut or a failing disk, just before or after batch.csv appeared.
+- **The run was cut off in the act of releasing,** by SIGKILL, a second Ctrl-C, a power cut or a failing disk, just before or after batch.csv appeared.
 - **The folder is from a version that didn't record the release,** its run balanced, and batch.csv is gone or has changed. While that file is byte for byte the run's batch, it's taken as released, even if someone copied it there. Whether such a run balanced or was held is read from its report.txt, so without that it isn't known either.
 
 ## What's proved
@@ -82,12 +82,12 @@ These hold for any declaration that's accepted, and whatever the stages write. T
 
 **The batch**
 - The batch is cleared exactly if no stage is blamed, so only if every stage exited with 0, closed both outputs and balances. An unreadable line in any pipe holds it.
-- Between them, a cleared batch and its rejects have each claim of the input once, whole or as items that add up to it, and nothing else. That's also checked again on every run, just before a release.
-- What's released is the cleared batch, after a copy of every pipe has been saved. A cleared batch is released unless saving fails or a signal comes first, and the release is recorded only after it has happened.
+- Between them, a cleared batch and its rejects have each claim of the input once, whole or as items that add up to it, and nothing else. That's also checked again on every run, just before a release. It doesn't limit the batch's own share: if a negative item is rejected, the batch has more than was claimed.
+- What's released is the cleared batch, after a copy of every pipe has been saved. A cleared batch is released unless saving fails or a signal has come, and the release is recorded only after it has happened.
 
 **A journey**
 - From a pipe's copy, a journey keeps every line of its claim and no other. Its table is made from all the lines that it kept, unchanged, each with its own pipe. Reading the copies back and laying out the table are only tested.
 
 The proofs of these stop at the audit's findings and at the calls to the system. They cover calls that finish, so they say nothing of a run that hangs or uses up the memory.
 
-**Only tested:** reading the declaration's JSON, and which declarations are refused; starting and stopping the stages, which real pipe is which, and how a stage ended; whether a problem is called doubled, altered or invented, and its other figures; that a stage isn't blamed for splitting a claim that arrived doubled; the text of the report and the journey, including what a journey says of the release; and that a crash or a full disk leaves a whole batch or none. The scripts in test/ use real processes, pipes and signals. One of them tries every way to connect three stages, and checks what each stage read and each claim's journey.
+**Only tested:** reading the declaration's JSON, and which declarations are refused; starting and stopping the stages, which real pipe is which, and how a stage ended; whether a problem is called doubled, altered or invented, and its other figures; that a stage isn't blamed for splitting a claim that arrived doubled; the text of the report and the journey, including what a journey says of the release; noticing a signal, a folder that's no longer the run's own, or a copy that has changed; and that a crash or a full disk leaves a whole batch or none. The scripts in test/ use real processes, pipes and signals. One of them tries every way to connect three stages, and checks what each stage read and each claim's journey.
