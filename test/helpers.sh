@@ -18,6 +18,12 @@ expect_exit() {
 expect_text() { grep -qF -- "$2" "$1" || fail "expected '$2' in $1"; }
 expect_no_text() { ! grep -qF -- "$2" "$1" || fail "didn't expect '$2' in $1"; }
 
+# Checks that the last command printed exactly what's on standard input.
+expect_output() {
+  cat > expected
+  cmp -s expected out || fail "$(diff expected out)"
+}
+
 # Writes this many claims to the file in. Claim n is for 100 * n cents.
 make_claims() { seq "$1" | awk '{ print "C" $1 ",," $1 "00,hail" }' > in; }
 
