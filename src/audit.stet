@@ -1,7 +1,7 @@
 // Judges each stage of a run, and decides whether the batch may be released.
 part proofs/audit, proofs/bad_lines
 
-import ./balance { are_items, has_true_totals, is_allowed }
+import ./balance { are_items, cents_in, has_true_totals, is_allowed }
 import ./ledger { Discrepancies, calls_losses_missing, calls_nothing_missing, is_fair, of_claim }
 import ./pipeline { Destination, Pipe, Pipeline, Stage, pipes_to }
 import ./records { BadLine, Contents, Record, records_in, unreadable_in }
@@ -204,6 +204,9 @@ pub fn audit(plan: Pipeline, seen: Traffic) -> Audit {
     is_delivered(seen.input, cleared.batch, cleared.rejects)
   }
 
+  // The batch never pays more than was claimed, and never charges someone who was owed.
+  claim if result.cleared is some(cleared) { has_right_shares(seen.input, cleared.batch) }
+
   stages = audit_stages(plan, seen)
   if not stages.all(stage => stage.is_clean()) { return Audit { stages, cleared: none } }
 
@@ -228,6 +231,13 @@ spec fn is_delivered(input: [u8], batch: [u8], rejects: [u8]) -> Bool {
   unreadable_in(batch).size == 0
     and unreadable_in(rejects).size == 0
     and is_all_allowed(records_in(input), records_in(batch) + records_in(rejects), true)
+}
+
+spec fn has_right_shares(input: [u8], batch: [u8]) -> Bool {
+  every whole in records_in(input) {
+    share = cents_in(of_claim(records_in(batch), whole.number))
+    0 <= share <= whole.cents or whole.cents <= share <= 0
+  }
 }
 
 fn balances_end_to_end(input: [u8], batch: [u8], rejects: [u8]) -> Bool {

@@ -1,5 +1,7 @@
 import random
-import ./samples { branching_pipeline, good_night, stage_run, tape }
+import ./samples {
+  branching_pipeline, good_night, itemized_night, itemizing_pipeline, stage_run, tape,
+}
 
 // The names of the stages that are blamed. The batch has to be cleared exactly when there are none.
 fn blamed(seen: Traffic) -> List<Text> {
@@ -205,4 +207,29 @@ test "the stage that slipped is blamed, and no other, in any order" (
   }
 
   expect blamed(seen) == culprits
+}
+
+// A claim is for what its three items add up to. Small amounts often land on an end of the range.
+type Cents = Int where -3 <= it <= 3
+data Item { cents: Cents, is_rejected: Bool }
+
+test "a night that balances is cleared exactly if no claim is overpaid or paid the wrong way" (
+  claims: List<[Item; 3]>,
+) {
+  var input = "", passed = "", rejected = "", is_harmless = true
+  for id, items in claims {
+    for at, item in items {
+      edit pipe = if item.is_rejected { rejected } else { passed }
+      pipe.add("C{id},part{at},{item.cents} ")
+    }
+
+    claimed = items.sum(item => Int(item.cents))
+    paid = items.sum(item => if item.is_rejected { 0 } else { Int(item.cents) })
+    input.add("C{id},,{claimed} ")
+    if paid.abs() > claimed.abs() or paid * claimed < 0 { is_harmless = false }
+  }
+
+  outcome = audit(itemizing_pipeline(), itemized_night(input, passed, rejected))
+  expect outcome.stages.all(stage => stage.is_clean())
+  expect (outcome.cleared is not none) == is_harmless
 }

@@ -15,6 +15,26 @@ pub fn branching_pipeline() -> Pipeline {
   pipeline.parse(branching) catch e { panic("{e.message}") }
 }
 
+// Claims are split first, so a review can reject some of a claim's items.
+const itemizing = `
+  {"stages": [
+    {"name": "split", "run": "s", "may": ["split"], "main_to": "review"},
+    {"name": "review", "run": "r", "may": ["reject"], "main_to": "batch"}
+  ]}
+  `
+
+pub fn itemizing_pipeline() -> Pipeline {
+  pipeline.parse(itemizing) catch e { panic("{e.message}") }
+}
+
+// A run of that pipeline in which the review passes and rejects these items.
+pub fn itemized_night(claims: Str, passed: Str, rejected: Str) -> Traffic {
+  Traffic {
+    input: tape(claims).bytes,
+    runs: [stage_run("{passed} {rejected}"), stage_run(passed, rejected)],
+  }
+}
+
 // A closed pipe that held these lines, which are separated by spaces here.
 pub fn tape(lines: Str) -> Tape {
   Tape { bytes: lines.words().map(line => "{line}\n").join("").into_bytes(), is_closed: true }
