@@ -1,7 +1,6 @@
 # Notes
 
 ## Open questions about the spec
-- **May the batch pay more for a claim than was claimed?** Today it can. A claim for 100 cents is split into a door at 600 and a deductible at -500, and a stage that may reject sends the deductible to the rejects. Everything balances, and the batch that's released pays 600. The other choices are to hold such a batch, or to forbid negative items.
 - **Should there be a limit on what a stage may write?** Today there's none. A stage that loops uses up the memory, and the night has no batch and no report. `--timeout` doesn't help: `yes` took 1.4 GB with a limit of 20 ms. The other choice is to stop and name a stage at a set size, which would also stop a sound night that's larger.
 - **Should a stage be named for mishandling what was already damaged?** Today it isn't always, against rule 2. One that drops, doubles or rejects a line that isn't a record is called balanced. So is a splitting stage that gets a claim for 100 cents twice and makes one item of 200. The batch is held and the first culprit is named, so the second may only show on a later night. Naming it too would blame a validator for dropping another stage's debug line.
 - **Is its own batch.csv enough to show that an old folder's run released it?** Such a folder has no record of the release. If its run balanced and batch.csv is byte for byte that run's batch, the journey says that it was released. That breaks rule 8 in one case, which looks just the same: the run failed to write its batch, and someone put an exact copy there. The other choice is "It isn't known" for every old folder that balanced.
@@ -17,6 +16,7 @@
 7. A claim's journey shows every pipe that it went through, as it was in that pipe.
 8. A journey never says that a batch was released when it wasn't, or that it wasn't when it was, whatever has since become of batch.csv and rejects.csv.
 9. A total that's given as what a claim's items add up to is the sum of all that came out, unless the line says what it leaves out.
+10. A released batch's share of each claim lies between zero and the amount claimed, both included, whichever sign that has.
 
 ## Other rules
 - A record is one line, `CLAIM,ITEM,CENTS`, and any further fields are carried along without being compared.
@@ -35,7 +35,8 @@
 - A declaration is refused if a stage or the batch has no pipe leading to it, or if a reject pipe leads straight to the batch.
 - Stages have no terminal. When a run is cut short, the processes that its stages started get SIGTERM, and SIGKILL if they're still there 3 seconds later. That includes those in another process group, and those that a stage left behind.
 - Ctrl-C, SIGTERM or SIGHUP holds the batch even if every stage has finished and balances, unless the release has begun. The run first finishes its audit and saves its report, and then ends by that signal. A second Ctrl-C kills it outright.
-- The printed report has up to 20 problems for each stage, and report.txt has them all.
+- The printed report has up to 20 problems for each stage, and up to 20 wrong shares, in the input's order. report.txt has them all.
+- A wrong share isn't mentioned in a journey, and the journey of a run that released one under an older version still says that it was released.
 - batch.csv is the last file to appear, and the batch is released once it's there. If the disk fails just after that, the exit code can be 3 with a good batch in place. If all that fails is recording the release, there's a warning and the exit code is 0.
 - A run whose folder is moved, removed or emptied while its stages run saves and releases nothing, and exits with 3. So does one whose `--out` is a link that has come to lead elsewhere. Another run may have that name by then.
 - A journey also shows a line that isn't a record, if all that comes before its first comma, or the whole line, is the claim's number.

@@ -45,7 +45,14 @@ The declaration is JSON with a list of `stages`, as in [example/pipeline.json](e
 | `reject_to` | A later stage, or `"rejects"` if it's left out |
 
 ## What a run leaves
-`--out` names a new or empty folder. It gets report.txt, a copy of each pipe in pipes/, and each stage's standard error in logs/. **batch.csv and rejects.csv appear only if every stage exited with 0 and everything balances.**
+`--out` names a new or empty folder. It gets report.txt, a copy of each pipe in pipes/, and each stage's standard error in logs/. **batch.csv and rejects.csv appear only if every stage exited with 0, everything balances and no share is wrong.**
+
+A claim's *share* is the sum of its records in the batch, and has to lie between zero and the amount claimed, both included. If 100 cents are split into a door at 600 and a deductible at -500, and only one of them is rejected, the batch is held. No stage is blamed, and shares are only looked at once every stage balances:
+
+```
+Every stage balances, but:
+  wrong share: C-1 (100 cents) has 600 cents in the batch
+```
 
 A run waits until every output has closed, even one that's held by a process that a stage left behind. With `--timeout 90m`, or at Ctrl-C or SIGTERM, it stops the stages and holds the batch. Claims inside a stage with an open output are then *unsettled*, and not missing.
 
@@ -81,8 +88,9 @@ These hold for any declaration that's accepted, and whatever the stages write. T
 - A bad split's total is the sum of all the claim's items that came out, apart from those that are called doubled.
 
 **The batch**
-- The batch is cleared exactly if no stage is blamed, so only if every stage exited with 0, closed both outputs and balances. An unreadable line in any pipe holds it.
-- Between them, a cleared batch and its rejects have each claim of the input once, whole or as items that add up to it, and nothing else. That's also checked again on every run, just before a release. It doesn't limit the batch's own share: if a negative item is rejected, the batch has more than was claimed.
+- The batch is cleared exactly if no stage is blamed and no share is wrong, so only if every stage exited with 0, closed both outputs and balances. An unreadable line in any pipe holds it.
+- Between them, a cleared batch and its rejects have each claim of the input once, whole or as items that add up to it, and nothing else. That's also checked again on every run, just before a release.
+- A cleared batch's share of each claim lies between zero and the amount claimed. When no stage is blamed, the audit lists exactly the claims whose share doesn't, in the input's order and with that share.
 - What's released is the cleared batch, after a copy of every pipe has been saved. A cleared batch is released unless saving fails or a signal has come, and the release is recorded only after it has happened.
 
 **A journey**

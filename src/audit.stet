@@ -1,10 +1,11 @@
 // Judges each stage of a run, and decides whether the batch may be released.
 part proofs/audit, proofs/bad_lines
 
-import ./balance { are_items, cents_in, has_true_totals, is_allowed }
+import ./balance { are_items, has_true_totals, is_allowed }
 import ./ledger { Discrepancies, calls_losses_missing, calls_nothing_missing, is_fair, of_claim }
 import ./pipeline { Destination, Pipe, Pipeline, Stage, pipes_to }
 import ./records { BadLine, Contents, Record, records_in, unreadable_in }
+import ./shares { WrongShare, has_right_share, lists_wrong_shares }
 import ./traffic { Ending, StageRun, Traffic, can_be_followed, carried_by, routed_to }
 
 // For people to read. No decision rests on these, since errors can cancel out in a total.
@@ -183,12 +184,29 @@ pub fn audit_stages(plan: Pipeline, seen: Traffic) -> List<StageAudit> {
 // Only `audit` makes one of these, and nothing else can be released.
 pub check Cleared { pub batch: List<u8>, pub rejects: List<u8> }
 
-pub type Audit { pub readonly stages: List<StageAudit>, pub readonly cleared: Cleared? }
+pub type Audit {
+  pub readonly stages: List<StageAudit>,
+  pub readonly wrong_shares: List<WrongShare> = [],
+  pub readonly cleared: Cleared?,
+}
 
 pub fn audit(plan: Pipeline, seen: Traffic) -> Audit {
   proved require seen.runs.size == plan.stages.size and can_be_followed(seen.input)
   claim identical(result.stages, audit_stages(plan, seen))
-  claim (result.cleared is not none) == every stage in result.stages { stage.is_clean() }
+  claim (result.cleared is not none)
+    == (result.wrong_shares.is_empty() and every stage in result.stages { stage.is_clean() })
+
+  // Shares are only looked at when no stage is to blame.
+  claim if every stage in result.stages { stage.is_clean() } {
+    lists_wrong_shares(
+      result.wrong_shares,
+      records_in(seen.input),
+      records_in(routed_to(:batch, plan, seen)),
+    )
+  } else {
+    result.wrong_shares.is_empty()
+  }
+
   claim if result.cleared is some(cleared) {
     cleared.batch == routed_to(:batch, plan, seen)
       and cleared.rejects == routed_to(:rejects, plan, seen)
@@ -205,7 +223,9 @@ pub fn audit(plan: Pipeline, seen: Traffic) -> Audit {
   }
 
   // The batch never pays more than was claimed, and never charges someone who was owed.
-  claim if result.cleared is some(cleared) { has_right_shares(seen.input, cleared.batch) }
+  claim if result.cleared is some(cleared) {
+    every whole in records_in(seen.input) { has_right_share(whole, records_in(cleared.batch)) }
+  }
 
   stages = audit_stages(plan, seen)
   if not stages.all(stage => stage.is_clean()) { return Audit { stages, cleared: none } }
@@ -217,11 +237,15 @@ pub fn audit(plan: Pipeline, seen: Traffic) -> Audit {
   // This is proved from the stages' balances, but checked again on the very bytes that go out.
   batch = seen.sent_to(:batch, plan)
   rejects = seen.sent_to(:rejects, plan)
-  if not balances_end_to_end(seen.input, batch, rejects) {
-    prove false  // So a run whose stages are all clean is really cleared, and doesn't end here.
+  claims = records.parse(seen.input).records
+  paid = records.parse(batch)
+  if not balances_end_to_end(claims, paid, records.parse(rejects)) {
+    prove false  // So a run whose stages are all clean doesn't end here.
     panic("every stage balances, but the run as a whole doesn't")
   }
 
+  wrong_shares = shares.wrong_shares(claims, paid.records)
+  if not wrong_shares.is_empty() { return Audit { stages, wrong_shares, cleared: none } }
   Audit { stages, cleared: Cleared { batch, rejects } }
 }
 
@@ -233,28 +257,12 @@ spec fn is_delivered(input: [u8], batch: [u8], rejects: [u8]) -> Bool {
     and is_all_allowed(records_in(input), records_in(batch) + records_in(rejects), true)
 }
 
-spec fn has_right_shares(input: [u8], batch: [u8]) -> Bool {
-  every whole in records_in(input) {
-    share = cents_in(of_claim(records_in(batch), whole.number))
-    0 <= share <= whole.cents or whole.cents <= share <= 0
-  }
-}
+fn balances_end_to_end(claims: [Record], paid: Contents, refused: Contents) -> Bool {
+  spec is_readable = paid.bad_lines.size == 0 and refused.bad_lines.size == 0
+  claim if result { balances(claims, paid.records + refused.records, true) }
+  claim if is_readable and is_all_allowed(claims, paid.records + refused.records, true) { result }
 
-fn balances_end_to_end(input: [u8], batch: [u8], rejects: [u8]) -> Bool {
-  claim if result {
-    balances(records_in(input), records_in(batch) + records_in(rejects), true)
-  }
-
-  claim if is_delivered(input, batch, rejects) { result }
-
-  paid = records.parse(batch)
-  refused = records.parse(rejects)
   paid.bad_lines.is_empty()
     and refused.bad_lines.is_empty()
-    and ledger.discrepancies(
-      records.parse(input).records,
-      paid.records + refused.records,
-      true,
-      true,
-    ).is_empty()
+    and ledger.discrepancies(claims, paid.records + refused.records, true, true).is_empty()
 }

@@ -135,7 +135,7 @@ fn save_and_release(folder: RunFolder, plan: Pipeline, seen: Traffic, outcome: A
     message: "{folder.path.text()} was moved, removed or emptied, so this run saved nothing",
   }
 
-  full_report = report.text(plan, outcome.stages, system.no_limit)
+  full_report = report.text(plan, outcome, system.no_limit)
   tasks.uncanceled(forever, () => run_folder.save_evidence(folder, plan, seen, full_report))
   cleared = outcome.cleared else return false
   if has_had_signal() { return false }
@@ -166,9 +166,7 @@ fn announce(folder: Path, plan: Pipeline, outcome: Audit, is_released: Bool) {
     "HELD: no batch was released. Everything balances, but a signal stopped the run."
   }
 
-  io.write_stdout(
-    "{report.text(plan, outcome.stages, max_printed_problems)}\n{verdict}\n"
-  ) catch e {
+  io.write_stdout("{report.text(plan, outcome, max_printed_problems)}\n{verdict}\n") catch e {
     io.print_error("claimwatch: the report is saved, but couldn't be printed: {e.unquoted()}")
   }
 }

@@ -508,3 +508,28 @@ test "an old folder still gives a journey if its report is gone or has been writ
     expect lasting_ending() == not_known
   })
 }
+
+test "a folder from a version that released an overpayment keeps its ending" with scenarios {
+  with_stages("copy", "copy", () => {
+    expect run_command("run p in --out o").exit_code == 0
+    declaration = (read_file("p") else "")
+      .replace(`"name": "a",`, `"name": "a", "may": ["split"],`)
+      .replace(`"name": "b",`, `"name": "b", "may": ["reject"],`)
+    scenarios.write_file("o/pipeline.json", declaration)
+    scenarios.write_file("o/pipes/a.main.csv", "A,,100\nB,door,600\nB,deductible,-500\n")
+    scenarios.write_file("o/pipes/b.reject.csv", "B,deductible,-500\n")
+    for file in ["o/pipes/b.main.csv", "o/batch.csv"] {
+      scenarios.write_file(file, "A,,100\nB,door,600\n")
+    }
+
+    forget_release()
+    if each(false, true) {
+      endings = read_file("o/endings.json") else ""
+      scenarios.write_file("o/endings.json", endings.replace("]}", `],"release":"released"}`))
+    }
+
+    expect run_command("journey o B").stdout.ends_with(
+      "B,deductible,-500\n\n600 cents reached the batch, and -500 the rejects. {released}\n"
+    )
+  })
+}

@@ -1,33 +1,47 @@
 // Puts an audit into words.
 import printf
 import unicode
-import ./audit { StageAudit, Totals }
+import ./audit { Audit, StageAudit, Totals }
 import ./balance { Fault }
 import ./pipeline { Pipeline }
 import ./records { BadLine, Record }
+import ./shares { WrongShare }
 import ./traffic { Ending }
 
-// A table of all the stages, and then up to `max_problems` problems for each one that isn't clean.
-pub fn text(plan: Pipeline, stages: [StageAudit], max_problems: Size) -> Text {
-  var out = summary(plan, stages)
-  for at, stage in stages {
+// A table of all the stages, and then up to `max_problems` problems for each one that isn't clean,
+// or for the batch.
+pub fn text(plan: Pipeline, audited: Audit, max_problems: Size) -> Text {
+  var out = summary(plan, audited.stages)
+  for at, stage in audited.stages {
     if stage.is_clean() { continue }
-    var lines = problems(stage)
-    left_out = lines.size - max_problems
-    if left_out > 0 {
-      lines.truncate(max_problems)
-      lines.push("and {left_out} more, which the saved report lists")
-    }
+    out.add(section(plan.stages[at].name, stage, at_most(max_problems, problems(stage))))
+  }
 
-    out.add(section(plan.stages[at].name, stage, lines))
+  if not audited.wrong_shares.is_empty() {
+    lines = audited.wrong_shares.map(wrong => wrong_share_text(wrong))
+    out.add(listing("Every stage balances, but", at_most(max_problems, lines)))
   }
 
   out
 }
 
+fn at_most(max_problems: Size, take lines: List<Text>) -> List<Text> {
+  left_out = lines.size - max_problems
+  if left_out > 0 {
+    lines.truncate(max_problems)
+    lines.push("and {left_out} more, which the saved report lists")
+  }
+
+  lines
+}
+
 // How a stage ended, with these lines below it.
 pub fn section(name: Str, stage: StageAudit, lines: [Text]) -> Text {
-  var out = "\n{name} {outcome(stage)}{if lines.is_empty() { "." } else { ":" }}\n"
+  listing("{name} {outcome(stage)}", lines)
+}
+
+fn listing(heading: Str, lines: [Text]) -> Text {
+  var out = "\n{heading}{if lines.is_empty() { "." } else { ":" }}\n"
   for line in lines { out.add("  {line}\n") }
   out
 }
@@ -100,6 +114,10 @@ fn fault_text(number: Str, fault: Fault, has_extras: Bool) -> Text? {
     :forbidden_split => "not allowed: {number} was split"
     :unsettled => none
   }
+}
+
+fn wrong_share_text(wrong: WrongShare) -> Text {
+  "wrong share: {subject(wrong.whole)} has {wrong.share} cents in the batch"
 }
 
 fn subject(record: Record) -> Text {

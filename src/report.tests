@@ -1,9 +1,9 @@
-import ./samples { branching_pipeline, good_night, stage_run }
+import ./samples { branching_pipeline, good_night, itemized_night, itemizing_pipeline, stage_run }
 import ./traffic { Traffic }
 
 fn report_of(seen: Traffic, max_problems: Size = 99) -> Text {
   plan = branching_pipeline()
-  text(plan, audit.audit_stages(plan, seen), max_problems)
+  text(plan, audit.audit(plan, seen), max_problems)
 }
 
 // What the report says below its table.
@@ -73,6 +73,26 @@ test "a long list of problems says how many it leaves out" {
   seen.runs[2] = stage_run("")
   expect details(seen, 1)[2..] == ["  and 1 more, which the saved report lists"]
   expect details(seen, 2)[2..] == ["  missing: B (100 cents) went in and never came out"]
+}
+
+// What the report says below its table, of a night whose review passes and rejects these items.
+fn share_details(claims: Str, passed: Str, rejected: Str) -> List<Text> {
+  plan = itemizing_pipeline()
+  audited = audit.audit(plan, itemized_night(claims, passed, rejected))
+  text(plan, audited, 99).lines()[4..].map(line => "{line}")
+}
+
+test "a wrong share is given in full, even if it doesn't fit in 64 bits" {
+  most = Int.max_value()
+  expect share_details("A,,0", "A,a,{most} A,b,{most} A,c,2", "A,d,-{most} A,e,-{most} A,f,-2") == [
+    "Every stage balances, but:",
+    "  wrong share: A (0 cents) has 18446744073709551616 cents in the batch",
+  ]
+}
+
+test "no share is called wrong while a stage is to blame" {
+  expect share_details("A,,100 B,,7", "A,door,600", "A,deductible,-500")
+    == ["split exited successfully:", "  missing: B (7 cents) went in and never came out"]
 }
 
 // What the report says, if these records go into the splitting stage and these come out.
