@@ -27,6 +27,12 @@ expect_output() {
 # Writes this many claims to the file in. Claim n is for 100 * n cents.
 make_claims() { seq "$1" | awk '{ print "C" $1 ",," $1 "00,hail" }' > in; }
 
+# Declares a pipeline of one stage, with this command and this list of permissions.
+declare_stage() {
+  printf '{"stages": [{"name": "a", "run": "%s", "may": [%s], "main_to": "batch"}]}\n' \
+    "$1" "${2:-}" > pipeline.json
+}
+
 # Declares a pipeline that branches and joins again, with these three shell scripts as its stages.
 declare_stages() {
   printf '%s\n' "$1" > validate.sh

@@ -3,12 +3,6 @@
 set -eu
 . "$(dirname "$0")/helpers.sh"
 
-# Declares a pipeline of one stage, with this command and this list of permissions.
-declare_stage() {
-  printf '{"stages": [{"name": "a", "run": "%s", "may": [%s], "main_to": "batch"}]}\n' \
-    "$1" "${2:-}" > pipeline.json
-}
-
 expect_ending() {
   expect_exit 0 "$PROGRAM" journey night C-2
   cat > expected <<END

@@ -65,7 +65,7 @@ END
 printf '%s\n' C-1,,100 C-2,,100 C-3,,-100 > in
 printf '%s\n' C-1,door,50 C-1,deductible,-50 C-1,paint,100,no C-2,door,600 C-2,deductible,-500 \
   C-3,fee,-30 C-3,refund,-70,no > items
-expect_run 0
+expect_run 0 --max-lines 7 --max-bytes 111  # The split's pipe is exactly at both limits.
 expect_output <<'END'
 stage   in  cents  main  cents  reject  cents
 split    3    100     7    100       0      0  balanced
