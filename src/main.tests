@@ -1,6 +1,7 @@
 // These tests run the real main on a simulated machine. A simulated stage can't write to its reject
 // pipe, so the scripts in test/ cover that with real processes.
 import io
+import json
 import sim
 import tasks
 import server/scenarios { CommandResult, check_concurrent, read_file, run_command, start_command }
@@ -10,7 +11,22 @@ fn shell(_program: Str) -> u8 {
   play("{Env.args()[2]}") catch _ { 5 }  // The simulation can fail its reads and writes too.
 }
 
+// Writes `text` in pieces of this size, which are read one at a time.
+fn dribble(text: Str, piece_size: Int) -> u8 {
+  for piece in text.bytes.chunks(piece_size) {
+    io.write_stdout(piece)
+    _ = tasks.sleep(1s)
+  }
+
+  0
+}
+
 fn play(command: Str) -> u8 {
+  if command.strip_prefix("dribble ") is some(arguments) {
+    (size, text) = arguments.cut(' ')
+    return dribble(text else "", size.to_int() else panic("no size"))
+  }
+
   var lines = io.read_stdin().utf8_lossy().lines().map(line => "{line}\n")
   match command {
     "copy" | "fail" => {}
@@ -268,6 +284,48 @@ test "whenever a signal comes, a run that has begun ends with its report and a t
     if not files_in("o").is_empty() {
       expect read_file("o/report.txt") is not none
       expect journey_ending() == if is_released { released } else { not_released }
+    }
+  })
+}
+
+// The whole lines that fit, and the option whose limit is passed first, if either is.
+fn fitting_lines(written: Str, max_lines: Int, max_bytes: Int) -> (Text, Text?) {
+  var kept = ""
+  for at, line in written.split_inclusive('\n').list() {
+    if at + 1 > max_lines { return (kept, "--max-lines {max_lines}") }
+    if kept.size + line.size > max_bytes { return (kept, "--max-bytes {max_bytes}") }
+    kept.add(line)
+  }
+
+  (kept, none)
+}
+
+test "wherever the limits fall, a run is released if its pipe fits, and is cut at a line if not"
+    with scenarios {
+  set_time_limit(120s)
+  with_stages("copy", "copy", () => {
+    written = "A,,100\n\r\n\nB,,100{each("", "\n", "\n\n")}"
+    command = json.quote("dribble {each(1, 5, 99)} {written}")
+    scenarios.write_file(
+      "p",
+      `{"stages": [{"name": "a", "run": COMMAND, "main_to": "batch"}]}`.replace("COMMAND", command),
+    )
+    max_lines = each(1..=5)
+    max_bytes = each(1..=19)
+    result = run_command("run p in --out o --max-lines {max_lines} --max-bytes {max_bytes}")
+
+    (kept, passed) = fitting_lines(written, max_lines, max_bytes)
+    expect result.exit_code == (if passed is none { 0 } else { 1 }) and result.stderr == ""
+    if passed is some(limit) {
+      first_problem = "still open:\n  over the limit: its main pipe went past {limit}\n"
+      saved = read_file("o/report.txt") else ""
+      expect saved.contains(first_problem) and result.stdout.starts_with(saved)
+      expect read_file("o/pipes/a.main.csv") == kept and read_file("o/batch.csv") is none
+      journey = run_command("journey o B").stdout
+      expect journey.ends_with("{not_released}\n") and not journey.contains("limit")
+      expect not saved.contains("missing") and not journey.contains("missing")
+    } else {
+      expect read_file("o/batch.csv") == if kept.ends_with("\n") { kept } else { "{kept}\n" }
     }
   })
 }

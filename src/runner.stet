@@ -143,6 +143,11 @@ fn relay(source: net.Conn, pipe: Pipe, plan: Pipeline) -> Tape {
   claim Inboxes.close_pipe.calls.size == if result.is_closed { 1 } else { 0 }
   claim before Inboxes.close_pipe(to) { pipes_to(to, plan.stages, plan.stages.size).has(pipe) }
 
+  // It only reads on while what it holds is within the limits.
+  claim before Net.read(_, held, _) {
+    held.size <= 500_000_000 and held.count_of('\n') <= 5_000_000
+  }
+
   to = plan.end_of(pipe)
   var bytes = List<u8>(), delivered = 0
   loop {
