@@ -1,7 +1,6 @@
 # Notes
 
 ## Open questions about the spec
-- **Should there be a limit on what a stage may write?** Today there's none. A stage that loops uses up the memory, and the night has no batch and no report. `--timeout` doesn't help: `yes` took 1.4 GB with a limit of 20 ms. The other choice is to stop and name a stage at a set size, which would also stop a sound night that's larger.
 - **Should a stage be named for mishandling what was already damaged?** Today it isn't always, against rule 2. One that drops, doubles or rejects a line that isn't a record is called balanced. So is a splitting stage that gets a claim for 100 cents twice and makes one item of 200. The batch is held and the first culprit is named, so the second may only show on a later night. Naming it too would blame a validator for dropping another stage's debug line.
 - **Is its own batch.csv enough to show that an old folder's run released it?** Such a folder has no record of the release. If its run balanced and batch.csv is byte for byte that run's batch, the journey says that it was released. That breaks rule 8 in one case, which looks just the same: the run failed to write its batch, and someone put an exact copy there. The other choice is "It isn't known" for every old folder that balanced.
 - **Should a journey spell out the bytes that a terminal can't safely show?** Rule 7 asks for each line as it was. Today a tab, another control character or a byte that isn't UTF-8 is shown as �, and an invisible direction mark is left out. So two lines that differ only in those look the same, though pipes/ has the exact bytes. A record can only have them in its further fields. The other choice is an escape such as `\xfc`, which a line could also have as plain text.
@@ -17,6 +16,7 @@
 8. A journey never says that a batch was released when it wasn't, or that it wasn't when it was, whatever has since become of batch.csv and rejects.csv.
 9. A total that's given as what a claim's items add up to is the sum of all that came out, unless the line says what it leaves out.
 10. A released batch's share of each claim lies between zero and the amount claimed, both included, whichever sign that has.
+11. A run in which a pipe went over its limit is never released, and nothing is called missing from that stage.
 
 ## Other rules
 - A record is one line, `CLAIM,ITEM,CENTS`, and any further fields are carried along without being compared.
@@ -31,6 +31,9 @@
 - A bad split's total leaves out the items that are reported as doubled, and then says "without the extras". If a claim reached the stage both whole and as items, the items that were only passed on count in both of the line's figures.
 - A stage answers for everything that was sent its way, even if it stopped reading early.
 - A stage that fails doesn't stop the others. They finish with what it wrote, and are balanced against that.
+- A line counts against `--max-lines` from its first byte, so a last line with no newline counts too. The newline that it's given doesn't count against `--max-bytes`. The input file and a stage's standard error have no limit.
+- A limit has to fit in 64 bits, like an amount.
+- Every stage that's seen to go over a limit gets one line about it, for the pipe that was read past its limit first. That line is one of the stage's 20 printed problems, and isn't in a journey.
 - Damage that a later stage undoes still holds the batch, and both stages are named.
 - A declaration is refused if a stage or the batch has no pipe leading to it, or if a reject pipe leads straight to the batch.
 - Stages have no terminal. When a run is cut short, the processes that its stages started get SIGTERM, and SIGKILL if they're still there 3 seconds later. That includes those in another process group, and those that a stage left behind.

@@ -63,7 +63,26 @@ A run waits until every output has closed, even one that's held by a process tha
 | 2 | The command line, declaration, input or folder was refused, the run has no such claim, or its copies of the pipes have changed |
 | 3 | A stage couldn't be started, or a file of the run couldn't be written or read, or its folder was moved or emptied while it ran |
 
-The pipes are kept in memory until the run ends. A million claims through three stages take about 6 seconds and 750 MB. A stage that writes without end can use up the memory, and then there's no batch and no report.
+## Limits and memory
+The pipes are kept in memory until the run ends. A million claims through three stages take about 6 seconds and 750 MB.
+
+Each of a stage's two pipes may carry **5,000,000 lines**, counting empty ones, and **500,000,000 bytes**. `--max-lines N` and `--max-bytes N` set other limits, where N is a positive whole number. If a stage writes more, only the whole lines that fit are kept, and that pipe counts as never having closed. The run stops as at a timeout, saves its report and journeys, and holds the batch:
+
+```
+a was stopped with an output still open:
+  over the limit: its main pipe went past --max-lines 5000000
+```
+
+This is what a run took under those limits, with a stage that loops. Most of it goes to the audit and the report, so lower limits take less in proportion.
+
+| The stage writes | Memory | Run's folder |
+|-|-|-|
+| One endless line | 0.5 GB | next to nothing |
+| `yes` | 1.2 GB | 0.3 GB |
+| The same claim, or new ones, without end | 2.3 GB | 0.3 GB |
+| Unreadable lines of 100 bytes, which reach both limits | 3.1 GB | 1.1 GB |
+
+Allow twice that if it fills both of its pipes, and up to 1 GB more for each later stage that passes the lines on.
 
 ## Was the batch released?
 A journey ends by saying whether its run released the batch. The run records that in endings.json, so the answer stays the same when batch.csv or rejects.csv is moved, compressed, deleted or put there. A run that balanced but couldn't write its batch didn't release it.
@@ -79,6 +98,7 @@ These hold for any declaration that's accepted, and whatever the stages write. T
 - Every line that isn't empty is read as the record that it spells, or else counts as unreadable. An input is accepted exactly if it has only whole claims, each with its own number.
 - Each stage has the permissions that were declared, and each pipe leads to the one place that was named. A stage's pipe never leads back, and a reject pipe never leads straight to the batch.
 - A stage is balanced against all that was in the pipes that lead to it. The lines that are recorded for a stage's pipe are the ones that are put in the queue for that same place. That the stage then gets them all, from the real pipes, is only tested.
+- A pipe counts as closed only if all that was read from it is within both limits, and it isn't read again once it has gone over. So, by what follows, such a run is never released, and nothing is called missing from that stage. Which lines are kept, the limit that the report names, and stopping the run are only tested.
 
 **Blame**
 - A stage balances only if each claim, taken by itself, came out exactly as it went in, or was split with permission into differently named items that add up to the cent. So a lost claim and a duplicated one never cancel out. Nor does a stage balance if it rejects without permission. (For a claim that reaches a splitting stage already doubled, it's only proved that it doesn't vanish or change its total there.)

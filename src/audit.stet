@@ -6,7 +6,7 @@ import ./ledger { Discrepancies, calls_losses_missing, calls_nothing_missing, is
 import ./pipeline { Destination, Pipe, Pipeline, Stage, pipes_to }
 import ./records { BadLine, Contents, Record, records_in, unreadable_in }
 import ./shares { WrongShare, has_right_share, lists_wrong_shares }
-import ./traffic { Ending, StageRun, Traffic, can_be_followed, carried_by, routed_to }
+import ./traffic { Ending, Overrun, StageRun, Traffic, can_be_followed, carried_by, routed_to }
 
 // For people to read. No decision rests on these, since errors can cancel out in a total.
 pub data Totals { records: Int, cents: i128 }
@@ -25,6 +25,7 @@ pub data StageAudit {
   bad_reject_lines: List<BadLine>,
   ending: Ending,
   outputs_closed: Bool,
+  overrun: Overrun?,
 }
 
 pub fn StageAudit.is_clean(self) -> Bool {
@@ -131,6 +132,7 @@ fn audit_stage(stage: Stage, sent: [u8], run: StageRun) -> StageAudit {
     bad_reject_lines,
     ending: run.ending,
     outputs_closed: run.outputs_closed(),
+    overrun: run.overrun,
   }
 }
 

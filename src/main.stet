@@ -6,6 +6,7 @@ import system
 import tasks
 import ./audit { Audit }
 import ./journey
+import ./limits { Limits, Positive }
 import ./pipeline { Pipeline }
 import ./report
 import ./run_folder { RunFolder }
@@ -19,8 +20,10 @@ type Command =
   | journey(folder: cli.File, number: Text)                // print one claim's way through a run
 
 data RunOptions {
-  out: cli.File,       // a new or empty folder, for the batch and the record of the run
+  out: cli.File,  // a new or empty folder, for the batch and the record of the run
   timeout: Duration?,  // stop the stages and hold the batch after this long, such as 90m
+  max_lines: Positive = 5_000_000,  // the most lines that each of a stage's pipes may carry
+  max_bytes: Positive = 500_000_000,  // the most bytes that each of a stage's pipes may carry
 }
 
 Command is cli.Cli
@@ -55,7 +58,11 @@ fn breakdown(e: io.Error) -> Failure { Failure { exit: :broken, message: e.unquo
 fn run(pipeline_file: cli.File, claims_file: cli.File, options: RunOptions) -> Exit {
   // What's audited is what the stages did, and what's released is what that audit cleared.
   claim before audit.audit(plan, seen) {
-    any run_stages(ran, _, _, _) returned traffic_seen { ran == plan and traffic_seen == seen }
+    any run_stages(ran, _, _, _, _) returned traffic_seen { ran == plan and traffic_seen == seen }
+  }
+
+  claim before runner.run(_, _, _, given) {
+    given.lines == options.max_lines and given.bytes == options.max_bytes
   }
 
   claim before run_folder.release(_, _, _, cleared) {
@@ -83,7 +90,8 @@ fn run(pipeline_file: cli.File, claims_file: cli.File, options: RunOptions) -> E
   // A signal stops the stages and holds the batch. What they did until then is still reported,
   // however long the audit takes.
   ((outcome, is_released), signal) = sockets.until_signal([:int, :term, :hup], forever, () => {
-    seen = run_stages(plan, input, folder.path, options.timeout else forever)
+    limits = Limits { lines: options.max_lines, bytes: options.max_bytes }
+    seen = run_stages(plan, input, folder.path, limits, options.timeout else forever)
     audited = audit.audit(plan, seen)
     has_released = save_and_release(folder, plan, seen, audited) catch io.Error(e) {
       fail breakdown(e)
@@ -100,17 +108,23 @@ fn run(pipeline_file: cli.File, claims_file: cli.File, options: RunOptions) -> E
   :held
 }
 
-fn run_stages(plan: Pipeline, input: Lines, folder: Path, time_limit: Duration) -> Traffic {
+fn run_stages(
+  plan: Pipeline,
+  input: Lines,
+  folder: Path,
+  limits: Limits,
+  time_limit: Duration,
+) -> Traffic {
   claim if succeeds {
     result.input == input and result.runs.size == plan.stages.size
   }
 
   claim if succeeds {
-    any runner.run(ran, _, _) returned seen { ran == plan and seen == result }
+    any runner.run(ran, _, _, _) returned seen { ran == plan and seen == result }
   }
 
   tasks.cancel_when(
-    () => runner.run(plan, input, folder),
+    () => runner.run(plan, input, folder, limits),
     () => {
       if tasks.sleep(time_limit) is :woke { Log.line("claimwatch: the time limit ran out") }
     },

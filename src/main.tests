@@ -330,6 +330,22 @@ test "wherever the limits fall, a run is released if its pipe fits, and is cut a
   })
 }
 
+test "a limit that isn't a positive whole number is refused" with scenarios {
+  with_stages("unknown", "unknown", () => {
+    option = each("--max-lines", "--max-bytes")
+    result =
+      run_command("run p in --out o {option}={each("0", "-1", "1.5", "1e3", "5M", "0x10", "")}")
+    expect result.exit_code == 2 and result.stderr.contains(option) and files_in("o").is_empty()
+  })
+}
+
+test "the largest limits are accepted" with scenarios {
+  with_stages("copy", "copy", () => {
+    most = Int.max_value()
+    expect run_command("run p in --out o --max-lines {most} --max-bytes {most}").exit_code == 0
+  })
+}
+
 test "a journey comes from the run's folder alone" with scenarios {
   with_stages("reverse", "copy", () => {
     expect run_command("run p in --out o").exit_code == 0

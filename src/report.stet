@@ -6,7 +6,7 @@ import ./balance { Fault }
 import ./pipeline { Pipeline }
 import ./records { BadLine, Record }
 import ./shares { WrongShare }
-import ./traffic { Ending }
+import ./traffic { Ending, Overrun }
 
 // A table of all the stages, and then up to `max_problems` problems for each one that isn't clean,
 // or for the batch.
@@ -81,6 +81,7 @@ fn ending_text(ending: Ending) -> Text {
 // One line for each thing that's wrong with the stage's records.
 pub fn problems(stage: StageAudit) -> List<Text> {
   var lines = List<Text>()
+  if stage.overrun is some(overrun) { lines.push(overrun_text(overrun)) }
   unsettled = stage.discrepancies.count((_, faults) => faults.has(:unsettled))
   if unsettled > 0 {
     lines.push("unsettled: {unsettled.with_noun("claim", "claims")} had yet to come out in full")
@@ -98,6 +99,16 @@ pub fn problems(stage: StageAudit) -> List<Text> {
   lines.append(stage.bad_main_lines.map(line => bad_line_text("main", line)))
   lines.append(stage.bad_reject_lines.map(line => bad_line_text("reject", line)))
   lines
+}
+
+fn overrun_text(overrun: Overrun) -> Text {
+  pipe = if overrun.pipe is :reject(_) { "reject" } else { "main" }
+  option = match overrun.limit {
+    :lines(most) => "--max-lines {most}"
+    :bytes(most) => "--max-bytes {most}"
+  }
+
+  "over the limit: its {pipe} pipe went past {option}"
 }
 
 // Unsettled claims are only counted, since nothing is known against them.

@@ -5,45 +5,74 @@ import net
 import system
 import tasks
 import ./inboxes { AllInboxes, Inboxes }
+import ./limits { Limits, fits }
 import ./pipeline { Pipe, Pipeline, Stage, pipes_to }
 import ./run_folder
-import ./traffic { Ending, Lines, StageRun, Tape, Traffic }
+import ./traffic { Ending, Lines, Overrun, StageRun, Tape, Traffic }
 
 pub data CannotStart { stage: Text, reason: system.FsError }
 
 // How long a stage that's stopped has to clean up, between SIGTERM and SIGKILL.
 pub const grace = 3s
 
-// The stages' logs go in the run's `folder`. If the task is canceled, this stops the stages and
-// returns what it has seen so far.
-pub fn run(plan: Pipeline, take input: Lines, folder: Path) -> Traffic {
+// The pipes that have gone over a limit, in the order that they were seen to.
+type OverrunLog { all: List<Overrun> = [], changed: tasks.Notify }
+
+shared port Overruns = OverrunLog { add, first_of, is_empty }
+
+fn OverrunLog.add(edit self, take overrun: Overrun) {
+  @all.push(overrun)
+  @changed.wake_all()
+}
+
+fn OverrunLog.is_empty(self) -> Bool { @all.is_empty() }
+
+fn OverrunLog.first_of(self, stage: Int) -> Overrun? {
+  @all.first_where(overrun => overrun.pipe == :main(stage) or overrun.pipe == :reject(stage))
+}
+
+// The stages' logs go in the run's `folder`. If the task is canceled, or a pipe goes over a limit,
+// this stops the stages and returns what it has seen so far.
+pub fn run(plan: Pipeline, take input: Lines, folder: Path, limits: Limits) -> Traffic {
   claim if succeeds {
     result.input == input and result.runs.size == plan.stages.size
   }
 
   claim if succeeds {
     every at, found in result.runs {
-      any watch(_, stage, _) returned seen { stage == at and seen.run == found }
+      any watch(_, stage, _, _) returned seen { stage == at and seen.run == found }
     }
   }
+
+  claim before relay(_, _, _, given) { given == limits }
 
   leftovers = Leftovers.adopt() catch reason {
     fail CannotStart { stage: plan.stages[0].name, reason }
   }
 
-  with Inboxes = AllInboxes.new(plan) {
+  changed = tasks.Notify.new()
+  with Inboxes = AllInboxes.new(plan), Overruns = OverrunLog { changed } {
     Inboxes.deliver(plan.end_of(:input), input)
     Inboxes.close_pipe(plan.end_of(:input))
-    watched = tasks.map_index(plan.stages.size, at => watch(plan, at, folder))
-    if tasks.is_canceled() { leftovers.stop() }
-    Traffic { input, runs: watched.map(each => each.run) }
+    runs = tasks.cancel_when(
+      () => {
+        watched = tasks.map_index(plan.stages.size, at => watch(plan, at, folder, limits))
+        if tasks.is_canceled() { leftovers.stop() }
+        watched.map(each => each.run)
+      },
+      () => {
+        _ = changed.wait_until(forever, () => not Overruns.is_empty())
+      },
+    )
+
+    Traffic { input, runs }
   }
 }
 
 // A stopped stage's `input` is kept open until what it left behind is stopped too.
 type Watched { run: StageRun, input: net.Conn }
 
-fn watch(plan: Pipeline, at: Int, folder: Path) -> Watched {
+fn watch(plan: Pipeline, at: Int, folder: Path, limits: Limits) -> Watched {
   claim if succeeds {
     relay(pipe: :main(at)) returned result.run.main
       and relay(pipe: :reject(at)) returned result.run.reject
@@ -63,8 +92,8 @@ fn watch(plan: Pipeline, at: Int, folder: Path) -> Watched {
   // left behind may have more to write. Once they have, no more input can make a difference.
   (main, reject) = tasks.cancel_when(
     () => tasks.all(
-      () => relay(main_pipe, :main(at), plan),
-      () => relay(reject_pipe, :reject(at), plan),
+      () => relay(main_pipe, :main(at), plan, limits),
+      () => relay(reject_pipe, :reject(at), plan, limits),
     ),
     () => {
       feed(input_id, at)
@@ -74,7 +103,10 @@ fn watch(plan: Pipeline, at: Int, folder: Path) -> Watched {
 
   // A stage that's about to be stopped keeps its input open, or it could take a part for the whole.
   if main.is_closed and reject.is_closed { Net.close(input) }
-  Watched { run: StageRun { main, reject, ending: finish(child) }, input }
+  Watched {
+    run: StageRun { main, reject, ending: finish(child), overrun: Overruns.first_of(at) },
+    input,
+  }
 }
 
 // Returns the child, and our ends of its input and of the pipe that it has as descriptor 3. A stage
@@ -128,7 +160,7 @@ fn feed(input: net.ConnId, at: Int) {
 }
 
 // Records what comes out of a pipe, and passes it on a whole line at a time.
-fn relay(source: net.Conn, pipe: Pipe, plan: Pipeline) -> Tape {
+fn relay(source: net.Conn, pipe: Pipe, plan: Pipeline, limits: Limits) -> Tape {
   // It passes on exactly what's on the tape, to the place where the audit will look for it.
   claim Inboxes.deliver.calls.flat_map(call => call.args.lines) == result.bytes
   claim before Inboxes.deliver(to, lines) {
@@ -137,29 +169,51 @@ fn relay(source: net.Conn, pipe: Pipe, plan: Pipeline) -> Tape {
       and Inboxes.close_pipe never called
   }
 
-  // A pipe counts as closed exactly when the system has said so, and is read until then or a stop.
+  // A pipe counts as closed exactly when the system has said so, and is read until then, a stop or
+  // a limit.
   claim result.is_closed == Net.read returned :closed
-  claim result.is_closed or last Net.read returned :timed_out | :canceled
+  claim result.is_closed
+    or last Net.read returned :timed_out | :canceled
+    or last Limits.first_excess returned some(_)
   claim Inboxes.close_pipe.calls.size == if result.is_closed { 1 } else { 0 }
   claim before Inboxes.close_pipe(to) { pipes_to(to, plan.stages, plan.stages.size).has(pipe) }
 
-  // It only reads on while what it holds is within the limits.
+  // It only reads on while all that it has read fits, so a pipe that goes over is never seen to
+  // close.
   claim before Net.read(_, held, _) {
-    held.size <= 500_000_000 and held.count_of('\n') <= 5_000_000
+    fits(held, limits)
+      and held.size == Net.read.calls.sum(call => if call.result is :ok(n) { n } else { 0 })
   }
 
+  // A pipe that goes over is always reported, which stops the run.
+  claim Overruns.add called == Limits.first_excess returned some(_)
+
   to = plan.end_of(pipe)
-  var bytes = List<u8>(), delivered = 0
+  var bytes = List<u8>(), delivered = 0, newlines = 0
   loop {
     invariant 0 <= delivered <= bytes.size
     invariant Inboxes.deliver.calls.flat_map(call => call.args.lines) == bytes[..delivered]
     invariant Inboxes.close_pipe.calls.size == 0 and not Net.read returned :closed
+    invariant fits(bytes, limits) and newlines == bytes.count_of('\n')
+    invariant bytes.size == Net.read.calls.sum(call => if call.result is :ok(n) { n } else { 0 })
 
     searched = bytes.size
     match Net.read(source, edit bytes, 1 << 16) {
-      :ok(_) => if bytes[searched..].find_last('\n') is some(at) {
-        Inboxes.deliver(to, bytes[delivered..searched + at + 1])
-        delivered = searched + at + 1
+      :ok(_) => {
+        excess = limits.first_excess(bytes, searched, edit newlines)
+        fitting = excess?.at else bytes.size
+        if bytes[searched..fitting].find_last('\n') is some(at) {
+          Inboxes.deliver(to, bytes[delivered..searched + at + 1])
+          delivered = searched + at + 1
+        }
+
+        if excess is some(found) {
+          Overruns.add(Overrun { pipe, limit: found.limit })
+
+          // Wait for the stop, or the run could end first and leave processes running.
+          _ = tasks.sleep(forever)
+          break
+        }
       }
       :closed => {
         traffic.end_last_line(edit bytes)
@@ -167,13 +221,13 @@ fn relay(source: net.Conn, pipe: Pipe, plan: Pipeline) -> Tape {
         Inboxes.close_pipe(to)
         return Tape { bytes, is_closed: true }
       }
-      :timed_out | :canceled => {
-        bytes.truncate(delivered)  // Half a line could look like an altered amount.
-        return Tape { bytes, is_closed: false }
-      }
+      :timed_out | :canceled => break
       :malformed => panic("only this task reads or closes the pipe")
     }
   }
+
+  bytes.truncate(delivered)  // Half a line could look like an altered amount.
+  Tape { bytes, is_closed: false }
 }
 
 fn finish(child: exec.Child) -> Ending {

@@ -1,4 +1,5 @@
 // What was seen of a run: the bytes in each pipe, and how each stage ended.
+import ./limits { Limit }
 import ./pipeline { Destination, Pipe, Pipeline, pipes_to }
 import ./records { records_in, unreadable_in }
 
@@ -6,13 +7,16 @@ import ./records { records_in, unreadable_in }
 pub type Lines = List<u8> where it.size == 0 or it[it.size - 1] == '\n'
 
 // All that came out of one pipe. It's closed if every process that could write to the pipe had let
-// go of it.
+// go of it. One that went over a limit has only the lines that fit, and is never closed.
 pub data Tape { bytes: Lines = [], is_closed: Bool = false }
 
 // A stage is `stopped` if it was still running when the run was cut short.
 pub type Ending = exited(Int) | killed(Int) | stopped
 
-pub data StageRun { main: Tape, reject: Tape, ending: Ending }
+pub data Overrun { pipe: Pipe, limit: Limit }
+
+// `overrun` is the first of the stage's pipes to go over a limit. It's only kept for the report.
+pub data StageRun { main: Tape, reject: Tape, ending: Ending, overrun: Overrun? = none }
 
 pub fn StageRun.outputs_closed(self) -> Bool { @main.is_closed and @reject.is_closed }
 
