@@ -75,6 +75,14 @@ test "what a terminal can't safely show is marked, and the rest of the line is k
   expect rows("C", seen).last() == "review.reject rejects C,,7,a\u{fffd}b"
 }
 
+test "a name that a stage changed looks different, even in Latin-1" {
+  var seen = good_night()
+  seen.runs[0].reject.bytes = concat(["C,,7,M", [u8(0xfc)], "ller\n"])
+  seen.runs[1].reject.bytes = concat(["C,,7,M", [u8(0xf6)], "ller\n"])
+  expect rows("C", seen)[1..]
+    == [`validate.reject review C,,7,M\xfcller`, `review.reject rejects C,,7,M\xf6ller`]
+}
+
 // Any line may be in any pipe, as after stages that went wrong. The numbers resemble each other.
 table Number | text: Str {
   short      | "C1"

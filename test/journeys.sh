@@ -64,3 +64,36 @@ expect_exit 3 "$PROGRAM" run pipeline.json in --out current
 expect_text err 'current was moved, removed or emptied, so this run saved nothing'
 expect_exit 0 "$PROGRAM" journey current C-1
 expect_text out '100 cents reached the batch, and 0 the rejects. The batch was released.'
+
+# Bytes that can't be shown are spelled out in the report and the journey, and nowhere else.
+printf 'C-1,,100,Müller\ta\\xfc\342\200\217\n' > in
+printf 'C-1,,100,M\374ller\nC-1,,1\t00\n' > items
+declare_stage 'cat items'
+expect_run 1
+expect_output <<'END'
+stage  in  cents  main  cents  reject  cents
+a       1    100     1    100       0      0  UNBALANCED
+
+a exited successfully:
+  unreadable: "C-1,,1\x0900" in its main pipe: an amount has to be a whole number of cents that fits in 64 bits
+
+HELD: no batch was released. See night/report.txt
+END
+expect_exit 0 "$PROGRAM" journey night C-1
+expect_output <<'END'
+pipe    to     record
+input   a      C-1,,100,Müller\x09a\\xfc\xe2\x80\x8f
+a.main  batch  C-1,,100,M\xfcller
+a.main  batch  C-1,,1\x0900
+
+a exited successfully:
+  unreadable: "C-1,,1\x0900" in its main pipe: an amount has to be a whole number of cents that fits in 64 bits
+
+100 cents reached the batch, and 0 the rejects. The batch was NOT released.
+END
+cmp items night/pipes/a.main.csv
+
+printf 'C-1,,100,M\374ller\t\\\nC-2,,200,M\366ller\t\\\n' > in
+declare_stage 'head -n 1 in; tail -n 1 in >&3' '"reject"'
+expect_run 0
+cat night/batch.csv night/rejects.csv | cmp - in
