@@ -83,6 +83,74 @@ test "a name that a stage changed looks different, even in Latin-1" {
     == [`validate.reject review C,,7,M\xfcller`, `review.reject rejects C,,7,M\xf6ller`]
 }
 
+// How a journey shows these further fields of a record.
+fn shown_fields(fields: [u8]) -> Text {
+  var seen = good_night()
+  seen.runs[1].reject.bytes = concat(["C,,7,", fields, "\r\n"])
+  printed = journey_of("C", seen, :not_released) else panic("it has lines")
+  row = printed.lines()[3]
+  row.cut_text("C,,7,").1 else panic("it isn't the record: {row}")
+}
+
+fn as_hex(bytes: [u8]) -> Text { bytes.map(byte => "\\x{byte.hex(2)}").join("") }
+
+table is_spelled_out(code: Int) -> Bool {
+  0..=0x1f or 0x7f..=0x9f                 => true                          // Controls.
+  0x61c or 0x200e or 0x200f or 0x202a..=0x202e or 0x2066..=0x2069 => true  // Direction marks.
+  0x2028 or 0x2029 or 0x10fe80..=0x10feff => true                          // See NOTES.md.
+  else                                    => false
+}
+
+test "every control character and direction mark is spelled out, and all other text stays" {
+  for block in 0..0x110 {
+    var written = "", expected = ""
+    for code in block * 0x1000..(block + 1) * 0x1000 {
+      char = Char.of(u32(code)) else continue
+      if char == '\n' { continue }
+      text = "{char}"
+      written.add(text)
+      expected.add(if is_spelled_out(code) { as_hex(text) } else { text.replace(`\`, `\\`) })
+    }
+
+    expect shown_fields(written) == expected
+  }
+}
+
+test "each byte that isn't UTF-8 is spelled out, and the text around it stays" {
+  // Lone bytes, a character that's cut off, an overlong one, a surrogate, and one that's too high.
+  sequences: List<List<u8>> = List.filled_by(0x80, at => concat([[u8(0x80 + at)]]))
+    + [[0xe2, 0x82], [0xc0, 0xaf], [0xed, 0xa0, 0x80], [0xf4, 0x90, 0x80, 0x80]]
+  after = each("", "ü", " ")
+  for bytes in sequences {
+    expect shown_fields(concat(["é", bytes, after])) == "é{as_hex(bytes)}{after}"
+  }
+}
+
+fn read_back(shown: Str) -> List<u8> {
+  (plain, some(escape)) = shown.cut('\\') else return copy shown.bytes
+  if escape.starts_with(`\`) { return concat([plain, `\`, read_back(escape[1..])]) }
+  expect escape.starts_with("x")
+  byte = u8(escape[1..3].parse_digits(16) else panic("it isn't hex"))
+  concat([plain, [byte], read_back(escape[3..])])
+}
+
+// Bytes, and text that could be taken for the way that they're shown.
+type Scrap = byte(u8) | char(Char) | backslash | like_an_escape | replacement | space
+
+test "a line can be read back from its journey, so no other looks the same" (scraps: List<Scrap>) {
+  fields = scraps
+    .flat_map(scrap => match scrap {
+      :byte(byte) => concat([[byte]])
+      :char(char) => concat(["{char}"])
+      :backslash => concat([`\`])
+      :like_an_escape => concat([`\xfc`])
+      :replacement => concat(["\u{fffd}"])
+      :space => concat([" "])
+    })
+    .filter(byte => byte != '\n')
+  expect read_back(shown_fields(fields)) == fields
+}
+
 // Any line may be in any pipe, as after stages that went wrong. The numbers resemble each other.
 table Number | text: Str {
   short      | "C1"
