@@ -3,7 +3,8 @@
 ## Open questions about the spec
 - **Should a stage be named for mishandling what was already damaged?** Today it isn't always, against rule 2. One that drops, doubles or rejects a line that isn't a record is called balanced. So is a splitting stage that gets a claim for 100 cents twice and makes one item of 200. The batch is held and the first culprit is named, so the second may only show on a later night. Naming it too would blame a validator for dropping another stage's debug line.
 - **Is its own batch.csv enough to show that an old folder's run released it?** Such a folder has no record of the release. If its run balanced and batch.csv is byte for byte that run's batch, the journey says that it was released. That breaks rule 8 in one case, which looks just the same: the run failed to write its batch, and someone put an exact copy there. The other choice is "It isn't known" for every old folder that balanced.
-- **Should a journey spell out the bytes that a terminal can't safely show?** Rule 7 asks for each line as it was. Today a tab, another control character or a byte that isn't UTF-8 is shown as �, and an invisible direction mark is left out. So two lines that differ only in those look the same, though pipes/ has the exact bytes. A record can only have them in its further fields. The other choice is an escape such as `\xfc`, which a line could also have as plain text.
+- **Is a line's ending part of the line, for rule 12?** Today it isn't, so the same record ending in LF and in CR LF looks the same in a journey, though pipes/ has the exact bytes. Any other carriage return is shown. The other choice is `\x0d` after every record of a CR LF file.
+- **May a problem quote just the start of an unreadable line, given rule 12?** Today it quotes the first 60 bytes, without cutting a character in two, so two long lines can have the same quote. A journey's table, just above, has each of them in full. The other choice is a report line as long as the bad line, which can be 500 MB.
 
 ## Rules that must always hold
 1. The final batch is released only if every stage succeeded and everything balances.
@@ -17,6 +18,7 @@
 9. A total that's given as what a claim's items add up to is the sum of all that came out, unless the line says what it leaves out.
 10. A released batch's share of each claim lies between zero and the amount claimed, both included, whichever sign that has.
 11. A run in which a pipe went over its limit is never released, and nothing is called missing from that stage.
+12. Two different lines never look the same in a journey because a byte was replaced or left out.
 
 ## Other rules
 - A record is one line, `CLAIM,ITEM,CENTS`, and any further fields are carried along without being compared.
@@ -43,6 +45,7 @@
 - batch.csv is the last file to appear, and the batch is released once it's there. If the disk fails just after that, the exit code can be 3 with a good batch in place. If all that fails is recording the release, there's a warning and the exit code is 0.
 - A run whose folder is moved, removed or emptied while its stages run saves and releases nothing, and exits with 3. So does one whose `--out` is a link that has come to lead elsewhere. Another run may have that name by then.
 - A journey also shows a line that isn't a record, if all that comes before its first comma, or the whole line, is the claim's number.
+- Besides control characters and direction marks, the line and paragraph separators (U+2028 and U+2029) and the private characters U+10FE80 to U+10FEFF are shown as `\x` escapes, since the table can't show them as they are. An item's name in a problem such as "missing" isn't escaped, and can't have any of these.
 - A journey is refused, with exit code 2, if the folder's pipeline.json or a copy in pipes/ has changed since the run. That's told by a checksum, which catches accidents and not forgery, and which a folder from an older version doesn't have.
 - A journey that's asked for while a run is saving its files waits until the run has finished.
 - A run that's killed outright before it has saved its evidence leaves no journeys. Run it again into a new folder. One that's cut off later may leave .batch-draft, which isn't a released batch.

@@ -30,6 +30,8 @@ To see that claim in every pipe that it went through:
 
     ../out/claimwatch journey tuesday C-1003
 
+In a journey's records, and wherever an unreadable line is quoted, each byte of a control character or a direction mark, and each byte that isn't UTF-8, is shown as `\x` and two hex digits. So Latin-1 Müller is `M\xfcller`, and a tab is `\x09`. A backslash is shown as `\\`. The batch, the rejects and the pipes' copies keep their exact bytes.
+
 ## Records
 A record is one line, `CLAIM,ITEM,CENTS`, with no header and no quotes around those three. ITEM is empty for a whole claim, as in `C-1001,,45000`. Any further fields are passed along, and stages may change them. The input has whole claims, each with its own number.
 
@@ -80,7 +82,8 @@ This is what a run took under those limits, with a stage that loops. Most of it 
 | One endless line | 0.5 GB | next to nothing |
 | `yes` | 1.2 GB | 0.3 GB |
 | The same claim, or new ones, without end | 2.3 GB | 0.3 GB |
-| Unreadable lines of 100 bytes, which reach both limits | 3.1 GB | 1.1 GB |
+| Lines of 100 bytes, which reach both limits | 2.7 to 4.4 GB | 1.2 GB |
+| Such lines that aren't UTF-8, the worst that we found | 6 GB | 1.9 GB |
 
 Allow twice that if it fills both of its pipes, and up to 1 GB more for each later stage that passes the lines on.
 
@@ -115,6 +118,7 @@ These hold for any declaration that's accepted, and whatever the stages write. T
 
 **A journey**
 - From a pipe's copy, a journey keeps every line of its claim and no other. Its table is made from all the lines that it kept, unchanged, each with its own pipe. Reading the copies back and laying out the table are only tested.
+- The escaped text of a line can be read back to its exact bytes, so two different lines never have the same text. A line's ending, LF or CR LF, isn't part of it. Which characters are escaped, and that the table prints that text unchanged, are only tested.
 
 The proofs of these stop at the audit's findings and at the calls to the system. They cover calls that finish, so they say nothing of a run that hangs or uses up the memory.
 

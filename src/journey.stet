@@ -3,6 +3,7 @@ part proofs/journey
 
 import unicode
 import ./audit
+import ./escapes
 import ./ledger { of_claim }
 import ./pipeline { Destination, Pipe, Pipeline, pipes_of }
 import ./records { lines_among, lines_in, record_in, records_in }
@@ -99,7 +100,7 @@ fn hop_table(plan: Pipeline, hops: [Hop]) -> Text {
   rows: List<List<Text>> = hops.map(hop => [
     plan.pipe_name(hop.pipe),
     plan.place_name(plan.end_of(hop.pipe)),
-    hop.line.utf8_lossy(),
+    escapes.text(hop.line),
   ])
   unicode.format_table([["pipe", "to", "record"]] + rows, [])
 }

@@ -68,11 +68,11 @@ test "an empty line is about no claim, however it ends" {
   expect lines_about(each("", "\r"), "\n\r\n") == []
 }
 
-test "what a terminal can't safely show is marked, and the rest of the line is kept" {
+test "what a terminal can't safely show is spelled out, and the rest of the line is kept" {
   var seen = good_night()
-  seen.runs[1].reject.bytes =
-    concat(["C,,7,a", [each(u8('\t'), u8('\r'), u8(0x1b), u8(0xfc))], "b\n"])
-  expect rows("C", seen).last() == "review.reject rejects C,,7,a\u{fffd}b"
+  byte = each(u8('\t'), u8('\r'), u8(0x1b), u8(0xfc))
+  seen.runs[1].reject.bytes = concat(["C,,7,a", [byte], "b\n"])
+  expect rows("C", seen).last() == "review.reject rejects C,,7,a\\x{byte.hex(2)}b"
 }
 
 test "a name that a stage changed looks different, even in Latin-1" {

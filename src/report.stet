@@ -1,8 +1,8 @@
 // Puts an audit into words.
-import printf
 import unicode
 import ./audit { Audit, StageAudit, Totals }
 import ./balance { Fault }
+import ./escapes
 import ./pipeline { Pipeline }
 import ./records { BadLine, Record }
 import ./shares { WrongShare }
@@ -137,6 +137,19 @@ fn subject(record: Record) -> Text {
 }
 
 fn bad_line_text(pipe: Str, line: BadLine) -> Text {
-  shown = printf.replace_control_chars(line.bytes.utf8_lossy().first_bytes(60))
+  shown = escapes.text(quoted_part(line.bytes))
   "unreadable: \"{shown}\" in its {pipe} pipe: {line.flaw.message}"
+}
+
+const max_quoted_bytes = 60
+
+// A character that was cut in two would be shown as bytes that aren't UTF-8.
+fn quoted_part(line: [u8]) -> [u8] {
+  for at in max_quoted_bytes - 3..max_quoted_bytes {
+    if line.decode_char(at) is some((_, size)) and at + size > max_quoted_bytes {
+      return line[..at]
+    }
+  }
+
+  line.first_items(max_quoted_bytes)
 }

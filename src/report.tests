@@ -45,8 +45,25 @@ test "each other kind of problem has its words" {
     "  bad split: the items of A add up to 99 cents, not 100",
     "  invented: Z (5 cents) came out and never went in",
     "  not allowed: B (99 cents) was rejected",
-    "  unreadable: \"\u{fffd}[2J\" in its main pipe: expected CLAIM,ITEM,CENTS",
+    "  unreadable: \"\\x1b[2J\" in its main pipe: expected CLAIM,ITEM,CENTS",
   ]
+}
+
+// How the report quotes this unreadable line.
+fn quoted(line: [u8]) -> Text {
+  var seen = good_night()
+  seen.runs[2].main.bytes.extend(concat([line, "\n"]))
+  details(seen)[1].split('"').get(1) else panic("nothing is quoted")
+}
+
+test "a quote has a line's first 60 bytes, and cuts neither a character nor an escape" {
+  start = "a".repeat(59)
+  expect quoted(concat([start, [u8(0xe9)], each("", "z")])) == start + `\xe9`
+  expect quoted(start + `\z`) == start + `\\`
+  expect quoted(start + each("é", "\u{200f}", "😀")) == start
+  expect quoted(start[2..] + "😀") == start[2..]
+  expect quoted(start[3..] + "😀z") == start[3..] + "😀"
+  expect quoted("\t".repeat(61)) == `\x09`.repeat(60)
 }
 
 test "a stage that failed is named, even with no problem in its records" {
