@@ -127,6 +127,14 @@ test "a folder isn't used twice, so an old batch can't pass for a new one" with 
   })
 }
 
+test "a file is refused as a run's folder" with scenarios {
+  with_stages("unknown", "unknown", () => {
+    scenarios.write_file("o", "a file\n")
+    expect run_command("run p in --out o") == refused("o: it isn't a folder")
+    expect read_file("o") == "a file\n"
+  })
+}
+
 test "of two runs that want the same folder at once, one gets it" with scenarios {
   with_stages("copy", "copy", () => {
     scenarios.write_file("other", "C,,5\n")
