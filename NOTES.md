@@ -43,6 +43,7 @@
 - The printed report has up to 20 problems for each stage, and up to 20 wrong shares, in the input's order. report.txt has them all.
 - A wrong share isn't mentioned in a journey, and the journey of a run that released one under an older version still says that it was released.
 - batch.csv is the last file to appear, and the batch is released once it's there. If the disk fails just after that, the exit code can be 3 with a good batch in place. If all that fails is recording the release, there's a warning and the exit code is 0.
+- An `--out`, or a journey's folder, that names something other than a folder, or a path below such a thing, is refused with exit code 2. A folder that can't be made for another reason, such as its permissions or a link that leads nowhere, gives 3.
 - A run whose folder is moved, removed or emptied while its stages run saves and releases nothing, and exits with 3. So does one whose `--out` is a link that has come to lead elsewhere. Another run may have that name by then.
 - A journey also shows a line that isn't a record, if all that comes before its first comma, or the whole line, is the claim's number.
 - Besides control characters and direction marks, the line and paragraph separators (U+2028 and U+2029) and the private characters U+10FE80 to U+10FEFF are shown as `\x` escapes, since the table can't show them as they are. An item's name in a problem such as "missing" isn't escaped, and can't have any of these.

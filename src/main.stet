@@ -83,7 +83,14 @@ fn run(pipeline_file: cli.File, claims_file: cli.File, options: RunOptions) -> E
   traffic.end_last_line(edit input)
   traffic.check_input(input) catch e { fail refusal(claims_file, e.message) }
 
-  reserved = run_folder.reserve(options.out.path()) catch e { fail breakdown(e) }
+  reserved = run_folder.reserve(options.out.path()) catch e {
+    fail if e.reason is :not_folder {
+      refusal(options.out, "it isn't a folder")
+    } else {
+      breakdown(e)
+    }
+  }
+
   folder = take reserved
     else fail refusal(options.out, "it isn't empty, and each run needs its own folder")
 

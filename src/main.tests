@@ -131,6 +131,7 @@ test "a file is refused as a run's folder" with scenarios {
   with_stages("unknown", "unknown", () => {
     scenarios.write_file("o", "a file\n")
     expect run_command("run p in --out o") == refused("o: it isn't a folder")
+    expect run_command("journey o B") == refused("o: it isn't a folder")
     expect read_file("o") == "a file\n"
   })
 }

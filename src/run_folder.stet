@@ -133,10 +133,11 @@ pub fn confirm_release(folder: RunFolder, plan: Pipeline, seen: Traffic) {
 
 pub data PastRun { plan: Pipeline, seen: Traffic, release: Release }
 
-pub type Unreadable = unfinished | damaged | changed(Text)
+pub type Unreadable = not_folder | unfinished | damaged | changed(Text)
 
 pub fn Unreadable.message(self) -> Text {
   match self {
+    :not_folder => "it isn't a folder"
     :unfinished => "no run has finished in this folder"
     :damaged => "its pipeline.json or endings.json is damaged"
     :changed(file) => "its {file} has changed since the run"
@@ -154,8 +155,10 @@ fn read_evidence(folder: io.Folder, file: Str, saved: SavedRun) -> List<u8> {
 
 // Reads a run back, with only what `select` keeps of each tape.
 pub fn load(path: Path, select: fn([u8]) -> List<u8>) -> PastRun {
-  folder = io.Folder.open_to_read(path) catch io.Error { reason: :missing, .. } {
-    fail Unreadable.unfinished
+  folder = io.Folder.open_to_read(path) catch e {
+    if e.reason is :missing { fail Unreadable.unfinished }
+    if e.reason is :not_folder { fail Unreadable.not_folder }
+    fail e
   }
 
   _lock = folder.lock(shared: true)
