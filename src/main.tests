@@ -117,6 +117,19 @@ test "a bad declaration or input is refused before any stage starts" with scenar
   })
 }
 
+// The declaration in `p`, with its second stage given this name.
+fn with_second_named(name: Str) -> Text { (read_file("p") else "").replace(`"b"`, "\"{name}\"") }
+
+test "a stage name that's too long is refused before any stage starts" with scenarios {
+  with_stages("copy", "copy", () => {
+    name = "n".repeat(250)
+    scenarios.write_file("p", with_second_named(name))
+    expect run_command("run p in --out o")
+      == refused("p: stage \"{name}\": a name can't be longer than 200 characters")
+    expect files_in("o").is_empty()
+  })
+}
+
 test "a folder isn't used twice, so an old batch can't pass for a new one" with scenarios {
   with_stages("copy", "copy", () => {
     expect run_command("run p in --out o").exit_code == 0
