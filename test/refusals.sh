@@ -20,3 +20,17 @@ for taken in file fifo device; do
   done
 done
 [ "$(cat file)" = 'a file' ] || fail "the file was changed"
+
+# Whatever a name's length, the run either saves every file that's named after it, or never begins.
+for length in $(seq 300); do
+  rm -f started
+  declare_stage 'touch started; cat'
+  sed -i "s/\"a\"/\"$(printf "%0${length}d" 0)\"/" pipeline.json
+  if [ "$length" -le 200 ]; then
+    expect_run 0
+    expect_exit 0 "$PROGRAM" journey night C1
+  else
+    expect_run 2
+    [ ! -e started ] && [ ! -e night ] || fail "a run began with a name of $length characters"
+  fi
+done
