@@ -38,6 +38,7 @@
 - Every stage that's seen to go over a limit gets one line about it, for the pipe that was read past its limit first. That line is one of the stage's 20 printed problems, and isn't in a journey.
 - Damage that a later stage undoes still holds the batch, and both stages are named.
 - A declaration is refused if a stage or the batch has no pipe leading to it, or if a reject pipe leads straight to the batch.
+- The limit of 200 characters on a stage's name is for new runs. An older folder with a longer name still gives its journeys.
 - Stages have no terminal. When a run is cut short, the processes that its stages started get SIGTERM, and SIGKILL if they're still there 3 seconds later. That includes those in another process group, and those that a stage left behind.
 - Ctrl-C, SIGTERM or SIGHUP holds the batch even if every stage has finished and balances, unless the release has begun. The run first finishes its audit and saves its report, and then ends by that signal. A second Ctrl-C kills it outright.
 - The printed report has up to 20 problems for each stage, and up to 20 wrong shares, in the input's order. report.txt has them all.

@@ -40,7 +40,7 @@ The declaration is JSON with a list of `stages`, as in [example/pipeline.json](e
 
 | Field | Meaning |
 |-|-|
-| `name` | Letters, digits, `-` and `_` |
+| `name` | Up to 200 letters, digits, `-` and `_` |
 | `run` | A line for `sh`, run in the current folder. It reads records from standard input, passes them on by standard output, and rejects them by descriptor 3 (`>&3` or `/dev/fd/3`) |
 | `may` | `"reject"`, `"split"`, both or neither. Without them, a stage may only pass records on, in any order. A split turns a whole claim into items with different names that add up to its amount |
 | `main_to` | A later stage, `"batch"` or `"rejects"`. Several pipes may lead to the same place |

@@ -629,3 +629,19 @@ test "a folder from a version that released an overpayment keeps its ending" wit
     )
   })
 }
+
+test "a folder from a version that allowed a longer stage name still gives a journey"
+    with scenarios {
+  with_stages("copy", "copy", () => {
+    expect run_command("run p in --out o").exit_code == 0
+    name = "n".repeat(220)
+    scenarios.write_file("o/pipeline.json", with_second_named(name))
+    for pipe in ["main", "reject"] {
+      scenarios.write_file("o/pipes/{name}.{pipe}.csv", read_file("o/pipes/b.{pipe}.csv") else "")
+      scenarios.remove_file("o/pipes/b.{pipe}.csv")
+    }
+
+    forget_release()
+    expect journey_ending() == released
+  })
+}

@@ -122,6 +122,17 @@ fn resolve_all(declared: [DeclaredStage]) -> List<Stage> {
 // A stage's name becomes part of file names.
 const name_characters = ascii_set_where(c => c is 'a'..='z' | 'A'..='Z' | '0'..='9' | '-' | '_')
 
+const max_name_size = 200
+
+// This isn't part of `parse`, which also reads the folders of older runs that had longer names.
+pub fn Pipeline.check_name_sizes(self) {
+  claim succeeds == every stage in @stages { stage.name.size <= 200 }
+
+  if @stages.first_where(stage => stage.name.size > max_name_size) is some(stage) {
+    fail invalid(stage.name, "a name can't be longer than {max_name_size} characters")
+  }
+}
+
 fn resolve(declared: DeclaredStage, at: Int, names: [Text]) -> Stage {
   proved require names.get(at) == declared.name
   claim if succeeds {
