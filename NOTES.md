@@ -1,20 +1,18 @@
 # Notes
 
 ## Open questions about the spec
-- **Should a stage be named for mishandling what was already damaged?** Today it isn't always, against rule 2. One that drops, doubles or rejects a line that isn't a record is called balanced. So is a splitting stage that gets a claim for 100 cents twice and makes one item of 200. The batch is held and the first culprit is named, so the second may only show on a later night. Naming it too would blame a validator for dropping another stage's debug line.
-- **Is its own batch.csv enough to show that an old folder's run released it?** Such a folder has no record of the release. If its run balanced and batch.csv is byte for byte that run's batch, the journey says that it was released. That breaks rule 8 in one case, which looks just the same: the run failed to write its batch, and someone put an exact copy there. The other choice is "It isn't known" for every old folder that balanced.
 - **Is a line's ending part of the line, for rule 12?** Today it isn't, so the same record ending in LF and in CR LF looks the same in a journey, though pipes/ has the exact bytes. Any other carriage return is shown. The other choice is `\x0d` after every record of a CR LF file.
 - **May a problem quote just the start of an unreadable line, given rule 12?** Today it quotes the first 60 bytes, without cutting a character in two, so two long lines can have the same quote. A journey's table, just above, has each of them in full. The other choice is a report line as long as the bad line, which can be 500 MB.
 
 ## Rules that must always hold
 1. The final batch is released only if every stage succeeded and everything balances.
-2. A stage that drops, doubles or alters a claim, or does something that it wasn't allowed to do, is named, even if it exits successfully.
+2. A stage that drops, doubles or alters a claim, or does something that it wasn't allowed to do, is named, even if it exits successfully. A stage that mishandles an already damaged claim or line needn't be named, so long as the first culprit is and the batch is held.
 3. A stage that did only what it's allowed to do is never blamed, whatever order its records come out in.
 4. Items split from a claim add up to its amount, to the cent.
 5. A claim is called missing only after all of that stage's outputs have closed.
 6. A lost claim and a duplicated one never cancel each other out.
 7. A claim's journey shows every pipe that it went through, as it was in that pipe.
-8. A journey never says that a batch was released when it wasn't, or that it wasn't when it was, whatever has since become of batch.csv and rejects.csv.
+8. A journey never says that a batch was released when it wasn't, or that it wasn't when it was, whatever has since become of batch.csv and rejects.csv. An old folder has no record of the release, so its run, if it balanced, counts as released while batch.csv is byte for byte its batch.
 9. A total that's given as what a claim's items add up to is the sum of all that came out, unless the line says what it leaves out.
 10. A released batch's share of each claim lies between zero and the amount claimed, both included, whichever sign that has.
 11. A run in which a pipe went over its limit is never released, and nothing is called missing from that stage.
@@ -42,7 +40,7 @@
 - Stages have no terminal. When a run is cut short, the processes that its stages started get SIGTERM, and SIGKILL if they're still there 3 seconds later. That includes those in another process group, and those that a stage left behind.
 - Ctrl-C, SIGTERM or SIGHUP holds the batch even if every stage has finished and balances, unless the release has begun. The run first finishes its audit and saves its report, and then ends by that signal. A second Ctrl-C kills it outright.
 - The printed report has up to 20 problems for each stage, and up to 20 wrong shares, in the input's order. report.txt has them all.
-- A wrong share isn't mentioned in a journey, and the journey of a run that released one under an older version still says that it was released.
+- A wrong share isn't mentioned in a journey, and the journey of an earlier run keeps its ending, even if that run overpaid.
 - batch.csv is the last file to appear, and the batch is released once it's there. If the disk fails just after that, the exit code can be 3 with a good batch in place. If all that fails is recording the release, there's a warning and the exit code is 0.
 - An `--out`, or a journey's folder, that names something other than a folder, or a path below such a thing, is refused with exit code 2. A folder that can't be made for another reason, such as its permissions or a link that leads nowhere, gives 3.
 - A run whose folder is moved, removed or emptied while its stages run saves and releases nothing, and exits with 3. So does one whose `--out` is a link that has come to lead elsewhere. Another run may have that name by then.
