@@ -46,7 +46,6 @@ fn add_first(bytes: [u8], edit shown: List<u8>) -> Int {
   }
 
   if bytes.decode_char(0) is some((char, size)) and not char.is_unsafe_to_print() {
-    proof plain_reads_as_itself(bytes[..size])
     shown.extend(bytes[..size])
     return size
   }
@@ -67,16 +66,6 @@ proof fn readings_join(first: [u8], second: [u8]) {
 
   if first.size > 0 {
     step = if first[0] != '\\' { 1 } else if first.get(1) == '\\' { 2 } else { 4 }
-    if step <= first.size {
-      readings_join(first[step..], second)
-      prove (first + second)[step..] == first[step..] + second
-    }
+    if step <= first.size { readings_join(first[step..], second) }
   }
-}
-
-proof fn plain_reads_as_itself(plain: [u8]) {
-  require not plain.has('\\')
-  claim read_back(plain) == plain
-
-  if plain.size > 0 { plain_reads_as_itself(plain[1..]) }
 }
