@@ -352,6 +352,16 @@ test "wherever the limits fall, a run is released if its pipe fits, and is cut a
   })
 }
 
+test "whatever fails, a run whose pipe goes over a limit isn't released" with scenarios {
+  with_stages("copy", "copy", () => {
+    limit = each("--max-lines 1", "--max-bytes 13")
+    result = simulate(() => run_command("run p in --out o {limit}"))
+    expect result.exit_code != 0 and read_file("o/batch.csv") is none
+    scenarios.power_loss()
+    expect has_no_journeys() or journey_ending() == not_released
+  })
+}
+
 test "a limit that isn't a positive whole number is refused" with scenarios {
   with_stages("unknown", "unknown", () => {
     option = each("--max-lines", "--max-bytes")

@@ -74,6 +74,20 @@ expect_run 1 --max-lines 3
 [ "$(grep 'over the limit' out)" = '  over the limit: its reject pipe went past --max-lines 3' ] ||
   fail "expected just the reject pipe to be named"
 
+# Four pipes go over at about the same time. No stage gets two lines, and each copy is cut to fit.
+make_claims 2
+looping='until [ -e validate ] && [ -e review ]; do :; done; yes >&3 & yes'
+declare_stages "touch validate; $looping" "touch review; $looping" cat
+for _ in $(seq 10); do
+  rm -f validate review
+  expect_run 1 --max-lines 3
+  [ "$(grep -c 'over the limit' out)" -ge 1 ] || fail "no stage was named"
+  [ "$(grep -A 1 'still open:$' out | grep -c 'over the limit')" = "$(grep -c 'over the limit' out)" ] ||
+    fail "a line about a limit isn't its stage's first problem"
+  for copy in night/pipes/*; do [ "$(wc -l < "$copy")" -le 3 ] || fail "$copy is too long"; done
+  expect_no_text out missing
+done
+
 # The command has exited, and its other pipe has closed. What it left behind is still stopped.
 declare_stage 'exec 3>&-; (sleep 0.5; seq 9; exec sleep 120) & echo $! > sleeper'
 expect_run 1 --max-lines 3
@@ -82,6 +96,7 @@ expect_no_text out missing
 is_gone sleeper || fail "a process was left running"
 
 # The other stages are stopped too, and don't see the end of an input that was cut.
+make_claims 4
 declare_stages 'cat; echo' 'sleep 120' 'cat > /dev/null; touch saw-end'
 expect_run 1 --max-lines 4
 [ "$(grep -c 'over the limit' out)" = 1 ] || fail "expected just one stage to be over the limit"
