@@ -236,17 +236,18 @@ pub fn audit(plan: Pipeline, seen: Traffic) -> Audit {
   proof no_bad_lines(plan, seen, plan.stages.size)
   proof run_balances(plan, seen)
 
-  // This is proved from the stages' balances, but checked again on the very bytes that go out.
   batch = seen.sent_to(:batch, plan)
   rejects = seen.sent_to(:rejects, plan)
   claims = records.parse(seen.input).records
   paid = records.parse(batch)
+  wrong_shares = shares.wrong_shares(claims, paid.records)
+
+  // This is proved from the stages' balances, but checked again on the very bytes that go out.
   if not balances_end_to_end(claims, paid, records.parse(rejects)) {
     prove false  // So a run whose stages are all clean doesn't end here.
     panic("every stage balances, but the run as a whole doesn't")
   }
 
-  wrong_shares = shares.wrong_shares(claims, paid.records)
   if not wrong_shares.is_empty() { return Audit { stages, wrong_shares, cleared: none } }
   Audit { stages, cleared: Cleared { batch, rejects } }
 }
@@ -259,10 +260,11 @@ spec fn is_delivered(input: [u8], batch: [u8], rejects: [u8]) -> Bool {
     and is_all_allowed(records_in(input), records_in(batch) + records_in(rejects), true)
 }
 
-fn balances_end_to_end(claims: [Record], paid: Contents, refused: Contents) -> Bool {
-  spec is_readable = paid.bad_lines.size == 0 and refused.bad_lines.size == 0
-  claim if result { balances(claims, paid.records + refused.records, true) }
-  claim if is_readable and is_all_allowed(claims, paid.records + refused.records, true) { result }
+fn balances_end_to_end(claims: [Record], take paid: Contents, take refused: Contents) -> Bool {
+  spec left = (old paid).records + (old refused).records
+  spec is_readable = (old paid).bad_lines.size == 0 and (old refused).bad_lines.size == 0
+  claim if result { balances(claims, left, true) }
+  claim if is_readable and is_all_allowed(claims, left, true) { result }
 
   paid.bad_lines.is_empty()
     and refused.bad_lines.is_empty()
