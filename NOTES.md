@@ -1,8 +1,7 @@
 # Notes
 
 ## Open questions about the spec
-- **Is a line's ending part of the line, for rule 12?** Today it isn't, so the same record ending in LF and in CR LF looks the same in a journey, though pipes/ has the exact bytes. Any other carriage return is shown. The other choice is `\x0d` after every record of a CR LF file.
-- **May a problem quote just the start of an unreadable line, given rule 12?** Today it quotes the first 60 bytes, without cutting a character in two, so two long lines can have the same quote. A journey's table, just above, has each of them in full. The other choice is a report line as long as the bad line, which can be 500 MB.
+- **Does an item have several sources if both it and its whole claim entered the stage?** That only happens after an earlier stage's fault, so the batch is held either way. Today it counts as several, so the item isn't compared, and `changes` lists nothing for it at that stage. The other choice is to compare it with the item alone, which could blame a stage that passed the item on and split the whole claim into one of the same name, against rule 3.
 
 ## Rules that must always hold
 1. The final batch is released only if every stage succeeded and everything balances.
@@ -16,10 +15,18 @@
 9. A total that's given as what a claim's items add up to is the sum of all that came out, unless the line says what it leaves out.
 10. A released batch's share of each claim lies between zero and the amount claimed, both included, whichever sign that has.
 11. A run in which a pipe went over its limit is never released, and nothing is called missing from that stage.
-12. Two different lines never look the same in a journey because a byte was replaced or left out.
+12. Two different lines never look the same in a journey because a byte was replaced or left out. A line's ending, LF or CR LF, isn't part of the line, and a problem quotes only the first 60 bytes of an unreadable one.
+13. Every watched value in a released batch and its rejects is as in the input, unless that record or its whole claim went through a stage that may change that field.
+14. A stage is blamed for a change exactly if it made that change without permission. A change is a watched value that differs between a record that left a stage, by either pipe, and its source: the record that entered with the same number and item, or the whole claim with that number. A record with no source or several has no changes.
+15. `changes` lists every change once, and nothing else.
 
 ## Other rules
-- A record is one line, `CLAIM,ITEM,CENTS`, and any further fields are carried along without being compared.
+- A record is one line, `CLAIM,ITEM,CENTS`, and any further fields are carried along without being compared, unless they're watched.
+- A watched field's position has to fit in 64 bits, and be written without a point or an exponent. A name may be repeated in `may_change`, and `"watch": {}` watches nothing.
+- A field that goes on after its closing quote, such as `"Ann" Lee`, isn't wholly in quotes, and nor is one with a space before its opening quote. Both are taken as written.
+- A change counts even if the record's amount is wrong too, or an output is still open. Passing on an earlier stage's change isn't one, but changing it back is. A line that isn't a record has no changes, and is no record's source.
+- A stage's changes come after its other problems, and count toward its printed 20. They're in the order of its main pipe's records, then its reject pipe's, and within a record by position. `changes` has that order within each stage.
+- `changes` waits for, refuses and fails on a folder as a journey does, and ends with the same sentence about the release.
 - An input with a claim that can't be followed, such as a repeated claim number or an amount that isn't a number, is refused before any stage starts.
 - No stage may change an amount. A split can show a deductible as a negative item.
 - Claim numbers are compared exactly, so `007` isn't `7`. They're printable ASCII, with no spaces or quotes.
