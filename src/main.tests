@@ -117,6 +117,17 @@ test "a bad declaration or input is refused before any stage starts" with scenar
   })
 }
 
+test "permission to change a field that isn't watched is refused before any stage starts"
+    with scenarios {
+  with_stages("unknown", "unknown", () => {
+    stage = `{"name": "a", "run": "cat", "may_change": ["payeee"], "main_to": "batch"}`
+    scenarios.write_file("p", `{"watch": {"payee": 4}, "stages": [STAGE]}`.replace("STAGE", stage))
+    expect run_command("run p in --out o")
+      == refused(`p: stage "a": its may_change has "payeee", which isn't watched`)
+    expect files_in("o").is_empty()
+  })
+}
+
 // The declaration in `p`, with its second stage given this name.
 fn with_second_named(name: Str) -> Text { (read_file("p") else "").replace(`"b"`, "\"{name}\"") }
 

@@ -1,4 +1,5 @@
-// The operator's declaration: the stages, what each may do, and where its two pipes lead.
+// The operator's declaration: the stages, what each may do, where its two pipes lead, and which
+// further fields are watched.
 import json { Json }
 
 // Besides these, any stage may pass records on, in any order.
@@ -8,11 +9,12 @@ data DeclaredStage {
   name: Text,
   run: Text,
   may: List<Permission> = [],
+  may_change: List<Text> = [],
   main_to: Text,
   reject_to: Text? = none,
 }
 
-data Declaration { stages: List<DeclaredStage> }
+data Declaration { stages: List<DeclaredStage>, watch: Map<Text, Int> = Map() }
 
 Declaration is Json
 
@@ -22,18 +24,26 @@ pub type Destination = stage(Int) | batch | rejects
 // The input file counts as a pipe, which leads to the first stage.
 pub type Pipe = input | main(Int) | reject(Int)
 
+// A watched field. `position` counts a line's fields from 1.
+pub data Field { name: Text, position: Int }
+
 pub data Stage {
   name: Text,
   command: Text,
   may_split: Bool,
   may_reject: Bool,
+  may_change: List<Text>,  // The names of watched fields.
   main_to: Destination,
   reject_to: Destination,
 }
 
 // Each pipe leads to exactly one place, which is later than its own stage. So no record can be left
 // unread, be read twice or go round in a circle.
-pub type Pipeline { pub readonly stages: List<Stage>, pub readonly source: List<u8> }
+pub type Pipeline {
+  pub readonly stages: List<Stage>,
+  pub readonly watched: List<Field>,  // In the order of their positions.
+  pub readonly source: List<u8>,
+}
   claim @stages.size > 0
   claim every at, stage in @stages { leads_onward(stage, at, @stages.size) }
 
@@ -83,6 +93,15 @@ fn invalid(stage: Str, problem: Str) -> Invalid {
   Invalid { message: "stage {json.quote(stage)}: {problem}" }
 }
 
+fn invalid_field(field: Str, problem: Str) -> Invalid {
+  Invalid { message: "watched field {json.quote(field)}: {problem}" }
+}
+
+// An error's own text would have * in place of a watched field's name.
+fn invalid_json(e: json.Error) -> Invalid {
+  Invalid { message: if e.path.starts_with("watch.") { e.public_message() } else { "{e}" } }
+}
+
 fn no_batch() -> Invalid {
   Invalid { message: "no stage's main pipe leads to \"batch\"" }
 }
@@ -94,12 +113,21 @@ pub fn parse(source: [u8]) -> Pipeline {
       and follows(result.stages, declaration.stages)
   }
 
-  declaration = json.decode_strict<Declaration>(source) catch e { fail Invalid { message: "{e}" } }
+  declaration = json.decode_strict<Declaration>(source) catch e { fail invalid_json(e) }
   if declaration.stages.is_empty() { fail no_batch() }
-  pipeline = Pipeline { stages: resolve_all(declaration.stages), source }
+  pipeline = Pipeline {
+    stages: resolve_all(declaration.stages),
+    watched: watched_fields(declaration.watch),
+    source,
+  }
+
   for at, stage in pipeline.stages {
     if pipeline.pipes_into(:stage(at)).is_empty() {
       fail invalid(stage.name, "no pipe leads to it")
+    }
+
+    if stage.may_change.first_where(name => not declaration.watch.has(name)) is some(name) {
+      fail invalid(stage.name, "its may_change has {json.quote(name)}, which isn't watched")
     }
   }
 
@@ -119,8 +147,35 @@ fn resolve_all(declared: [DeclaredStage]) -> List<Stage> {
   stages
 }
 
+// CLAIM, ITEM and CENTS come before it.
+const first_watchable = 4
+
+// A name that's repeated has been refused already, as JSON.
+fn watched_fields(watch: Map<Text, Int>) -> List<Field> {
+  fields =
+    watch.map((name, position) => Field { name, position }).sorted_by(field => field.position)
+  for at, field in fields {
+    if not is_name(field.name) { fail invalid_field(field.name, name_rule) }
+    if field.position < first_watchable {
+      fail invalid_field(field.name, "its position has to be {first_watchable} or more")
+    }
+
+    if at > 0 and fields[at - 1].position == field.position {
+      fail invalid_field(field.name, "{json.quote(fields[at - 1].name)} has the same position")
+    }
+  }
+
+  fields
+}
+
 // A stage's name becomes part of file names.
 const name_characters = ascii_set_where(c => c is 'a'..='z' | 'A'..='Z' | '0'..='9' | '-' | '_')
+
+const name_rule = "a name has to be made of letters, digits, - and _"
+
+fn is_name(name: Str) -> Bool {
+  not name.is_empty() and name.bytes.all(byte => name_characters.has(byte))
+}
 
 const max_name_size = 200
 
@@ -142,10 +197,7 @@ fn resolve(declared: DeclaredStage, at: Int, names: [Text]) -> Stage {
   }
 
   name = declared.name
-  if name.is_empty() or not name.bytes.all(byte => name_characters.has(byte)) {
-    fail invalid(name, "a name has to be made of letters, digits, - and _")
-  }
-
+  if not is_name(name) { fail invalid(name, name_rule) }
   if name is "input" | "batch" | "rejects" { fail invalid(name, "that name is reserved") }
   if names[..at].has(name) { fail invalid(name, "another stage has that name") }
   if declared.run.is_blank() { fail invalid(name, "it has no command to run") }
@@ -165,6 +217,7 @@ fn resolve(declared: DeclaredStage, at: Int, names: [Text]) -> Stage {
     command: declared.run,
     may_split: declared.may.has(:split),
     may_reject,
+    may_change: declared.may_change,
     main_to: destination(declared.main_to, at, names),
     reject_to,
   }

@@ -50,3 +50,52 @@ test "a misspelled field or permission isn't ignored" {
     == `"stages[0]": line 2: the name at column 36 isn't allowed here`
   expect problem(`["split"]`, `["splitt"]`).contains("stages[2].may[0]")
 }
+
+// A declaration of one stage, with these as the insides of `watch` and `may_change`.
+fn watching(fields: Str, may_change: Str = "") -> Text {
+  stage = `{"name": "a", "run": "cat", "may_change": [NAMES], "main_to": "batch"}`
+  `{"watch": {FIELDS}, "stages": [STAGE]}`
+    .replace("STAGE", stage.replace("NAMES", may_change))
+    .replace("FIELDS", fields)
+}
+
+fn watch_problem(fields: Str, may_change: Str = "") -> Text {
+  _ = parse(watching(fields, may_change)) catch e { return e.message }
+  "none"
+}
+
+test "watched fields are kept in the order of their positions" {
+  pipeline = parse(watching(`"policy": 6, "Z-9_": 9223372036854775807, "payee": 4`, `"payee"`))
+  expect pipeline.watched == [
+    Field { name: "payee", position: 4 },
+    Field { name: "policy", position: 6 },
+    Field { name: "Z-9_", position: Int.max_value() },
+  ]
+
+  expect pipeline.stages[0].may_change == ["payee"]
+  expect parse(watching("")).watched == [] and samples.branching_pipeline().watched == []
+}
+
+test "a watched field needs a usable name of its own" {
+  name = each(`""`, `"pay ee"`, `"payée"`, `"a,b"`)
+  expect watch_problem("{name}: 4")
+    == "watched field {name}: a name has to be made of letters, digits, - and _"
+  expect watch_problem(`"payee": 4, ` + each(`"payee": 4`, `"payee": 5`))
+    == `"watch.payee": appears twice`
+  expect watch_problem(`"payee": 4, "pay\u0065e": 5`).ends_with("appears twice")
+}
+
+test "a watched field needs a position of its own, from 4 up" {
+  expect watch_problem(`"payee": ` + each("3", "1", "0", "-4"))
+    == `watched field "payee": its position has to be 4 or more`
+  unusable = each("4.5", "4.0", "4e0", `"4"`, "null", "9223372036854775808")
+  expect watch_problem(`"payee": ` + unusable).starts_with(`"watch.payee": `)
+  expect watch_problem(`"payee": 5, "policy": 4, "account": 5`)
+    == `watched field "account": "payee" has the same position`
+}
+
+test "a stage can only be allowed to change what's watched" {
+  expect watch_problem(each(`"payee": 4`, ""), `"Payee"`)
+    == `stage "a": its may_change has "Payee", which isn't watched`
+  expect watch_problem(`"payee": 4`, `"payee", "payee"`) == "none"
+}
