@@ -1,7 +1,7 @@
 // The lines that go through the pipes: CLAIM,ITEM,CENTS and then any other fields.
 
-// A claim, or one repair item of a claim. The fields after CENTS aren't compared, so they aren't
-// here.
+// A claim, or one repair item of a claim. The fields after CENTS play no part in balancing it, so
+// they aren't here.
 pub data Record {
   number: Text,  // The claim's number.
   item: Text,    // This is empty for a claim that hasn't been split.
@@ -150,6 +150,14 @@ pub fn line_of(raw_line: [u8]) -> [u8] {
   claim result == without_return(raw_line)
 
   raw_line.strip_suffix("\r") else raw_line
+}
+
+pub fn lines(bytes: [u8]) -> List<[u8]> {
+  bytes.split('\n').map(raw_line => line_of(raw_line)).filter(line => line.size > 0)
+}
+
+pub fn read(line: [u8]) -> Record? {
+  parse_line(line) catch _ { none }
 }
 
 pub fn parse(bytes: [u8]) -> Contents {
