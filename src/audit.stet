@@ -2,8 +2,9 @@
 part proofs/audit, proofs/bad_lines
 
 import ./balance { are_items, has_true_totals, is_allowed }
+import ./changes { Change }
 import ./ledger { Discrepancies, calls_losses_missing, calls_nothing_missing, is_fair, of_claim }
-import ./pipeline { Destination, Pipe, Pipeline, Stage, pipes_to }
+import ./pipeline { Destination, Field, Pipe, Pipeline, Stage, pipes_to }
 import ./records { BadLine, Contents, Record, records_in, unreadable_in }
 import ./shares { WrongShare, has_right_share, lists_wrong_shares }
 import ./traffic { Ending, Overrun, StageRun, Traffic, can_be_followed, carried_by, routed_to }
@@ -23,6 +24,7 @@ pub data StageAudit {
   forbidden_rejects: List<Record>,
   bad_main_lines: List<BadLine>,
   bad_reject_lines: List<BadLine>,
+  forbidden_changes: List<Change>,
   ending: Ending,
   outputs_closed: Bool,
   overrun: Overrun?,
@@ -35,6 +37,7 @@ pub fn StageAudit.is_clean(self) -> Bool {
     and @forbidden_rejects.is_empty()
     and @bad_main_lines.is_empty()
     and @bad_reject_lines.is_empty()
+    and @forbidden_changes.is_empty()
 }
 
 // The stage exited with 0, closed both outputs, and rejected nothing unless it may.
@@ -106,9 +109,11 @@ spec fn is_just(found: StageAudit, stage: Stage, sent: [u8], run: StageRun) -> B
     }
 }
 
-fn audit_stage(stage: Stage, sent: [u8], run: StageRun) -> StageAudit {
+fn audit_stage(stage: Stage, watched: [Field], sent: [u8], run: StageRun) -> StageAudit {
   claim is_just(result, stage, sent, run)
 
+  locked = watched.filter(field => not stage.may_change.has(field.name))
+  forbidden_changes = changes.made(locked, sent, run)
   received = records.parse(sent)
   main = records.parse(run.main.bytes)
   reject = records.parse(run.reject.bytes)
@@ -130,6 +135,7 @@ fn audit_stage(stage: Stage, sent: [u8], run: StageRun) -> StageAudit {
     forbidden_rejects: if stage.may_reject { [] } else { reject.records },
     bad_main_lines,
     bad_reject_lines,
+    forbidden_changes,
     ending: run.ending,
     outputs_closed: run.outputs_closed(),
     overrun: run.overrun,
@@ -179,7 +185,7 @@ pub fn audit_stages(plan: Pipeline, seen: Traffic) -> List<StageAudit> {
   }
 
   List.filled_by(plan.stages.size, at => {
-    audit_stage(plan.stages[at], seen.sent_to(:stage(at), plan), seen.runs[at])
+    audit_stage(plan.stages[at], plan.watched, seen.sent_to(:stage(at), plan), seen.runs[at])
   })
 }
 

@@ -1,11 +1,11 @@
 import random
 import ./samples {
   branching_pipeline, good_night, itemized_night, itemizing_pipeline, stage_run, tape,
+  watched_night, watching_pipeline,
 }
 
 // The names of the stages that are blamed. The batch has to be cleared exactly when there are none.
-fn blamed(seen: Traffic) -> List<Text> {
-  plan = branching_pipeline()
+fn blamed(seen: Traffic, plan: Pipeline = branching_pipeline()) -> List<Text> {
   result = audit(plan, seen)
   var names = List<Text>()
   for at, stage in result.stages {
@@ -130,6 +130,26 @@ test "a stage is blamed if the fields that it adds make a record out of a bad li
   seen.runs[0].reject.bytes.extend("debug\n")
   seen.runs[1].reject.bytes.extend("debug,late,7\n")
   expect blamed(seen) == ["validate", "review"]
+}
+
+test "a change with permission is cleared, and passing it on is no fault" {
+  expect blamed(watched_night(), watching_pipeline()) == []
+}
+
+test "permission is for one stage and one field" {
+  var seen = watched_night()
+  seen.runs[1].reject = tape("C,,7,Cy,lapsed,P3")
+  expect blamed(seen, watching_pipeline()) == ["review"]
+
+  seen = watched_night()
+  seen.runs[0].reject = tape("C,,7,Di B,,100,Bob,,P2")
+  expect blamed(seen, watching_pipeline()) == ["validate"]
+}
+
+test "changing a value back is a change" {
+  var seen = watched_night()
+  seen.runs[2].main = tape("A,,100,Ann,,P1 B,,100,Bob,,P2")
+  expect blamed(seen, watching_pipeline()) == ["split"]
 }
 
 // A model of a whole night. The stages behave, apart from at most one slip, so the right answer is

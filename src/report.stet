@@ -2,6 +2,7 @@
 import unicode
 import ./audit { Audit, StageAudit, Totals }
 import ./balance { Fault }
+import ./changes { Change }
 import ./escapes
 import ./pipeline { Pipeline }
 import ./records { BadLine, Record }
@@ -98,6 +99,7 @@ pub fn problems(stage: StageAudit) -> List<Text> {
 
   lines.append(stage.bad_main_lines.map(line => bad_line_text("main", line)))
   lines.append(stage.bad_reject_lines.map(line => bad_line_text("reject", line)))
+  lines.append(stage.forbidden_changes.map(change => "changed: {change_text(change)}"))
   lines
 }
 
@@ -129,6 +131,11 @@ fn fault_text(number: Str, fault: Fault, has_extras: Bool) -> Text? {
 
 fn wrong_share_text(wrong: WrongShare) -> Text {
   "wrong share: {subject(wrong.whole)} has {wrong.share} cents in the batch"
+}
+
+fn change_text(change: Change) -> Text {
+  values = "from \"{escapes.text(change.from)}\" to \"{escapes.text(change.to)}\""
+  "{change.field} of {subject(change.record)} {values}"
 }
 
 fn subject(record: Record) -> Text {

@@ -1,4 +1,7 @@
-import ./samples { branching_pipeline, good_night, itemized_night, itemizing_pipeline, stage_run }
+import ./samples {
+  branching_pipeline, good_night, itemized_night, itemizing_pipeline, stage_run, watched_night,
+  watching_pipeline,
+}
 import ./traffic { Traffic }
 
 fn report_of(seen: Traffic, max_problems: Size = 99) -> Text {
@@ -90,6 +93,34 @@ test "a long list of problems says how many it leaves out" {
   seen.runs[2] = stage_run("")
   expect details(seen, 1)[2..] == ["  and 1 more, which the saved report lists"]
   expect details(seen, 2)[2..] == ["  missing: B (100 cents) went in and never came out"]
+}
+
+// What the report says below its table, of a night with watched fields.
+fn watched_details(seen: Traffic, max_problems: Size = 99) -> List<Text> {
+  plan = watching_pipeline()
+  text(plan, audit.audit(plan, seen), max_problems).lines()[5..].map(line => "{line}")
+}
+
+test "changes follow a stage's other problems, and count toward those that are printed" {
+  var seen = watched_night()
+  seen.runs[2] = stage_run("A,door,60,Bob A,paint,40,Ann,,P1", reject: "oops")
+  expect watched_details(seen) == [
+    "split exited successfully:",
+    "  missing: B (100 cents) went in and never came out",
+    `  unreadable: "oops" in its reject pipe: expected CLAIM,ITEM,CENTS`,
+    `  changed: payee of A "door" (60 cents) from "Ann" to "Bob"`,
+    `  changed: policy of A "door" (60 cents) from "P1" to ""`,
+  ]
+
+  expect watched_details(seen, 3)[4..] == ["  and 1 more, which the saved report lists"]
+}
+
+test "a changed value is shown whole, with a journey's escapes" {
+  var seen = watched_night()
+  long = "é".repeat(100)
+  seen.runs[1].reject.bytes = concat(["C,,7,Cy,,\t\\", [u8(0xfc)], long, "\n"])
+  expect watched_details(seen)[1]
+    == `  changed: policy of C (7 cents) from "" to "\x09\\\xfc` + long + `"`
 }
 
 // What the report says below its table, of a night whose review passes and rejects these items.

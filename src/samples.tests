@@ -15,6 +15,14 @@ pub fn branching_pipeline() -> Pipeline {
   pipeline.parse(branching) catch e { panic("{e.message}") }
 }
 
+// The same, with two fields watched. Only the review may change one, which is the payee.
+pub fn watching_pipeline() -> Pipeline {
+  declaration = branching
+    .replace(`{"stages"`, `{"watch": {"policy": 6, "payee": 4}, "stages"`)
+    .replace(`"run": "r",`, `"run": "r", "may_change": ["payee"],`)
+  pipeline.parse(declaration) catch e { panic("{e.message}") }
+}
+
 // Claims are split first, so a review can reject some of a claim's items.
 const itemizing = `
   {"stages": [
@@ -53,6 +61,18 @@ pub fn good_night() -> Traffic {
       stage_run("A,,100", reject: "C,,7,lapsed B,,100,late"),
       stage_run("B,,100", reject: "C,,7,lapsed"),
       stage_run("A,door,60 B,glass,100 A,paint,40"),
+    ],
+  }
+}
+
+// The same night for the watching pipeline. The review gives B another payee.
+pub fn watched_night() -> Traffic {
+  Traffic {
+    input: tape("A,,100,Ann,,P1 B,,100,Bob,,P2 C,,7,Cy").bytes,
+    runs: [
+      stage_run("A,,100,Ann,,P1", reject: "C,,7,Cy,lapsed B,,100,Bob,late,P2"),
+      stage_run("B,,100,Lee,,P2", reject: "C,,7,Cy,lapsed"),
+      stage_run("A,door,60,Ann,,P1 B,glass,100,Lee,,P2 A,paint,40,Ann,,P1"),
     ],
   }
 }
