@@ -69,7 +69,7 @@ pub fn text(plan: Pipeline, seen: Traffic, release: Release) -> Text? {
   out
 }
 
-table release_text(release: Release) -> Str {
+pub table release_text(release: Release) -> Str {
   :released     => "The batch was released."
   :not_released => "The batch was NOT released."
   :unknown      => "It isn't known whether the batch was released."

@@ -5,11 +5,12 @@ import sockets
 import system
 import tasks
 import ./audit { Audit }
+import ./change_list
 import ./journey
 import ./limits { Limits, Positive }
 import ./pipeline { Pipeline }
 import ./report
-import ./run_folder { RunFolder }
+import ./run_folder { PastRun, RunFolder }
 import ./runner
 import ./traffic { Lines, Traffic }
 
@@ -17,7 +18,8 @@ import ./traffic { Lines, Traffic }
 // only if everything balances.
 type Command =
   | run(pipeline: cli.File, claims: cli.File, RunOptions)  // run the stages on a file of claims
-  | journey(folder: cli.File, number: Text)                // print one claim's way through a run
+  | journey(folder: cli.File, number: Text)  // print one claim's way through a run
+  | changes(folder: cli.File)  // list the watched values that a run's stages changed
 
 data RunOptions {
   out: cli.File,  // a new or empty folder, for the batch and the record of the run
@@ -193,17 +195,36 @@ fn announce(folder: Path, plan: Pipeline, outcome: Audit, is_released: Bool) {
   }
 }
 
-fn print_journey(folder: cli.File, number: Str) -> Exit {
-  past = run_folder.load(folder.path(), tape => journey.lines_about(number, tape)) catch e {
+fn load_run(folder: cli.File, select: fn([u8]) -> List<u8>) -> PastRun {
+  run_folder.load(folder.path(), select) catch e {
     fail match e {
       run_folder.Unreadable(why) => refusal(folder, why.message())
       io.Error(error) => breakdown(error)
     }
   }
+}
 
+fn print_journey(folder: cli.File, number: Str) -> Exit {
+  past = load_run(folder, tape => journey.lines_about(number, tape))
   text = journey.text(past.plan, past.seen, past.release)
     else fail refusal(folder, "claim {number} wasn't in this run")
   io.write_stdout(text) catch e { fail breakdown(e) }
+  :done
+}
+
+fn print_changes(folder: cli.File) -> Exit {
+  // A copy in an old folder has no checksum, so it may have lost its last newline.
+  past = load_run(folder, tape => {
+    var lines = copy tape
+    traffic.end_last_line(edit lines)
+    lines
+  })
+
+  if past.plan.watched.is_empty() { fail refusal(folder, "its run watched no fields") }
+  io.write_stdout(change_list.text(past.plan, past.seen, past.release)) catch e {
+    fail breakdown(e)
+  }
+
   :done
 }
 
@@ -220,5 +241,6 @@ fn perform(command: Command) -> Exit {
   match command {
     :run(pipeline_file, claims_file, options) => run(pipeline_file, claims_file, options)
     :journey(folder, number) => print_journey(folder, number)
+    :changes(folder) => print_changes(folder)
   }
 }

@@ -32,6 +32,7 @@ fn play(command: Str) -> u8 {
     "copy" | "fail" => {}
     "slow" => { _ = tasks.sleep(1h) }
     "reverse" => lines.reverse()
+    "repay" => lines = lines.map(line => line.replace("B,,100", "B,,100,Bob"))
     "overwrite" => if lines.size > 1 { lines[1] = lines[0] }
     "hang" => {
       io.write_stdout("A,,100\nB,,1")
@@ -665,4 +666,74 @@ test "a folder from a version that allowed a longer stage name still gives a jou
     forget_release()
     expect journey_ending() == released
   })
+}
+
+// A scene as in `with_stages`, in which the payee is watched and only stage a may change it.
+fn with_payee_watched(first: Str, second: Str, scene: fn()) {
+  with_stages(first, second, () => {
+    declaration = (read_file("p") else "")
+      .replace(`{"stages"`, `{"watch": {"payee": 4}, "stages"`)
+      .replace(`"name": "a",`, `"name": "a", "may_change": ["payee"],`)
+    scenarios.write_file("p", declaration)
+    scene()
+  })
+}
+
+const repaid = `changed payee of B (100 cents) from "" to "Bob"`
+
+test "a released run's changes come from its folder alone" with scenarios {
+  with_payee_watched("repay", "reverse", () => {
+    expect run_command("run p in --out o").exit_code == 0
+    for file in ["p", "in", "o/batch.csv"] { scenarios.remove_file(file) }
+    expect run_command("changes o")
+      == CommandResult { stdout: "a {repaid}\n1 allowed and 0 not allowed. {released}\n" }
+  })
+}
+
+test "a held run's changes are listed with exit code 0" with scenarios {
+  with_payee_watched("reverse", "repay", () => {
+    expect run_command("run p in --out o").exit_code == 1 and read_file("o/batch.csv") is none
+    expect run_command("changes o") == CommandResult {
+      stdout: "b {repaid} (not allowed)\n0 allowed and 1 not allowed. {not_released}\n",
+    }
+  })
+}
+
+test "a run that watched nothing has no list of changes, however old its folder" with scenarios {
+  with_stages("repay", "copy", () => {
+    watch = each("", `"watch": {}, `)
+    scenarios.write_file("p", (read_file("p") else "").replace(`"stages"`, watch + `"stages"`))
+    expect run_command("run p in --out o").exit_code == 0
+    expect run_command("changes o") == refused("o: its run watched no fields")
+    forget_release()
+    scenarios.write_file("o/pipes/input.csv", "A,,100\nB,,1")
+    expect run_command("changes o") == refused("o: its run watched no fields")
+  })
+}
+
+test "the list of changes refuses and fails on a folder as a journey does" with scenarios {
+  with_payee_watched("repay", "copy", () => {
+    expect run_command("run p in --out o").exit_code == 0
+    for folder in ["nowhere", "in", "o/pipes"] {
+      result = run_command("changes {folder}")
+      expect result.exit_code == 2 and result == run_command("journey {folder} B")
+    }
+
+    file = each("endings.json", "pipeline.json", "pipes/input.csv", "pipes/b.reject.csv")
+    is_removed = each(false, true)
+    if is_removed {
+      scenarios.remove_file("o/{file}")
+    } else {
+      scenarios.write_file("o/{file}", "x")
+    }
+
+    result = run_command("changes o")
+    expect result == run_command("journey o B")
+    expect result.exit_code == if is_removed and file != "endings.json" { 3 } else { 2 }
+  })
+}
+
+test "a list of changes that's asked for during a run doesn't deny a release that's under way"
+    with scenarios {
+  with_payee_watched("repay", "copy", () => check_concurrent("run p in --out o", "changes o"))
 }

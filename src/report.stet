@@ -133,7 +133,7 @@ fn wrong_share_text(wrong: WrongShare) -> Text {
   "wrong share: {subject(wrong.whole)} has {wrong.share} cents in the batch"
 }
 
-fn change_text(change: Change) -> Text {
+pub fn change_text(change: Change) -> Text {
   values = "from \"{escapes.text(change.from)}\" to \"{escapes.text(change.to)}\""
   "{change.field} of {subject(change.record)} {values}"
 }

@@ -34,6 +34,13 @@ C-3,,70,Cy,seen,P-30
 C-4,,5,"",x,,y
 END
 
+expect_exit 0 "$PROGRAM" changes night
+expect_output <<'END'
+bank changed payee of C-3 (70 cents) from "" to "Cy"
+shop changed payee of C-1 "paint" (400 cents) from "Smith, Ann" to "Lee, "Paint" Ltd"
+2 allowed and 0 not allowed. The batch was released.
+END
+
 # One stage swaps two payees and changes a reject's, and a split leaves the fields off an item.
 cat > pipeline.json <<'END'
 {"watch": {"account": 5, "payee": 4}, "stages": [
@@ -80,6 +87,17 @@ split exited successfully:
   changed: account of C-3 "paint" (100 cents) from "A-9" to ""
 
 300 cents reached the batch, and 0 the rejects. The batch was NOT released.
+END
+
+expect_exit 0 "$PROGRAM" changes night
+expect_output <<'END'
+check changed payee of C-2 (100 cents) from "Bob" to "Ann" (not allowed)
+check changed payee of C-1 (100 cents) from "Ann" to "Bob" (not allowed)
+check changed account of C-3 (300 cents) from "A-3" to "A-9"
+check changed payee of C-4 (40 cents) from "Di" to "DI" (not allowed)
+split changed payee of C-3 "paint" (100 cents) from "Cy" to "" (not allowed)
+split changed account of C-3 "paint" (100 cents) from "A-9" to "" (not allowed)
+1 allowed and 5 not allowed. The batch was NOT released.
 END
 
 # Values are compared byte for byte, whatever else is wrong, unless the claim arrived doubled.
@@ -139,3 +157,5 @@ expect_run 1
 [ "$(grep -c changed: out)" = 20 ] || fail "expected 20 changes"
 expect_text out '  and 980 more, which the saved report lists'
 [ "$(grep -c changed: night/report.txt)" = 1000 ] || fail "the saved report leaves some out"
+expect_exit 0 "$PROGRAM" changes night
+[ "$(grep -c '(not allowed)$' out)" = 1000 ] || fail "the list leaves some out"
