@@ -1,6 +1,6 @@
 # No Claim Goes Missing
 
-`claimwatch` runs an insurer's pipeline of commands and stands in every main and reject pipe between them. It balances each claim's number and amount across each stage, in whatever order the records come out, and names the stage that dropped, doubled or altered one. It releases the final batch only if everything balances, and can print any claim's journey. It's for Linux.
+`claimwatch` runs an insurer's pipeline of commands and stands in every main and reject pipe between them. It balances each claim's number and amount across each stage, in whatever order the records come out, and names the stage that dropped, doubled or altered one. It can watch further fields too, such as the payee, and list who changed them. It releases the final batch only if everything balances, and can print any claim's journey. It's for Linux.
 
 ## Try it
 Build it with `stet release -o out/claimwatch`, and then:
@@ -8,7 +8,16 @@ Build it with `stet release -o out/claimwatch`, and then:
     cd example
     ../out/claimwatch run pipeline.json claims.csv --out monday
 
-That releases monday/batch.csv. Now give the last stage a bug that doesn't change its exit code:
+That releases monday/batch.csv. The example watches each claim's payee, which only the review may change. To see whose changed:
+
+    ../out/claimwatch changes monday
+
+```
+review changed payee of C-1003 (1250001 cents) from "Cy Okafor" to "Main Street Auto"
+1 allowed and 0 not allowed. The batch was released.
+```
+
+Now give the last stage a bug that doesn't change its exit code:
 
     sed 's/"sort"/"sort -u -t, -k2,2"/' pipeline.json > faulty.json
     ../out/claimwatch run faulty.json claims.csv --out tuesday
@@ -30,10 +39,10 @@ To see that claim in every pipe that it went through:
 
     ../out/claimwatch journey tuesday C-1003
 
-In a journey's records, and wherever an unreadable line is quoted, each byte of a control character or a direction mark, and each byte that isn't UTF-8, is shown as `\x` and two hex digits. So Latin-1 Müller is `M\xfcller`, and a tab is `\x09`. A backslash is shown as `\\`. The batch, the rejects and the pipes' copies keep their exact bytes.
+In a journey's records, in a changed value, and wherever an unreadable line is quoted, each byte of a control character or a direction mark, and each byte that isn't UTF-8, is shown as `\x` and two hex digits. So Latin-1 Müller is `M\xfcller`, and a tab is `\x09`. A backslash is shown as `\\`. The batch, the rejects and the pipes' copies keep their exact bytes.
 
 ## Records
-A record is one line, `CLAIM,ITEM,CENTS`, with no header and no quotes around those three. ITEM is empty for a whole claim, as in `C-1001,,45000`. Any further fields are passed along, and stages may change them. The input has whole claims, each with its own number.
+A record is one line, `CLAIM,ITEM,CENTS`, with no header and no quotes around those three. ITEM is empty for a whole claim, as in `C-1001,,45000`. Any further fields are passed along, and stages may change those that aren't watched. The input has whole claims, each with its own number.
 
 ## Declaring a pipeline
 The declaration is JSON with a list of `stages`, as in [example/pipeline.json](example/pipeline.json). The first stage gets the input.
@@ -43,11 +52,26 @@ The declaration is JSON with a list of `stages`, as in [example/pipeline.json](e
 | `name` | Up to 200 letters, digits, `-` and `_` |
 | `run` | A line for `sh`, run in the current folder. It reads records from standard input, passes them on by standard output, and rejects them by descriptor 3 (`>&3` or `/dev/fd/3`) |
 | `may` | `"reject"`, `"split"`, both or neither. Without them, a stage may only pass records on, in any order. A split turns a whole claim into items with different names that add up to its amount |
+| `may_change` | The names of the watched fields that it may change, if any |
 | `main_to` | A later stage, `"batch"` or `"rejects"`. Several pipes may lead to the same place |
 | `reject_to` | A later stage, or `"rejects"` if it's left out |
 
+## Watching fields
+Beside `stages`, a declaration may have `"watch": {"payee": 4, "policy": 6}`. Each entry gives a field's name (letters, digits, `-` and `_`) and its position. CLAIM is position 1, and a watched position is a whole number from 4 up. No name or position may be there twice.
+
+Fields are counted as a CSV reader counts them, so `"Smith, Ann"` is one. A field that's wholly in quotes is read without them, with `""` as one quote, so requoting changes nothing. Any other is taken as written, and one that's absent is empty. Values are compared byte for byte.
+
+Each record that leaves a stage, by either pipe, is compared with its *source*: the record that entered that stage with the same number and item, or the whole claim with that number. **So a split has to carry the watched fields onto every item.** A record with no source or several is skipped, since that damage is reported already. Each watched value that differs is one *change*. A change outside the stage's `may_change` holds the batch, and is in the report and the claim's journey:
+
+```
+split exited successfully:
+  changed: payee of C-1 "door" (60 cents) from "Ann" to "Bob"
+```
+
+`claimwatch changes FOLDER` prints every change of a released or held run, stage by stage, and marks some `(not allowed)`. It refuses a run that watched nothing, since an empty list would mislead.
+
 ## What a run leaves
-`--out` names a new or empty folder. It gets report.txt, a copy of each pipe in pipes/, and each stage's standard error in logs/. **batch.csv and rejects.csv appear only if every stage exited with 0, everything balances and no share is wrong.**
+`--out` names a new or empty folder. It gets report.txt, a copy of each pipe in pipes/, and each stage's standard error in logs/. **batch.csv and rejects.csv appear only if every stage exited with 0, everything balances, no watched field was changed without permission and no share is wrong.**
 
 A claim's *share* is the sum of its records in the batch, and has to lie between zero and the amount claimed, both included. If 100 cents are split into a door at 600 and a deductible at -500, and only one of them is rejected, the batch is held. No stage is blamed, and shares are only looked at once every stage balances:
 
@@ -60,9 +84,9 @@ A run waits until every output has closed, even one that's held by a process tha
 
 | Exit code | Meaning |
 |-|-|
-| 0 | The batch was released, or the journey was printed |
+| 0 | The batch was released, or the journey or the list of changes was printed |
 | 1 | The batch was held |
-| 2 | The command line, declaration, input or folder was refused, the run has no such claim, or its copies of the pipes have changed |
+| 2 | The command line, declaration, input or folder was refused, the run has no such claim or watched nothing, or its copies of the pipes have changed |
 | 3 | A stage couldn't be started, or a file of the run couldn't be written or read, or its folder was moved or emptied while it ran |
 
 ## Limits and memory
@@ -88,7 +112,7 @@ This is what a run took under those limits, with a stage that loops. Most of it 
 Allow twice that if it fills both of its pipes, and up to 1 GB more for each later stage that passes the lines on.
 
 ## Was the batch released?
-A journey ends by saying whether its run released the batch. The run records that in endings.json, so the answer stays the same when batch.csv or rejects.csv is moved, compressed, deleted or put there. A run that balanced but couldn't write its batch didn't release it.
+A journey, like a list of changes, ends by saying whether its run released the batch. The run records that in endings.json, so the answer stays the same when batch.csv or rejects.csv is moved, compressed, deleted or put there. A run that balanced but couldn't write its batch didn't release it.
 
 In two cases a journey ends "It isn't known whether the batch was released." Ask the payment job before you send those claims through again.
 - **The run was cut off in the act of releasing,** by SIGKILL, a second Ctrl-C, a power cut or a failing disk, just before or after batch.csv appeared.

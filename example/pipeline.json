@@ -1,4 +1,5 @@
 {
+  "watch": {"payee": 4},
   "stages": [
     {
       "name": "validate",
@@ -7,7 +8,13 @@
       "main_to": "split",
       "reject_to": "review"
     },
-    {"name": "review", "run": "awk -f review.awk", "may": ["reject"], "main_to": "split"},
+    {
+      "name": "review",
+      "run": "awk -f review.awk",
+      "may": ["reject"],
+      "may_change": ["payee"],
+      "main_to": "split"
+    },
     {"name": "split", "run": "awk -f split.awk", "may": ["split"], "main_to": "order"},
     {"name": "order", "run": "sort", "main_to": "batch"}
   ]

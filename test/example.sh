@@ -6,16 +6,22 @@ cp "$(dirname "$0")"/../example/* .
 
 expect_exit 0 "$PROGRAM" run pipeline.json claims.csv --out monday
 cat > expected <<'END'
-C-1001,windshield,45000
-C-1002,mirror,45000
-C-1003,hood,416667
-C-1003,paint,416667
-C-1003,radiator,416667
-C-1004,paint,91275
-C-1004,rear bumper,91275
+C-1001,windshield,45000,Ann Smith
+C-1002,mirror,45000,Bob Tran
+C-1003,hood,416667,Main Street Auto
+C-1003,paint,416667,Main Street Auto
+C-1003,radiator,416667,Main Street Auto
+C-1004,paint,91275,Dana Ruiz
+C-1004,rear bumper,91275,Dana Ruiz
 END
 expect_same_lines expected monday/batch.csv
-expect_text monday/rejects.csv 'C-1005,,98000,lapsed,door;mirror,policy not active'
+expect_text monday/rejects.csv 'C-1005,,98000,Eve Lund,lapsed,door;mirror,policy not active'
+
+expect_exit 0 "$PROGRAM" changes monday
+expect_output <<'END'
+review changed payee of C-1003 (1250001 cents) from "Cy Okafor" to "Main Street Auto"
+1 allowed and 0 not allowed. The batch was released.
+END
 
 sed 's/"sort"/"sort -u -t, -k2,2"/' pipeline.json > faulty.json
 expect_exit 1 "$PROGRAM" run faulty.json claims.csv --out tuesday

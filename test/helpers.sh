@@ -47,6 +47,9 @@ declare_stages() {
 END
 }
 
+# Has the declared pipeline watch these fields.
+watch_fields() { sed -i "1s/^{/{\"watch\": {$1}, /" pipeline.json; }
+
 # Stages that behave: one rejects every second line, and one splits each claim in two.
 halve='awk "NR % 2 { print; next } { print > \"/dev/fd/3\" }"'
 itemize='awk -F, "{ print \$1 \",parts,\" \$3 - 30; print \$1 \",labor,30\" }"'
