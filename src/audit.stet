@@ -2,9 +2,9 @@
 part proofs/audit, proofs/bad_lines
 
 import ./balance { are_items, has_true_totals, is_allowed }
-import ./changes { Change }
+import ./changes { Change, described, differences_across }
 import ./ledger { Discrepancies, calls_losses_missing, calls_nothing_missing, is_fair, of_claim }
-import ./pipeline { Destination, Field, Pipe, Pipeline, Stage, pipes_to }
+import ./pipeline { Destination, Field, Pipe, Pipeline, Stage, are_in_order, pipes_to }
 import ./records { BadLine, Contents, Record, records_in, unreadable_in }
 import ./shares { WrongShare, has_right_share, lists_wrong_shares }
 import ./traffic { Ending, Overrun, StageRun, Traffic, can_be_followed, carried_by, routed_to }
@@ -80,16 +80,32 @@ spec fn not_passed_along(lines: [List<u8>], received: [List<u8>]) -> [List<u8>] 
   lines.filter(line => not is_passed_along(line, received))
 }
 
-// `found` is clean only if the stage ended well, balances and made no bad line, and is always clean
-// if the stage kept to what it's allowed. It has exactly the bad lines that the stage made. It
-// calls a lost claim missing once both outputs have closed, and nothing missing before.
-spec fn is_just(found: StageAudit, stage: Stage, sent: [u8], run: StageRun) -> Bool {
+// The watched fields that the stage may not change.
+spec fn locked_for(stage: Stage, watched: [Field]) -> [Field] {
+  watched.filter(field => not stage.may_change.has(field.name))
+}
+
+// `found` is clean only if the stage ended well, balances and made no bad line or forbidden change,
+// and is always clean if the stage kept to what it's allowed. It has exactly the bad lines and
+// forbidden changes that the stage made. It calls a lost claim missing once both outputs have
+// closed, and nothing missing before.
+spec fn is_just(
+  found: StageAudit,
+  stage: Stage,
+  watched: [Field],
+  sent: [u8],
+  run: StageRun,
+) -> Bool {
   entered = records_in(sent)
   rejected = records_in(run.reject.bytes)
   left = records_in(run.main.bytes) + rejected
   bad_main = new_bad_lines(sent, run.main.bytes)
   bad_reject = new_bad_lines(sent, run.reject.bytes)
-  behaved = ended_well(stage, run, rejected) and bad_main.size == 0 and bad_reject.size == 0
+  forbidden = differences_across(locked_for(stage, watched), sent, run)
+  behaved = ended_well(stage, run, rejected)
+    and bad_main.size == 0
+    and bad_reject.size == 0
+    and forbidden.size == 0
   is_right = if found.is_clean() {
     behaved and balances(entered, left, stage.may_split)
   } else {
@@ -99,6 +115,7 @@ spec fn is_just(found: StageAudit, stage: Stage, sent: [u8], run: StageRun) -> B
   is_right
     and found.bad_main_lines.map(line => line.bytes) == bad_main
     and found.bad_reject_lines.map(line => line.bytes) == bad_reject
+    and described(found.forbidden_changes) == forbidden
     and (every number, faults in found.discrepancies {
       has_true_totals(faults, of_claim(left, number))
     })
@@ -110,7 +127,8 @@ spec fn is_just(found: StageAudit, stage: Stage, sent: [u8], run: StageRun) -> B
 }
 
 fn audit_stage(stage: Stage, watched: [Field], sent: [u8], run: StageRun) -> StageAudit {
-  claim is_just(result, stage, sent, run)
+  proved require are_in_order(watched)
+  claim is_just(result, stage, watched, sent, run)
 
   locked = watched.filter(field => not stage.may_change.has(field.name))
   forbidden_changes = changes.made(locked, sent, run)
@@ -181,7 +199,7 @@ fn first_fields(line: [u8], count: Size) -> Fields {
 pub fn audit_stages(plan: Pipeline, seen: Traffic) -> List<StageAudit> {
   claim result.size == plan.stages.size
   claim every at, found in result {
-    is_just(found, plan.stages[at], routed_to(:stage(at), plan, seen), seen.runs[at])
+    is_just(found, plan.stages[at], plan.watched, routed_to(:stage(at), plan, seen), seen.runs[at])
   }
 
   List.filled_by(plan.stages.size, at => {

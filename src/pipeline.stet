@@ -46,6 +46,19 @@ pub type Pipeline {
 }
   claim @stages.size > 0
   claim every at, stage in @stages { leads_onward(stage, at, @stages.size) }
+  claim are_in_order(@watched)
+
+pub spec fn are_in_order(watched: [Field]) -> Bool {
+  every j in 0..watched.size {
+    watched[j].position >= 4 and every i in 0..j { watched[i].position < watched[j].position }
+  }
+}
+
+// The fields are the ones that were declared, and no others.
+spec fn are_as_declared(watched: [Field], declared: Map<Text, Int>) -> Bool {
+  (every field in watched { declared.get(field.name) == field.position })
+    and every name, position in declared { watched.has(Field { name, position }) }
+}
 
 pub spec fn leads_onward(stage: Stage, at: Int, stage_count: Int) -> Bool {
   (if stage.main_to is :stage(to) { at < to < stage_count })
@@ -67,6 +80,7 @@ spec fn is_as_declared(stage: Stage, declared: DeclaredStage, names: [Text]) -> 
     and stage.command == declared.run
     and stage.may_split == declared.may.has(:split)
     and stage.may_reject == declared.may.has(:reject)
+    and stage.may_change == declared.may_change
     and is_called(stage.main_to, declared.main_to, names)
     and is_called(stage.reject_to, declared.reject_to else "rejects", names)
 }
@@ -111,6 +125,7 @@ pub fn parse(source: [u8]) -> Pipeline {
     result.source == source
       and json.decode_strict<Declaration>(source) returns declaration
       and follows(result.stages, declaration.stages)
+      and are_as_declared(result.watched, declaration.watch)
   }
 
   declaration = json.decode_strict<Declaration>(source) catch e { fail invalid_json(e) }
@@ -152,6 +167,8 @@ const first_watchable = 4
 
 // A name that's repeated has been refused already, as JSON.
 fn watched_fields(watch: Map<Text, Int>) -> List<Field> {
+  claim if succeeds { are_in_order(result) and are_as_declared(result, watch) }
+
   fields =
     watch.map((name, position) => Field { name, position }).sorted_by(field => field.position)
   for at, field in fields {

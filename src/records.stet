@@ -79,9 +79,9 @@ spec fn is_item(name: Str) -> Bool {
 }
 
 // Where a CSV reader stands.
-spec type Quoting = field_start | plain | quoted | after_quote
+pub spec type Quoting = field_start | plain | quoted | after_quote
 
-spec fn quoting_after(bytes: [u8]) -> Quoting {
+pub spec fn quoting_after(bytes: [u8]) -> Quoting {
   last = bytes.last() else return :field_start
   match (quoting_after(bytes[..bytes.size - 1]), last) {
     (:quoted, '"') => :after_quote
@@ -153,10 +153,14 @@ pub fn line_of(raw_line: [u8]) -> [u8] {
 }
 
 pub fn lines(bytes: [u8]) -> List<[u8]> {
+  claim result == lines_in(bytes)
+
   bytes.split('\n').map(raw_line => line_of(raw_line)).filter(line => line.size > 0)
 }
 
 pub fn read(line: [u8]) -> Record? {
+  claim result == record_in(line)
+
   parse_line(line) catch _ { none }
 }
 
