@@ -1,11 +1,12 @@
 // Judges each stage of a run, and decides whether the batch may be released.
-part proofs/audit, proofs/bad_lines
+part proofs/audit, proofs/bad_lines, proofs/watched
 
 import ./balance { are_items, has_true_totals, is_allowed }
-import ./changes { Change, described, differences_across }
+import ./changes { Change, described, differences_across, leads_to, sources_of }
+import ./fields { value_at }
 import ./ledger { Discrepancies, calls_losses_missing, calls_nothing_missing, is_fair, of_claim }
 import ./pipeline { Destination, Field, Pipe, Pipeline, Stage, are_in_order, pipes_to }
-import ./records { BadLine, Contents, Record, records_in, unreadable_in }
+import ./records { BadLine, Contents, Record, lines_in, record_in, records_in, unreadable_in }
 import ./shares { WrongShare, has_right_share, lists_wrong_shares }
 import ./traffic { Ending, Overrun, StageRun, Traffic, can_be_followed, carried_by, routed_to }
 
@@ -253,12 +254,22 @@ pub fn audit(plan: Pipeline, seen: Traffic) -> Audit {
     every whole in records_in(seen.input) { has_right_share(whole, records_in(cleared.batch)) }
   }
 
+  // Nobody is paid in another's place, unless a stage that handled the claim was trusted to do so.
+  claim if result.cleared is some(cleared) {
+    every field in plan.watched {
+      keeps_values(cleared.batch, field, plan, seen)
+        and keeps_values(cleared.rejects, field, plan, seen)
+    }
+  }
+
   stages = audit_stages(plan, seen)
   if not stages.all(stage => stage.is_clean()) { return Audit { stages, cleared: none } }
 
   prove every at in 0..plan.stages.size { is_sound(at, plan, seen) }
   proof no_bad_lines(plan, seen, plan.stages.size)
   proof run_balances(plan, seen)
+  prove every at in 0..plan.stages.size { keeps_locked_fields(at, plan, seen) }
+  proof run_keeps_values(plan, seen)
 
   batch = seen.sent_to(:batch, plan)
   rejects = seen.sent_to(:rejects, plan)
@@ -282,6 +293,29 @@ spec fn is_delivered(input: [u8], batch: [u8], rejects: [u8]) -> Bool {
   unreadable_in(batch).size == 0
     and unreadable_in(rejects).size == 0
     and is_all_allowed(records_in(input), records_in(batch) + records_in(rejects), true)
+}
+
+// Each record has its claim's value from the input, unless it or its whole claim went through a
+// stage that may change the field.
+spec fn keeps_values(bytes: [u8], field: Field, plan: Pipeline, seen: Traffic) -> Bool {
+  every line in lines_in(bytes) { keeps_value(line, field, plan, seen) }
+}
+
+spec fn keeps_value(line: [u8], field: Field, plan: Pipeline, seen: Traffic) -> Bool {
+  opaque
+  record = record_in(line) else return true
+  (any original in lines_in(seen.input) {
+    record_in(original) is some(whole)
+      and whole.number == record.number
+      and value_at(original, field.position) == value_at(line, field.position)
+  })
+    or any at, stage in plan.stages {
+      stage.may_change.has(field.name) and went_through(record, at, plan, seen)
+    }
+}
+
+spec fn went_through(record: Record, at: Int, plan: Pipeline, seen: Traffic) -> Bool {
+  any earlier in records_in(routed_to(:stage(at), plan, seen)) { leads_to(earlier, record) }
 }
 
 fn balances_end_to_end(claims: [Record], take paid: Contents, take refused: Contents) -> Bool {

@@ -171,3 +171,20 @@ proof fn sources_go_by_name(record: Record, lines: [List<u8>]) {
 
   if lines.size > 0 { sources_go_by_name(record, lines[..lines.size - 1]) }
 }
+
+// If a stage made no change, each record that has a source has all of that source's values.
+pub proof fn no_change_means_same_values(
+  watched: [Field],
+  sent: [u8],
+  run: StageRun,
+  line: [u8],
+  field: Field,
+) {
+  require differences_across(watched, sent, run).size == 0, watched.has(field)
+  require (lines_in(run.main.bytes) + lines_in(run.reject.bytes)).has(line)
+  claim if record_in(line) is some(record) and sources_of(record, lines_in(sent)) is [source] {
+    value_at(source, field.position) == value_at(line, field.position)
+  }
+
+  prove differences_in(line, watched, lines_in(sent)).size == 0
+}

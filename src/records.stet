@@ -218,3 +218,7 @@ pub proof fn lines_join(first: [u8], second: [u8]) {
 pub proof fn number_comes_first(line: [u8]) {
   claim if record_in(line) is some(record) { record.number.bytes == line.parts(',')[0] }
 }
+
+pub proof fn records_are_lines(bytes: [u8]) {
+  claim records_in(bytes) == lines_in(bytes).filter_map(line => record_in(line))
+}

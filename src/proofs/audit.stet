@@ -46,6 +46,7 @@ proof fn stage_adds_lines(place: Destination, plan: Pipeline, seen: Traffic, at:
   spec main = bytes_if(plan.stages[at].main_to == place, seen.runs[at].main.bytes)
   spec reject = bytes_if(plan.stages[at].reject_to == place, seen.runs[at].reject.bytes)
   spec all = sent_so_far(place, plan, seen, at + 1)
+  claim lines_in(all) == lines_in(earlier) + lines_in(main) + lines_in(reject)
   claim records_in(all) == records_in(earlier) + records_in(main) + records_in(reject)
   claim unreadable_in(all) == unreadable_in(earlier) + unreadable_in(main) + unreadable_in(reject)
 
