@@ -86,15 +86,9 @@ pub fn values(line: [u8], watched: [Field]) -> List<List<u8>> {
     invariant found.size == at
       and every i in 0..at { found[i] == value_at(line, watched[i].position) }
     invariant position == 1 or (at > 0 and position <= watched[at - 1].position)
-    invariant every later: Int {
-      if later >= position {
-        field_at(line, later) == field_at(rest, later - position + 1)
-      }
-    }
 
     // Every field past the end of the line is empty, however far off it is.
     while position < field.position and not rest.is_empty() {
-      invariant position <= field.position
       invariant every later: Int {
         if later >= position {
           field_at(line, later) == field_at(rest, later - position + 1)
@@ -117,7 +111,6 @@ fn first_size(line: [u8]) -> Int {
 
   var is_open = false, may_open = true
   for at, byte in line {
-    invariant first_end(line, 0) == first_end(line, at)
     invariant is_open == (quoting_after(line[..at]) is :quoted)
     invariant is_open or may_open == (quoting_after(line[..at]) is not :plain)
 
@@ -135,7 +128,6 @@ fn value(field: [u8]) -> List<u8> {
   if field.first() != '"' { return copy field }
   var inside = List<u8>(), at = 1
   while at < field.size {
-    invariant 1 <= at <= field.size
     invariant value_of(field)
       == if up_to_closing_quote(field[at..]) is some(more) { inside + more } else { field }
 

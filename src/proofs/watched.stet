@@ -28,13 +28,12 @@ proof fn share_has_one_source(
   claim source_count(record, entered) == 1
 
   if is_permutation(original, entered + rest) {
+    // The claim is still whole, and is the source of whatever came out.
     prove entered.size == 1
   } else {
-    prove are_items(entered)
+    // It's in items with different names, which the stage could only pass on.
     prove is_permutation(entered, left)
-    prove entered.has(record)
     prove source_count(record, entered) == balance.times_named(entered, record.item)
-    prove balance.times_named(entered + rest, record.item) <= 1
   }
 }
 
@@ -65,8 +64,6 @@ proof fn has_one_source(record: Record, at: Size, plan: Pipeline, seen: Traffic)
   under_way_divides(number, at, plan, seen, at)
   order_is_ignored(original, under_way(number, at, plan, seen, at), entered + rest)
   only_earlier_stages_feed(at, plan, plan.stages.size)
-  prove sent == sent_so_far(:stage(at), plan, seen, at)
-  prove is_sound(at, plan, seen)
   share_has_one_source(record, original, entered, left, rest, plan.stages[at].may_split)
   records.records_are_lines(sent)
   sources_are_records(record, lines_in(sent))
@@ -93,13 +90,12 @@ proof fn stage_keeps_value(line: [u8], field: Field, at: Size, plan: Pipeline, s
   if record_in(line) is some(record) {
     run = seen.runs[at]
     sent = routed_to(:stage(at), plan, seen)
-    records.records_are_lines(run.main.bytes)
-    records.records_are_lines(run.reject.bytes)
     records.records_are_lines(sent)
     has_one_source(record, at, plan, seen)
     source = sources_of(record, lines_in(sent))[0]
     prove lines_in(sent).has(source)
     if plan.stages[at].may_change.has(field.name) {
+      // The source went through this stage, which explains any value.
       prove went_through(record, at, plan, seen)
     } else {
       changes.no_change_means_same_values(
@@ -131,7 +127,6 @@ proof fn values_are_kept(field: Field, plan: Pipeline, seen: Traffic, count: Siz
     run = seen.runs[at]
     values_are_kept(field, plan, seen, at)
     only_earlier_stages_feed(at, plan, plan.stages.size)
-    prove routed_to(:stage(at), plan, seen) == sent_so_far(:stage(at), plan, seen, at)
     prove every line in lines_in(run.main.bytes) + lines_in(run.reject.bytes) {
       keeps_value(line, field, plan, seen)
     } by {
