@@ -90,7 +90,7 @@ A run waits until every output has closed, even one that's held by a process tha
 | 3 | A stage couldn't be started, or a file of the run couldn't be written or read, or its folder was moved or emptied while it ran |
 
 ## Limits and memory
-The pipes are kept in memory until the run ends. A million claims through three stages take about 6 seconds and 750 MB.
+The pipes are kept in memory until the run ends. A million claims through three stages take about 6 seconds and 750 MB. Watching two fields adds about a third to the time, and listing that run's changes takes about 4 seconds and 300 MB.
 
 Each of a stage's two pipes may carry **5,000,000 lines**, counting empty ones, and **500,000,000 bytes**. `--max-lines N` and `--max-bytes N` set other limits, where N is a positive whole number. If a stage writes more, only the whole lines that fit are kept, and that pipe counts as never having closed. The run stops as at a timeout, saves its report and journeys, and holds the batch:
 
@@ -111,6 +111,8 @@ This is what a run took under those limits, with a stage that loops. Most of it 
 
 Allow twice that if it fills both of its pipes, and up to 1 GB more for each later stage that passes the lines on.
 
+Changes are kept in memory too, each with both of its values in full, so long values or many fields take more. A stage that looped on one claim took 3.1 GB if it changed one short watched value in every line, and 4.4 GB if it changed two. Listing those took 1.3 and 2.6 GB.
+
 ## Was the batch released?
 A journey, like a list of changes, ends by saying whether its run released the batch. The run records that in endings.json, so the answer stays the same when batch.csv or rejects.csv is moved, compressed, deleted or put there. A run that balanced but couldn't write its batch didn't release it.
 
@@ -130,9 +132,15 @@ These hold for any declaration that's accepted, and whatever the stages write. T
 **Blame**
 - A stage balances only if each claim, taken by itself, came out exactly as it went in, or was split with permission into differently named items that add up to the cent. So a lost claim and a duplicated one never cancel out. Nor does a stage balance if it rejects without permission. (For a claim that reaches a splitting stage already doubled, it's only proved that it doesn't vanish or change its total there.)
 - A line that isn't a record is blamed on a stage exactly if that stage wrote it and wasn't sent it. Adding fields to a line, or changing those after the third, doesn't make it a new one.
-- A stage that exits with 0, closes its outputs, makes no unreadable line and keeps to its permissions is never blamed, whatever the order.
+- A stage that exits with 0, closes its outputs, makes no unreadable line and keeps to its permissions, `may_change` among them, is never blamed, whatever the order.
 - No claim is called missing, or short of its total, unless both of that stage's outputs were seen to close. Once they have, nothing is unsettled: a claim of which nothing came out is called missing, and so is an item if nothing of its name did. A record that came out as often as it went in is never called missing.
 - A bad split's total is the sum of all the claim's items that came out, apart from those that are called doubled.
+
+**Watched fields**
+- The fields that are watched are exactly the declared ones, and each value is read as "Watching fields" says. A value reads the same once it's put in quotes, and quoting is the only difference that's overlooked.
+- A stage is blamed for exactly the changes that it made to fields outside its `may_change`, each once, in order and with both values. Any of them holds the batch.
+- Every watched value in a cleared batch and its rejects is the same as its claim's in the input, unless that record or its whole claim went through a stage that may change that field. Skipping a record with no source or several leaves no gap in this.
+- For each stage, `changes` finds every change once, in order, and nothing else. Reading the copies back, printing each stage's changes, marking those that aren't allowed and counting them are only tested, as is that a journey shows its claim's.
 
 **The batch**
 - The batch is cleared exactly if no stage is blamed and no share is wrong, so only if every stage exited with 0, closed both outputs and balances. An unreadable line in any pipe holds it.
@@ -146,4 +154,4 @@ These hold for any declaration that's accepted, and whatever the stages write. T
 
 The proofs of these stop at the audit's findings and at the calls to the system. They cover calls that finish, so they say nothing of a run that hangs or uses up the memory.
 
-**Only tested:** reading the declaration's JSON, and which declarations are refused; starting and stopping the stages, which real pipe is which, and how a stage ended; whether a problem is called doubled, altered or invented, and its other figures; that a stage isn't blamed for splitting a claim that arrived doubled; the text of the report and the journey, including what a journey says of the release; noticing a signal, a folder that's no longer the run's own, or a copy that has changed; and that a crash or a full disk leaves a whole batch or none. The scripts in test/ use real processes, pipes and signals. One of them tries every way to connect three stages, and checks what each stage read and each claim's journey.
+**Only tested:** reading the declaration's JSON, and which declarations are refused; starting and stopping the stages, which real pipe is which, and how a stage ended; whether a problem is called doubled, altered or invented, and its other figures; that a stage isn't blamed for splitting a claim that arrived doubled; the text of the report, the journey and the list of changes, including what a journey says of the release; noticing a signal, a folder that's no longer the run's own, or a copy that has changed; and that a crash or a full disk leaves a whole batch or none. The scripts in test/ use real processes, pipes and signals. One of them tries every way to connect three stages, and checks what each stage read and each claim's journey.
