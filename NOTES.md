@@ -1,12 +1,12 @@
 # Notes
 
 ## Open questions about the spec
-- **Does an item have several sources if both it and its whole claim entered the stage?** That only happens after an earlier stage's fault, so the batch is held either way. Today it counts as several, so the item isn't compared, and `changes` lists nothing for it at that stage. The other choice is to compare it with the item alone, which could blame a stage that passed the item on and split the whole claim into one of the same name, against rule 3.
+- **Can a real claim's number begin with `#`?** The input accepts `#12,,100`, as it always has. But when a stage that may comment writes that line, it's a comment, so the claim is called missing there and the batch is held, even if the command is only `cat`. Nothing is lost unnoticed, but such a claim can't get through that stage. The other choice is to refuse such an input before the run, if any stage may comment.
 
 ## Rules that must always hold
 1. The final batch is released only if every stage succeeded and everything balances.
 2. A stage that drops, doubles or alters a claim, or does something that it wasn't allowed to do, is named, even if it exits successfully. A stage that mishandles an already damaged claim or line needn't be named, so long as the first culprit is and the batch is held.
-3. A stage that did only what it's allowed to do is never blamed, whatever order its records come out in.
+3. A stage that did only what it's allowed to do is never blamed, whatever order its records come out in. Writing a record as a comment doesn't pass it on.
 4. Items split from a claim add up to its amount, to the cent.
 5. A claim is called missing only after all of that stage's outputs have closed.
 6. A lost claim and a duplicated one never cancel each other out.
@@ -17,8 +17,10 @@
 11. A run in which a pipe went over its limit is never released, and nothing is called missing from that stage.
 12. Two different lines never look the same in a journey because a byte was replaced or left out. A line's ending, LF or CR LF, isn't part of the line, and a problem quotes only the first 60 bytes of an unreadable one.
 13. Every watched value in a released batch and its rejects is as in the input, unless that record or its whole claim went through a stage that may change that field.
-14. A stage is blamed for a change exactly if it made that change without permission. A change is a watched value that differs between a record that left a stage, by either pipe, and its source: the record that entered with the same number and item, or the whole claim with that number. A record with no source or several has no changes.
+14. A stage is blamed for a change exactly if it made that change without permission. A change is a watched value that differs between a record that left a stage, by either pipe, and its source: the record that entered with the same number and item, or the whole claim with that number. A record with no source or several has no changes. An item has several sources if both it and its whole claim entered the stage.
 15. `changes` lists every change once, and nothing else.
+16. No comment reaches another stage, the batch or the rejects, whose other lines keep their exact bytes. A comment is a line that begins with `#`, in either pipe of a stage that may comment.
+17. A pipeline in which no stage may comment has no comments: a line that begins with `#` is read like any other.
 
 ## Other rules
 - A record is one line, `CLAIM,ITEM,CENTS`, and any further fields are carried along without being compared, unless they're watched.
@@ -31,7 +33,9 @@
 - No stage may change an amount. A split can show a deductible as a negative item.
 - Claim numbers are compared exactly, so `007` isn't `7`. They're printable ASCII, with no spaces or quotes.
 - An amount is any whole number of cents that fits in 64 bits, and may be zero or negative.
-- A line that isn't a record holds the batch, and is blamed on the stage that made it. That includes a line with a carriage return inside it or a quoted field left open, which another program could read as more or fewer claims.
+- A line that isn't a record or a comment holds the batch, and is blamed on the stage that made it. That includes a line with a carriage return inside it or a quoted field left open, which another program could read as more or fewer claims.
+- Only LF ends a comment, so what follows a carriage return inside one is part of it. A comment that spells a record is still a comment, and has no changes.
+- In its pipe's copy, a comment ends like any line: a last one with no newline is given one, and one that's unfinished when the run is cut short is left out.
 - Empty lines are passed along and ignored. A line may end in CR LF, and a last line with no newline is given one.
 - An empty input balances, and releases an empty batch.
 - Items aren't split again, renamed or joined. A stage that may split doesn't have to, and if it may also reject, it can reject some of a claim's items.
@@ -51,7 +55,7 @@
 - batch.csv is the last file to appear, and the batch is released once it's there. If the disk fails just after that, the exit code can be 3 with a good batch in place. If all that fails is recording the release, there's a warning and the exit code is 0.
 - An `--out`, or a journey's folder, that names something other than a folder, or a path below such a thing, is refused with exit code 2. A folder that can't be made for another reason, such as its permissions or a link that leads nowhere, gives 3.
 - A run whose folder is moved, removed or emptied while its stages run saves and releases nothing, and exits with 3. So does one whose `--out` is a link that has come to lead elsewhere. Another run may have that name by then.
-- A journey also shows a line that isn't a record, if all that comes before its first comma, or the whole line, is the claim's number.
+- A journey also shows a line that isn't a record or a comment, if all that comes before its first comma, or the whole line, is the claim's number.
 - Besides control characters and direction marks, the line and paragraph separators (U+2028 and U+2029) and the private characters U+10FE80 to U+10FEFF are shown as `\x` escapes, since the table can't show them as they are. An item's name in a problem such as "missing" isn't escaped, and can't have any of these.
 - A journey is refused, with exit code 2, if the folder's pipeline.json or a copy in pipes/ has changed since the run. That's told by a checksum, which catches accidents and not forgery, and which a folder from an older version doesn't have.
 - A journey that's asked for while a run is saving its files waits until the run has finished.
