@@ -737,3 +737,101 @@ test "a list of changes that's asked for during a run doesn't deny a release tha
     with scenarios {
   with_payee_watched("repay", "copy", () => check_concurrent("run p in --out o", "changes o"))
 }
+
+// A scene as in `with_stages`, in which stage a may comment, and writes `text` in pieces of this
+// size. Stage b copies what it gets, and would be blamed if it got a comment.
+fn with_comments(text: Str, piece_size: Int, scene: fn()) {
+  with_stages("FIRST", "copy", () => {
+    command = json.quote("dribble {piece_size} {text}")
+    declaration = (read_file("p") else "").replace(`"FIRST"`, command + `, "may": ["comment"]`)
+    scenarios.write_file("p", declaration)
+    scene()
+  })
+}
+
+test "however its bytes arrive, a comment is in its pipe's copy and goes no further"
+    with scenarios {
+  written = "# v7\nA,,100,#1\r\n\n#B,,100\r\nB,,100\n# \"done,"
+  with_comments(written + each("", "\n"), each(1..=12), () => {
+    expect run_command("run p in --out o") == CommandResult {
+      stdout: """
+        stage  in  cents  main  cents  reject  cents
+        a       2    200     2    200       0      0  balanced
+        b       2    200     2    200       0      0  balanced
+
+        Everything balances. Released o/batch.csv
+
+        """,
+    }
+
+    expect read_file("o/pipes/a.main.csv") == "{written}\n"
+    expect read_file("o/pipes/b.main.csv") == "A,,100,#1\n\nB,,100\n"
+  })
+}
+
+test "a comment isn't in a journey or a list of changes, even if it spells a record"
+    with scenarios {
+  with_comments("# v7\nA,,100,Ann\n#7,,5,Eve\n", 99, () => {
+    scenarios.write_file("in", "A,,100,Ann\n#7,,5,Bob\n")
+    scenarios.write_file(
+      "p",
+      (read_file("p") else "").replace(`{"stages"`, `{"watch": {"payee": 4}, "stages"`),
+    )
+    expect run_command("run p in --out o").exit_code == 1
+    expect run_command("changes o").stdout == "0 allowed and 0 not allowed. {not_released}\n"
+    expect run_command("journey o #7").stdout == """
+      pipe   to  record
+      input  a   #7,,5,Bob
+
+      a exited successfully:
+        missing: #7 (5 cents) went in and never came out
+
+      0 cents reached the batch, and 0 the rejects. The batch was NOT released.
+
+      """
+  })
+}
+
+test "where no stage may comment, a claim's number can begin with #" with scenarios {
+  with_stages("copy", "reverse", () => {
+    scenarios.write_file("in", "#7,,5\nB,,100\n")
+    expect run_command("run p in --out o").exit_code == 0
+    expect read_file("o/batch.csv") == "B,,100\n#7,,5\n"
+    expect run_command("journey o #7").stdout.contains("b.main  batch  #7,,5\n")
+  })
+}
+
+test "comments count against both limits" with scenarios {
+  written = "# v7\nA,,100\nB,,100\n# end"
+  with_comments(written, each(1, 99), () => {
+    (max_lines, max_bytes) = each((4, 24), (3, 24), (4, 23), (4, 18), (4, 4))
+    result = run_command("run p in --out o --max-lines {max_lines} --max-bytes {max_bytes}")
+    (kept, passed) = fitting_lines(written, max_lines, max_bytes)
+    expect result.exit_code == (if passed is none { 0 } else { 1 })
+    expect not result.stdout.contains("unreadable")
+    if passed is some(limit) {
+      expect result.stdout.contains("its main pipe went past {limit}\n")
+      expect read_file("o/pipes/a.main.csv") == kept
+    }
+  })
+}
+
+test "a pipe's copy has changed even if only a comment has" with scenarios {
+  with_comments("# v7\nA,,100\nB,,100\n", 99, () => {
+    expect run_command("run p in --out o").exit_code == 0 and journey_ending() == released
+    scenarios.write_file("o/pipes/a.main.csv", each("", "# v8\n") + "A,,100\nB,,100\n")
+    expect run_command("journey o B") == changed("pipes/a.main.csv")
+  })
+}
+
+test "whatever fails, a batch has no comments, and its evidence has them all" with scenarios {
+  written = "# v7\nA,,100\nB,,100\n# end\n"
+  with_comments(written, 8, () => {
+    result = simulate(() => run_command("run p in --out o"))
+    scenarios.power_loss()
+    if result.exit_code == 0 or read_file("o/batch.csv") is not none {
+      expect read_file("o/batch.csv") == "A,,100\nB,,100\n"
+      expect read_file("o/pipes/a.main.csv") == written
+    }
+  })
+}

@@ -3,7 +3,7 @@
 import json { Json }
 
 // Besides these, any stage may pass records on, in any order.
-type Permission = split | reject
+type Permission = split | reject | comment
 
 data DeclaredStage {
   name: Text,
@@ -32,6 +32,7 @@ pub data Stage {
   command: Text,
   may_split: Bool,
   may_reject: Bool,
+  may_comment: Bool,
   may_change: List<Text>,  // The names of watched fields.
   main_to: Destination,
   reject_to: Destination,
@@ -80,6 +81,7 @@ spec fn is_as_declared(stage: Stage, declared: DeclaredStage, names: [Text]) -> 
     and stage.command == declared.run
     and stage.may_split == declared.may.has(:split)
     and stage.may_reject == declared.may.has(:reject)
+    and stage.may_comment == declared.may.has(:comment)
     and stage.may_change == declared.may_change
     and is_called(stage.main_to, declared.main_to, names)
     and is_called(stage.reject_to, declared.reject_to else "rejects", names)
@@ -234,6 +236,7 @@ fn resolve(declared: DeclaredStage, at: Int, names: [Text]) -> Stage {
     command: declared.run,
     may_split: declared.may.has(:split),
     may_reject,
+    may_comment: declared.may.has(:comment),
     may_change: declared.may_change,
     main_to: destination(declared.main_to, at, names),
     reject_to,
@@ -283,6 +286,13 @@ pub fn Pipeline.end_of(self, pipe: Pipe) -> Destination {
     :input => :stage(0)
     :main(at) => @stages[at].main_to
     :reject(at) => @stages[at].reject_to
+  }
+}
+
+pub fn Pipeline.allows_comments(self, pipe: Pipe) -> Bool {
+  match pipe {
+    :input => false
+    :main(at) | :reject(at) => @stages[at].may_comment
   }
 }
 

@@ -35,6 +35,14 @@ test "rejects need permission, and don't go straight to the batch" {
     == `stage "validate": its rejects can't go straight to the batch`
 }
 
+test "permission to comment is for both of one stage's pipes, alone or with the others" {
+  may = each(`["comment"]`, `["reject", "comment", "split"]`)
+  pipeline = parse(samples.branching.replace(`["split"]`, may))
+  expect pipeline.pipes().filter(pipe => pipeline.allows_comments(pipe)) == [:main(2), :reject(2)]
+  stage = pipeline.stages[2]
+  expect stage.may_split == may.contains("split") and stage.may_reject == may.contains("reject")
+}
+
 test "a stage needs a usable name of its own, and a command" {
   expect problem(`"validate"`, each(`"../x"`, `""`)).ends_with("letters, digits, - and _")
   expect problem(`"validate"`, each(`"input"`, `"batch"`, `"rejects"`)).ends_with("is reserved")

@@ -4,6 +4,7 @@ import crc
 import io
 import json { Json }
 import ./audit { Cleared }
+import ./comments
 import ./pipeline { Pipe, Pipeline, pipes_of }
 import ./traffic { Ending, StageRun, Tape, Traffic, carried_by }
 
@@ -71,7 +72,10 @@ pub fn save_evidence(folder: RunFolder, plan: Pipeline, seen: Traffic, report: S
   claim if succeeds { save_endings returned _ }
 
   folder.top.save(report_file, report)
-  for pipe in plan.pipes() { folder.top.save(tape_file(plan, pipe), seen.bytes_in(pipe)) }
+  for pipe in plan.pipes() {
+    folder.top.save(tape_file(plan, pipe), seen.written_to(pipe))
+  }
+
   folder.top.save(pipeline_file, plan.source)
 
   // This comes last, so that `load` never takes a part of the evidence for the whole.
@@ -86,7 +90,7 @@ fn save_endings(folder: RunFolder, plan: Pipeline, seen: Traffic, status: Releas
   })
 
   var checksums: Checksums =
-    Map.of(plan.pipes(), pipe => (tape_file(plan, pipe), crc.crc32(0, seen.bytes_in(pipe))))
+    Map.of(plan.pipes(), pipe => (tape_file(plan, pipe), crc.crc32(0, seen.written_to(pipe))))
   checksums[pipeline_file] = crc.crc32(0, plan.source)
   folder.top.save(endings_file, json.encode(SavedRun { stages, release: status, checksums }))
 }
@@ -153,7 +157,15 @@ fn read_evidence(folder: io.Folder, file: Str, saved: SavedRun) -> List<u8> {
   contents
 }
 
-// Reads a run back, with only what `select` keeps of each tape.
+// What went on from a pipe, which is its copy without any comments.
+fn read_tape(folder: io.Folder, plan: Pipeline, pipe: Pipe, saved: SavedRun) -> List<u8> {
+  var written = read_evidence(folder, tape_file(plan, pipe), saved)
+  if not plan.allows_comments(pipe) { return written }
+  traffic.end_last_line(edit written)
+  comments.remove(written)
+}
+
+// Reads a run back, with no comments, and only what `select` keeps of each tape.
 pub fn load(path: Path, select: fn([u8]) -> List<u8>) -> PastRun {
   folder = io.Folder.open_to_read(path) catch e {
     if e.reason is :missing { fail Unreadable.unfinished }
@@ -171,14 +183,11 @@ pub fn load(path: Path, select: fn([u8]) -> List<u8>) -> PastRun {
   plan = pipeline.parse(source) catch _ { fail Unreadable.damaged }
   if saved.stages.size != plan.stages.size { fail Unreadable.damaged }
 
-  var seen = Traffic {
-    input: select(read_evidence(folder, tape_file(plan, :input), saved)),
-    runs: [],
-  }
+  var seen = Traffic { input: select(read_tape(folder, plan, :input, saved)), runs: [] }
 
   for at, stage in saved.stages {
-    main = select(read_evidence(folder, tape_file(plan, :main(at)), saved))
-    reject = select(read_evidence(folder, tape_file(plan, :reject(at)), saved))
+    main = select(read_tape(folder, plan, :main(at), saved))
+    reject = select(read_tape(folder, plan, :reject(at), saved))
     seen.runs.push(StageRun {
       main: Tape { bytes: main, is_closed: stage.main_closed },
       reject: Tape { bytes: reject, is_closed: stage.reject_closed },

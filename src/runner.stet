@@ -4,9 +4,10 @@ import exec
 import net
 import system
 import tasks
+import ./comments
 import ./inboxes { AllInboxes, Inboxes }
 import ./limits { Limits, fits }
-import ./pipeline { Pipe, Pipeline, Stage, pipes_to }
+import ./pipeline { Destination, Pipe, Pipeline, Stage, pipes_to }
 import ./run_folder
 import ./traffic { Ending, Lines, Overrun, StageRun, Tape, Traffic }
 
@@ -189,6 +190,7 @@ fn relay(source: net.Conn, pipe: Pipe, plan: Pipeline, limits: Limits) -> Tape {
   claim Overruns.add called == Limits.first_excess returned some(_)
 
   to = plan.end_of(pipe)
+  may_comment = plan.allows_comments(pipe)
   var bytes = List<u8>(), delivered = 0, newlines = 0
   loop {
     invariant 0 <= delivered <= bytes.size
@@ -203,7 +205,7 @@ fn relay(source: net.Conn, pipe: Pipe, plan: Pipeline, limits: Limits) -> Tape {
         excess = limits.first_excess(bytes, searched, edit newlines)
         fitting = excess?.at else bytes.size
         if bytes[searched..fitting].find_last('\n') is some(at) {
-          Inboxes.deliver(to, bytes[delivered..searched + at + 1])
+          pass_on(to, bytes[delivered..searched + at + 1], may_comment)
           delivered = searched + at + 1
         }
 
@@ -217,9 +219,9 @@ fn relay(source: net.Conn, pipe: Pipe, plan: Pipeline, limits: Limits) -> Tape {
       }
       :closed => {
         traffic.end_last_line(edit bytes)
-        Inboxes.deliver(to, bytes[delivered..])
+        pass_on(to, bytes[delivered..], may_comment)
         Inboxes.close_pipe(to)
-        return Tape { bytes, is_closed: true }
+        return Tape.of(bytes, may_comment, is_closed: true)
       }
       :timed_out | :canceled => break
       :malformed => panic("only this task reads or closes the pipe")
@@ -227,7 +229,11 @@ fn relay(source: net.Conn, pipe: Pipe, plan: Pipeline, limits: Limits) -> Tape {
   }
 
   bytes.truncate(delivered)  // Half a line could look like an altered amount.
-  Tape { bytes, is_closed: false }
+  Tape.of(bytes, may_comment, is_closed: false)
+}
+
+fn pass_on(to: Destination, lines: [u8], may_comment: Bool) {
+  if may_comment { Inboxes.deliver(to, comments.remove(lines)) } else { Inboxes.deliver(to, lines) }
 }
 
 fn finish(child: exec.Child) -> Ending {

@@ -1,4 +1,5 @@
 // What was seen of a run: the bytes in each pipe, and how each stage ended.
+import ./comments
 import ./limits { Limit }
 import ./pipeline { Destination, Pipe, Pipeline, pipes_to }
 import ./records { records_in, unreadable_in }
@@ -8,7 +9,20 @@ pub type Lines = List<u8> where it.size == 0 or it[it.size - 1] == '\n'
 
 // All that came out of one pipe. It's closed if every process that could write to the pipe had let
 // go of it. One that went over a limit has only the lines that fit, and is never closed.
-pub data Tape { bytes: Lines = [], is_closed: Bool = false }
+pub data Tape {
+  bytes: Lines = [],  // What went on from the pipe, which leaves out any comments.
+  is_closed: Bool = false,
+  with_comments: Lines? = none,  // All that was written, if the stage may comment.
+}
+
+pub fn Tape.of(take written: Lines, may_comment: Bool, is_closed: Bool) -> Tape {
+  if not may_comment { return Tape { bytes: written, is_closed } }
+  Tape { bytes: comments.remove(written), is_closed, with_comments: written }
+}
+
+pub fn Tape.as_written(self) -> [u8] {
+  if @with_comments is some(written) { written } else { @bytes }
+}
 
 // A stage is `stopped` if it was still running when the run was cut short.
 pub type Ending = exited(Int) | killed(Int) | stopped
@@ -43,6 +57,15 @@ pub fn Traffic.bytes_in(self, pipe: Pipe) -> [u8] {
     :input => @input
     :main(at) => @runs[at].main.bytes
     :reject(at) => @runs[at].reject.bytes
+  }
+}
+
+// Only the saved copy of a pipe has its comments.
+pub fn Traffic.written_to(self, pipe: Pipe) -> [u8] {
+  match pipe {
+    :input => @input
+    :main(at) => @runs[at].main.as_written()
+    :reject(at) => @runs[at].reject.as_written()
   }
 }
 
