@@ -289,7 +289,16 @@ pub fn Pipeline.end_of(self, pipe: Pipe) -> Destination {
   }
 }
 
+// The pipe is either of those from a stage that may comment.
+pub spec fn may_have_comments(pipe: Pipe, stages: [Stage]) -> Bool {
+  any at, stage in stages {
+    stage.may_comment and (pipe == :main(at) or pipe == :reject(at))
+  }
+}
+
 pub fn Pipeline.allows_comments(self, pipe: Pipe) -> Bool {
+  claim result == may_have_comments(pipe, @stages)
+
   match pipe {
     :input => false
     :main(at) | :reject(at) => @stages[at].may_comment

@@ -6,7 +6,7 @@ import json { Json }
 import ./audit { Cleared }
 import ./comments
 import ./pipeline { Pipe, Pipeline, pipes_of }
-import ./traffic { Ending, StageRun, Tape, Traffic, carried_by }
+import ./traffic { Ending, StageRun, Tape, Traffic, written_in }
 
 // What a run did with its batch. The folder's other files can't tell, since people move them.
 pub type Release = released | not_released | unknown
@@ -65,7 +65,7 @@ spec fn has_saved(folder: RunFolder, file: Str, contents: [u8]) -> Bool {
 pub fn save_evidence(folder: RunFolder, plan: Pipeline, seen: Traffic, report: Str) {
   claim before save_endings(_, _, _, status) {
     status is :not_released and every pipe in pipes_of(plan.stages.size) {
-      has_saved(folder, tape_file(plan, pipe), carried_by(pipe, seen))
+      has_saved(folder, tape_file(plan, pipe), written_in(pipe, seen))
     }
   }
 

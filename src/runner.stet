@@ -4,12 +4,12 @@ import exec
 import net
 import system
 import tasks
-import ./comments
+import ./comments { has_no_comments, is_whole, without_comments }
 import ./inboxes { AllInboxes, Inboxes }
 import ./limits { Limits, fits }
-import ./pipeline { Destination, Pipe, Pipeline, Stage, pipes_to }
+import ./pipeline { Destination, Pipe, Pipeline, Stage, may_have_comments, pipes_to }
 import ./run_folder
-import ./traffic { Ending, Lines, Overrun, StageRun, Tape, Traffic }
+import ./traffic { Ending, Lines, Overrun, StageRun, Tape, Traffic, omits_just_comments }
 
 pub data CannotStart { stage: Text, reason: system.FsError }
 
@@ -45,6 +45,14 @@ pub fn run(plan: Pipeline, take input: Lines, folder: Path, limits: Limits) -> T
     }
   }
 
+  // The audit, the batch and the rejects are made from these tapes.
+  claim if succeeds {
+    every at, found in result.runs {
+      omits_just_comments(found.main, plan.stages[at].may_comment)
+        and omits_just_comments(found.reject, plan.stages[at].may_comment)
+    }
+  }
+
   claim before relay(_, _, _, given) { given == limits }
 
   leftovers = Leftovers.adopt() catch reason {
@@ -77,6 +85,11 @@ fn watch(plan: Pipeline, at: Int, folder: Path, limits: Limits) -> Watched {
   claim if succeeds {
     relay(pipe: :main(at)) returned result.run.main
       and relay(pipe: :reject(at)) returned result.run.reject
+  }
+
+  claim if succeeds {
+    omits_just_comments(result.run.main, plan.stages[at].may_comment)
+      and omits_just_comments(result.run.reject, plan.stages[at].may_comment)
   }
 
   claim before feed(_, fed) { fed == at }
@@ -170,6 +183,12 @@ fn relay(source: net.Conn, pipe: Pipe, plan: Pipeline, limits: Limits) -> Tape {
       and Inboxes.close_pipe never called
   }
 
+  // No comment is ever passed on, and nothing else is held back.
+  claim omits_just_comments(result, may_have_comments(pipe, plan.stages))
+  claim before Inboxes.deliver(_, lines) {
+    if may_have_comments(pipe, plan.stages) { has_no_comments(lines) }
+  }
+
   // A pipe counts as closed exactly when the system has said so, and is read until then, a stop or
   // a limit.
   claim result.is_closed == Net.read returned :closed
@@ -192,9 +211,12 @@ fn relay(source: net.Conn, pipe: Pipe, plan: Pipeline, limits: Limits) -> Tape {
   to = plan.end_of(pipe)
   may_comment = plan.allows_comments(pipe)
   var bytes = List<u8>(), delivered = 0, newlines = 0
+  proof comments.pieces_join([], [])
   loop {
     invariant 0 <= delivered <= bytes.size
-    invariant Inboxes.deliver.calls.flat_map(call => call.args.lines) == bytes[..delivered]
+    invariant is_whole(bytes[..delivered])
+    invariant Inboxes.deliver.calls.flat_map(call => call.args.lines)
+      == if may_comment { without_comments(bytes[..delivered]) } else { bytes[..delivered] }
     invariant Inboxes.close_pipe.calls.size == 0 and not Net.read returned :closed
     invariant fits(bytes, limits) and newlines == bytes.count_of('\n')
     invariant bytes.size == Net.read.calls.sum(call => if call.result is :ok(n) { n } else { 0 })
@@ -205,6 +227,7 @@ fn relay(source: net.Conn, pipe: Pipe, plan: Pipeline, limits: Limits) -> Tape {
         excess = limits.first_excess(bytes, searched, edit newlines)
         fitting = excess?.at else bytes.size
         if bytes[searched..fitting].find_last('\n') is some(at) {
+          proof comments.pieces_join(bytes[..delivered], bytes[delivered..searched + at + 1])
           pass_on(to, bytes[delivered..searched + at + 1], may_comment)
           delivered = searched + at + 1
         }
@@ -219,6 +242,7 @@ fn relay(source: net.Conn, pipe: Pipe, plan: Pipeline, limits: Limits) -> Tape {
       }
       :closed => {
         traffic.end_last_line(edit bytes)
+        proof comments.pieces_join(bytes[..delivered], bytes[delivered..])
         pass_on(to, bytes[delivered..], may_comment)
         Inboxes.close_pipe(to)
         return Tape.of(bytes, may_comment, is_closed: true)
@@ -233,6 +257,8 @@ fn relay(source: net.Conn, pipe: Pipe, plan: Pipeline, limits: Limits) -> Tape {
 }
 
 fn pass_on(to: Destination, lines: [u8], may_comment: Bool) {
+  proved require is_whole(lines)
+
   if may_comment { Inboxes.deliver(to, comments.remove(lines)) } else { Inboxes.deliver(to, lines) }
 }
 

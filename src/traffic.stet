@@ -1,5 +1,5 @@
 // What was seen of a run: the bytes in each pipe, and how each stage ended.
-import ./comments
+import ./comments { has_no_comments, without_comments }
 import ./limits { Limit }
 import ./pipeline { Destination, Pipe, Pipeline, pipes_to }
 import ./records { records_in, unreadable_in }
@@ -15,7 +15,23 @@ pub data Tape {
   with_comments: Lines? = none,  // All that was written, if the stage may comment.
 }
 
+pub spec fn written_on(tape: Tape) -> [u8] {
+  if tape.with_comments is some(written) { written } else { tape.bytes }
+}
+
+// All that was written went on, apart from the comments of a stage that may comment.
+pub spec fn omits_just_comments(tape: Tape, may_comment: Bool) -> Bool {
+  if may_comment {
+    tape.bytes == without_comments(written_on(tape)) and has_no_comments(tape.bytes)
+  } else {
+    tape.bytes == written_on(tape)
+  }
+}
+
 pub fn Tape.of(take written: Lines, may_comment: Bool, is_closed: Bool) -> Tape {
+  claim written_on(result) == written and omits_just_comments(result, may_comment)
+  claim result.is_closed == is_closed
+
   if not may_comment { return Tape { bytes: written, is_closed } }
   Tape { bytes: comments.remove(written), is_closed, with_comments: written }
 }
@@ -37,12 +53,21 @@ pub fn StageRun.outputs_closed(self) -> Bool { @main.is_closed and @reject.is_cl
 // `runs` is in the order of the pipeline's stages.
 pub data Traffic { input: Lines, runs: List<StageRun> }
 
-// Claims use these two, and not the code's own routing, so that a slip there can't change them too.
+// Claims use these three, and not the code's own routing, so that a slip there can't change them
+// too.
 pub spec fn carried_by(pipe: Pipe, seen: Traffic) -> [u8] {
   match pipe {
     :input => seen.input
     :main(at) => if seen.runs.get(at) is some(run) { run.main.bytes } else { [] }
     :reject(at) => if seen.runs.get(at) is some(run) { run.reject.bytes } else { [] }
+  }
+}
+
+pub spec fn written_in(pipe: Pipe, seen: Traffic) -> [u8] {
+  match pipe {
+    :input => seen.input
+    :main(at) => if seen.runs.get(at) is some(run) { written_on(run.main) } else { [] }
+    :reject(at) => if seen.runs.get(at) is some(run) { written_on(run.reject) } else { [] }
   }
 }
 
@@ -62,6 +87,8 @@ pub fn Traffic.bytes_in(self, pipe: Pipe) -> [u8] {
 
 // Only the saved copy of a pipe has its comments.
 pub fn Traffic.written_to(self, pipe: Pipe) -> [u8] {
+  claim result == written_in(pipe, self)
+
   match pipe {
     :input => @input
     :main(at) => @runs[at].main.as_written()
