@@ -26,8 +26,8 @@ pub fn remove(lines: [u8]) -> List<u8> {
   claim has_no_comments(result) and is_whole(result)
 
   var kept = List<u8>(), rest = lines
-  proof pieces_join([], [])
   while rest.cut('\n') is (line, some(after)) {
+    // What's kept so far, and what will be kept of the rest, make up the answer.
     invariant kept + without_comments(rest) == without_comments(lines)
     invariant has_no_comments(kept) and is_whole(kept) and is_whole(rest)
 
@@ -48,9 +48,6 @@ pub fn remove(lines: [u8]) -> List<u8> {
 proof fn one_line(line: [u8]) {
   require not line.has('\n')
   claim without_comments(line + ['\n']) == if line.first() == '#' { [] } else { line + ['\n'] }
-
-  parts_join(line, '\n', [])
-  prove ended_lines(line + ['\n']) == [line]
 }
 
 // It makes no difference how many lines are read at a time.
@@ -58,16 +55,10 @@ pub proof fn pieces_join(first: [u8], second: [u8]) {
   require is_whole(first)
   claim without_comments(first + second) == without_comments(first) + without_comments(second)
 
-  parts_one([], '\n')
-  prove ended_lines([]).size == 0
   if first.size > 0 {
     body = first[..first.size - 1]
-    parts_join(body, '\n', second)
     parts_join(body, '\n', [])
     prove first == body + ['\n']
-    prove ended_lines(first) == body.parts('\n')
     prove ended_lines(first + second) == body.parts('\n') + ended_lines(second)
   }
-
-  prove ended_lines(first + second) == ended_lines(first) + ended_lines(second)
 }
