@@ -51,17 +51,26 @@ The declaration is JSON with a list of `stages`, as in [example/pipeline.json](e
 |-|-|
 | `name` | Up to 200 letters, digits, `-` and `_` |
 | `run` | A line for `sh`, run in the current folder. It reads records from standard input, passes them on by standard output, and rejects them by descriptor 3 (`>&3` or `/dev/fd/3`) |
-| `may` | `"reject"`, `"split"`, both or neither. Without them, a stage may only pass records on, in any order. A split turns a whole claim into items with different names that add up to its amount |
+| `may` | Any of `"reject"`, `"split"` and `"comment"`. Without them, a stage may only pass records on, in any order. A split turns a whole claim into items with different names that add up to its amount |
 | `may_change` | The names of the watched fields that it may change, if any |
 | `main_to` | A later stage, `"batch"` or `"rejects"`. Several pipes may lead to the same place |
 | `reject_to` | A later stage, or `"rejects"` if it's left out |
+
+## Comments
+Some commands print a banner or a closing count among their records, such as `# 1 claim checked`. Give such a stage `"may": ["comment"]`. Don't pipe it through `grep -v`, which would hide its exit code.
+
+A line that such a stage writes to either pipe is a *comment* if it begins with `#`. It can have any bytes, and a last one needs no newline. A `#` later in a line, even after only a space, doesn't make a comment.
+
+**A comment goes no further.** The next stage doesn't get it, and it's left out of the batch and the rejects, whose other lines keep their exact bytes. It isn't counted in the report, isn't a problem or a rejection, and isn't in a journey. It stays in its pipe's copy in pipes/, and counts against `--max-lines` and `--max-bytes`.
+
+The input has no comments, and nor has a stage without this permission. If that stage writes `# rates v7`, it's blamed and the batch is held, even if the line becomes a comment at a later stage. A claim whose number begins with `#` can't get through a stage that may comment, and is called missing there.
 
 ## Watching fields
 Beside `stages`, a declaration may have `"watch": {"payee": 4, "policy": 6}`. Each entry gives a field's name (letters, digits, `-` and `_`) and its position. CLAIM is position 1, and a watched position is a whole number from 4 up. No name or position may be there twice.
 
 Fields are counted as a CSV reader counts them, so `"Smith, Ann"` is one. A field that's wholly in quotes is read without them, with `""` as one quote, so requoting changes nothing. Any other is taken as written, and one that's absent is empty. Values are compared byte for byte.
 
-Each record that leaves a stage, by either pipe, is compared with its *source*: the record that entered that stage with the same number and item, or the whole claim with that number. **So a split has to carry the watched fields onto every item.** A record with no source or several is skipped, since that damage is reported already. Each watched value that differs is one *change*. A change outside the stage's `may_change` holds the batch, and is in the report and the claim's journey:
+Each record that leaves a stage, by either pipe, is compared with its *source*: the record that entered that stage with the same number and item, or the whole claim with that number. **So a split has to carry the watched fields onto every item.** A record with no source or several is skipped, since that damage is reported already. An item has several if both it and its whole claim entered the stage. Each watched value that differs is one *change*. A change outside the stage's `may_change` holds the batch, and is in the report and the claim's journey:
 
 ```
 split exited successfully:
@@ -109,7 +118,7 @@ This is what a run took under those limits, with a stage that loops. Most of it 
 | Lines of 100 bytes, which reach both limits | 2.7 to 4.4 GB | 1.2 GB |
 | Such lines that aren't UTF-8, the worst that we found | 6 GB | 1.9 GB |
 
-Allow twice that if it fills both of its pipes, and up to 1 GB more for each later stage that passes the lines on.
+Allow twice that if it fills both of its pipes, and up to 1 GB more for each later stage that passes the lines on. A stage that may comment has its pipes kept both with and without the comments, which took 0.5 to 1 GB more for a full pipe.
 
 Changes are kept in memory too, each with both of its values in full, so long values or many fields take more. A stage that looped on one claim took 3.1 GB if it changed one short watched value in every line, and 4.4 GB if it changed two. Listing those took 1.3 and 2.6 GB.
 
@@ -122,6 +131,12 @@ In two cases a journey ends "It isn't known whether the batch was released." Ask
 
 ## What's proved
 These hold for any declaration that's accepted, and whatever the stages write. The claims have their own description of a line and of where a pipe leads, and the code is proved against that.
+
+**Comments**
+- What goes on from either pipe of a stage that may comment, to the next stage's queue, the audit, the batch or the rejects, has no line that begins with `#`. It has all that pipe's other lines, in order and with their exact bytes, however many were read at a time. Nothing is taken out of any other stage's pipes.
+- That a pipe's copy has every comment, that comments count against the limits, and that a journey and `changes` leave them out, are only tested.
+
+From here on, a pipe's lines are those that went on from it, so they don't include comments.
 
 **Lines and pipes**
 - Every line that isn't empty is read as the record that it spells, or else counts as unreadable. An input is accepted exactly if it has only whole claims, each with its own number.
@@ -149,7 +164,7 @@ These hold for any declaration that's accepted, and whatever the stages write. T
 - What's released is the cleared batch, after a copy of every pipe has been saved. A cleared batch is released unless saving fails or a signal has come, and the release is recorded only after it has happened.
 
 **A journey**
-- From a pipe's copy, a journey keeps every line of its claim and no other. Its table is made from all the lines that it kept, unchanged, each with its own pipe. Reading the copies back and laying out the table are only tested.
+- From a pipe's lines, a journey keeps every line of its claim and no other. Its table is made from all the lines that it kept, unchanged, each with its own pipe. Reading the copies back and laying out the table are only tested.
 - The escaped text of a line can be read back to its exact bytes, so two different lines never have the same text. A line's ending, LF or CR LF, isn't part of it. Which characters are escaped, and that the table prints that text unchanged, are only tested.
 
 The proofs of these stop at the audit's findings and at the calls to the system. They cover calls that finish, so they say nothing of a run that hangs or uses up the memory.
