@@ -66,6 +66,13 @@ pub fn run(plan: Pipeline, take input: Lines, folder: Path, limits: Limits) -> T
     runs = tasks.cancel_when(
       () => {
         watched = tasks.map_index(plan.stages.size, at => watch(plan, at, folder, limits))
+
+        // What `watch` claims of one stage's comments holds for them all.
+        prove every at, seen in watched {
+          omits_just_comments(seen.run.main, plan.stages[at].may_comment)
+            and omits_just_comments(seen.run.reject, plan.stages[at].may_comment)
+        }
+
         if tasks.is_canceled() { leftovers.stop() }
         watched.map(each => each.run)
       },

@@ -21,6 +21,7 @@ pub spec fn written_on(tape: Tape) -> [u8] {
 
 // All that was written went on, apart from the comments of a stage that may comment.
 pub spec fn omits_just_comments(tape: Tape, may_comment: Bool) -> Bool {
+  opaque
   if may_comment {
     tape.bytes == without_comments(written_on(tape)) and has_no_comments(tape.bytes)
   } else {
