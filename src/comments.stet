@@ -58,7 +58,6 @@ pub proof fn pieces_join(first: [u8], second: [u8]) {
   if first.size > 0 {
     body = first[..first.size - 1]
     parts_join(body, '\n', [])
-    prove first == body + ['\n']
     prove ended_lines(first + second) == body.parts('\n') + ended_lines(second)
   }
 }
