@@ -130,19 +130,21 @@ In two cases a journey ends "It isn't known whether the batch was released." Ask
 - **The folder is from a version that didn't record the release,** its run balanced, and batch.csv is gone or has changed. While that file is byte for byte the run's batch, it's taken as released, even if someone copied it there. Whether such a run balanced or was held is read from its report.txt, so without that it isn't known either.
 
 ## What's proved
-These hold for any declaration that's accepted, and whatever the stages write. The claims have their own description of a line and of where a pipe leads, and the code is proved against that.
+These hold for any declaration that's accepted. A run records the lines of the input and of each pipe. Its *audit* then balances each stage, and either holds the batch or *clears* it for release.
+
+**The proofs start from the recorded lines.** That those are exactly what was in the input file and what each stage wrote, down to a last line with no newline, is only tested.
 
 **Comments**
-- What goes on from either pipe of a stage that may comment, to the next stage's queue, the audit, the batch or the rejects, has no line that begins with `#`. It has all that pipe's other lines, in order and with their exact bytes, however many were read at a time. Nothing is taken out of any other stage's pipes.
-- That a pipe's copy has every comment, that comments count against the limits, and that a journey and `changes` leave them out, are only tested.
+- No comment goes on to the next stage, the audit, the batch or the rejects. All of a pipe's other lines do, in order and with their exact bytes. Nothing is taken out of the pipes of a stage that may not comment.
+- That comments count against the limits, and that a journey and `changes` leave them out, are only tested.
 
-From here on, a pipe's lines are those that went on from it, so they don't include comments.
+From here on, a pipe's lines don't include its comments. So a record that's written as a comment counts as never having come out.
 
 **Lines and pipes**
 - Every line that isn't empty is read as the record that it spells, or else counts as unreadable. An input is accepted exactly if it has only whole claims, each with its own number.
 - Each stage has the permissions that were declared, and each pipe leads to the one place that was named. A stage's pipe never leads back, and a reject pipe never leads straight to the batch.
-- A stage is balanced against all that was in the pipes that lead to it. The lines that are recorded for a stage's pipe are the ones that are put in the queue for that same place. That the stage then gets them all, from the real pipes, is only tested.
-- A pipe counts as closed only if all that was read from it is within both limits, and it isn't read again once it has gone over. So, by what follows, such a run is never released, and nothing is called missing from that stage. Which lines are kept, the limit that the report names, and stopping the run are only tested.
+- A stage is balanced against all the lines of the pipes that lead to it. Those from earlier stages are the very lines that are queued for it to read. That it then gets them all is only tested.
+- A pipe that goes over a limit isn't read again, and never counts as closed. So its run is never released, and nothing is called missing from that stage. Which lines are kept, the limit that the report names, and stopping the run are only tested.
 
 **Blame**
 - A stage balances only if each claim, taken by itself, came out exactly as it went in, or was split with permission into differently named items that add up to the cent. So a lost claim and a duplicated one never cancel out. Nor does a stage balance if it rejects without permission. (For a claim that reaches a splitting stage already doubled, it's only proved that it doesn't vanish or change its total there.)
@@ -153,20 +155,31 @@ From here on, a pipe's lines are those that went on from it, so they don't inclu
 
 **Watched fields**
 - The fields that are watched are exactly the declared ones, and each value is read as "Watching fields" says. A value reads the same once it's put in quotes, and quoting is the only difference that's overlooked.
-- A stage is blamed for exactly the changes that it made to fields outside its `may_change`, each once, in order and with both values. Any of them holds the batch.
-- Every watched value in a cleared batch and its rejects is the same as its claim's in the input, unless that record or its whole claim went through a stage that may change that field. Skipping a record with no source or several leaves no gap in this.
-- For each stage, `changes` finds every change once, in order, and nothing else. Reading the copies back, printing each stage's changes, marking those that aren't allowed and counting them are only tested, as is that a journey shows its claim's.
+- A stage is blamed for exactly the changes that it made to watched fields outside its `may_change`, each once, in order and with both values. Any of them holds the batch.
+- Every watched value in a cleared batch and its rejects is the same as its claim's in the input, unless that record or its whole claim went through a stage that may change that field. That holds even though a record with no source or several isn't compared.
+- For each stage, `changes` finds every change once, in order, and nothing else. Marking those that aren't allowed, counting them, and showing a claim's forbidden changes in its journey are only tested.
 
 **The batch**
 - The batch is cleared exactly if no stage is blamed and no share is wrong, so only if every stage exited with 0, closed both outputs and balances. An unreadable line in any pipe holds it.
 - Between them, a cleared batch and its rejects have each claim of the input once, whole or as items that add up to it, and nothing else. That's also checked again on every run, just before a release.
 - A cleared batch's share of each claim lies between zero and the amount claimed. When no stage is blamed, the audit lists exactly the claims whose share doesn't, in the input's order and with that share.
-- What's released is the cleared batch, after a copy of every pipe has been saved. A cleared batch is released unless saving fails or a signal has come, and the release is recorded only after it has happened.
+- What's released is the cleared batch. It's released unless saving fails or a signal has come, and the release is recorded only after it has happened.
+- Every pipe is saved before a release. That the folder ends up with a separate and complete copy of each, comments included, is only tested.
 
 **A journey**
-- From a pipe's lines, a journey keeps every line of its claim and no other. Its table is made from all the lines that it kept, unchanged, each with its own pipe. Reading the copies back and laying out the table are only tested.
+- A journey finds every line of its claim in each pipe, and no other, and keeps it unchanged. Laying those lines out as a table is only tested.
 - The escaped text of a line can be read back to its exact bytes, so two different lines never have the same text. A line's ending, LF or CR LF, isn't part of it. Which characters are escaped, and that the table prints that text unchanged, are only tested.
 
-The proofs of these stop at the audit's findings and at the calls to the system. They cover calls that finish, so they say nothing of a run that hangs or uses up the memory.
+The proofs cover what the audit finds and what the program asks the system to do. They say nothing of a run that hangs or uses up the memory.
 
-**Only tested:** reading the declaration's JSON, and which declarations are refused; starting and stopping the stages, which real pipe is which, and how a stage ended; whether a problem is called doubled, altered or invented, and its other figures; that a stage isn't blamed for splitting a claim that arrived doubled; the text of the report, the journey and the list of changes, including what a journey says of the release; noticing a signal, a folder that's no longer the run's own, or a copy that has changed; and that a crash or a full disk leaves a whole batch or none. The scripts in test/ use real processes, pipes and signals. One of them tries every way to connect three stages, and checks what each stage read and each claim's journey.
+**Also only tested**
+- Reading the declaration's JSON, and which declarations are refused.
+- Starting and stopping the stages, which real pipe is which, and how a stage ended.
+- Whether a problem is called doubled, altered or invented, and its other figures.
+- That a stage isn't blamed for splitting a claim that arrived doubled.
+- Reading a run's folder back, for a journey or `changes`.
+- The text of the report, the journey and the list of changes, including what they say of the release.
+- Noticing a signal, a folder that's no longer the run's own, or a copy that has changed.
+- That a crash or a full disk leaves a whole batch or none.
+
+The scripts in test/ use real processes, pipes and signals. One of them tries every way to connect three stages, and checks what each stage read and each claim's journey.
