@@ -118,6 +118,18 @@ test "a bad declaration or input is refused before any stage starts" with scenar
   })
 }
 
+fn cut_short(line: Int) -> CommandResult {
+  refused("in: line {line}: it has no newline at its end, so the file may be cut short")
+}
+
+test "an input that's cut inside an amount is refused before any stage starts" with scenarios {
+  with_stages("copy", "copy", () => {
+    scenarios.write_file("in", "C-1,,100\n\nC-2,,20")
+    expect run_command("run p in --out o") == cut_short(3)
+    expect files_in("o").is_empty()
+  })
+}
+
 test "permission to change a field that isn't watched is refused before any stage starts"
     with scenarios {
   with_stages("unknown", "unknown", () => {
