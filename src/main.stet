@@ -6,6 +6,7 @@ import system
 import tasks
 import ./audit { Audit }
 import ./change_list
+import ./comments
 import ./journey
 import ./limits { Limits, Positive }
 import ./pipeline { Pipeline }
@@ -58,6 +59,11 @@ fn refusal(file: cli.File, message: Str) -> Failure {
 fn breakdown(e: io.Error) -> Failure { Failure { exit: :broken, message: e.unquoted() } }
 
 fn run(pipeline_file: cli.File, claims_file: cli.File, options: RunOptions) -> Exit {
+  // The stages start on the input file's very bytes, and only if those don't end inside a line.
+  claim before run_stages(_, given, _, _, _) {
+    read_given(claims_file) returned given and comments.is_whole(given)
+  }
+
   // What's audited is what the stages did, and what's released is what that audit cleared.
   claim before audit.audit(plan, seen) {
     any run_stages(ran, _, _, _, _) returned traffic_seen { ran == plan and traffic_seen == seen }

@@ -130,6 +130,20 @@ test "an input that's cut inside an amount is refused before any stage starts" w
   })
 }
 
+test "wherever an input is cut, it's released as it is or refused as cut short" with scenarios {
+  with_stages("copy", "copy", () => {
+    whole = "A,,100,\"Lee, Ann\"\r\n\r\n\n#B,,-250\n"
+    kept = whole.first_bytes(each(0..=whole.size))
+    scenarios.write_file("in", kept)
+    result = run_command("run p in --out o")
+    if kept.is_empty() or kept.ends_with("\n") {
+      expect result.exit_code == 0 and read_file("o/pipes/input.csv") == kept
+    } else {
+      expect result == cut_short(kept.count("\n") + 1) and files_in("o").is_empty()
+    }
+  })
+}
+
 test "permission to change a field that isn't watched is refused before any stage starts"
     with scenarios {
   with_stages("unknown", "unknown", () => {
