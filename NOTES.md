@@ -21,6 +21,7 @@
 15. `changes` lists every change once, and nothing else.
 16. No comment reaches another stage, the batch or the rejects, whose other lines keep their exact bytes. A comment is a line that begins with `#`, in either pipe of a stage that may comment.
 17. A pipeline in which no stage may comment has no comments: a line that begins with `#` is read like any other.
+18. No batch is released from an input that ends in the middle of a line.
 
 ## Other rules
 - A record is one line, `CLAIM,ITEM,CENTS`, and any further fields are carried along without being compared, unless they're watched.
@@ -30,13 +31,14 @@
 - A stage's changes come after its other problems, and count toward its printed 20. They're in the order of its main pipe's records, then its reject pipe's, and within a record by position. `changes` has that order within each stage.
 - `changes` waits for, refuses and fails on a folder as a journey does, and ends with the same sentence about the release.
 - An input with a claim that can't be followed, such as a repeated claim number or an amount that isn't a number, is refused before any stage starts.
+- An input whose last line has no LF is refused as cut short, whatever else is wrong with it, and even if that line is only a carriage return. Empty lines count in the line's number.
 - No stage may change an amount. A split can show a deductible as a negative item.
 - Claim numbers are compared exactly, so `007` isn't `7`. They're printable ASCII, with no spaces or quotes.
 - An amount is any whole number of cents that fits in 64 bits, and may be zero or negative.
 - A line that isn't a record or a comment holds the batch, and is blamed on the stage that made it. That includes a line with a carriage return inside it or a quoted field left open, which another program could read as more or fewer claims.
 - Only LF ends a comment, so what follows a carriage return inside one is part of it. A comment that spells a record is still a comment, and has no changes.
 - In its pipe's copy, a comment ends like any line: a last one with no newline is given one, and one that's unfinished when the run is cut short is left out.
-- Empty lines are passed along and ignored. A line may end in CR LF, and a last line with no newline is given one.
+- Empty lines are passed along and ignored. A line may end in CR LF, and a stage's last line with no newline is given one.
 - An empty input balances, and releases an empty batch.
 - Items aren't split again, renamed or joined. A stage that may split doesn't have to, and if it may also reject, it can reject some of a claim's items.
 - A bad split's total leaves out the items that are reported as doubled, and then says "without the extras". If a claim reached the stage both whole and as items, the items that were only passed on count in both of the line's figures.

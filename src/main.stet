@@ -88,8 +88,7 @@ fn run(pipeline_file: cli.File, claims_file: cli.File, options: RunOptions) -> E
   declaration = read_given(pipeline_file)
   plan = pipeline.parse(declaration) catch e { fail refusal(pipeline_file, e.message) }
   plan.check_name_sizes() catch e { fail refusal(pipeline_file, e.message) }
-  var input = read_given(claims_file)
-  traffic.end_last_line(edit input)
+  input = read_given(claims_file)
   traffic.check_input(input) catch e { fail refusal(claims_file, e.message) }
 
   reserved = run_folder.reserve(options.out.path()) catch e {

@@ -49,7 +49,7 @@ fn play(command: Str) -> u8 {
 fn with_stages(first: Str, second: Str, scene: fn()) {
   declaration = `{"stages": [{"name": "a", "run": "FIRST", "main_to": "b"},`.replace("FIRST", first)
     + `{"name": "b", "run": "SECOND", "main_to": "batch"}]}`.replace("SECOND", second)
-  files: [(Str, [u8])] = [("p", declaration), ("in", "A,,100\nB,,100")]
+  files: [(Str, [u8])] = [("p", declaration), ("in", "A,,100\nB,,100\n")]
   scenarios.run(main, autostart: false, files: files, other_programs: shell, scene)
 }
 
@@ -111,8 +111,9 @@ fn refused(message: Str) -> CommandResult {
 test "a bad declaration or input is refused before any stage starts" with scenarios {
   with_stages("unknown", "unknown", () => {
     expect run_command("run p x --out o") == refused("x: no such file or folder")
-    expect run_command("run p p --out o")
-      == refused("p: line 1: a claim number has to be printable ASCII, with no spaces or quotes")
+    scenarios.write_file("x", "{read_file("p") else ""}\n")
+    expect run_command("run p x --out o")
+      == refused("x: line 1: a claim number has to be printable ASCII, with no spaces or quotes")
     scenarios.write_file("p", `{"stages": []}`)
     expect run_command("run p in --out o") == refused(`p: no stage's main pipe leads to "batch"`)
   })

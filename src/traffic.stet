@@ -1,5 +1,5 @@
 // What was seen of a run: the bytes in each pipe, and how each stage ended.
-import ./comments { has_no_comments, without_comments }
+import ./comments { has_no_comments, is_whole, without_comments }
 import ./limits { Limit }
 import ./pipeline { Destination, Pipe, Pipeline, pipes_to }
 import ./records { records_in, unreadable_in }
@@ -123,7 +123,15 @@ pub spec fn can_be_followed(input: [u8]) -> Bool {
 }
 
 pub fn check_input(input: [u8]) {
-  claim succeeds == can_be_followed(input)
+  claim succeeds == (is_whole(input) and can_be_followed(input))
+
+  // This comes first, since the cut would explain whatever else is wrong with that line.
+  if input.last() is some(last) and last != '\n' {
+    position = input.count(byte => byte == '\n') + 1
+    fail BadInput {
+      message: "line {position}: it has no newline at its end, so the file may be cut short",
+    }
+  }
 
   contents = records.parse(input)
   if contents.bad_lines.first() is some(line) {
