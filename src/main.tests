@@ -33,6 +33,7 @@ fn play(command: Str) -> u8 {
     "slow" => { _ = tasks.sleep(1h) }
     "reverse" => lines.reverse()
     "repay" => lines = lines.map(line => line.replace("B,,100", "B,,100,Bob"))
+    "stamp" => lines = lines.map(line => line.replace("\n", ",ok\n"))
     "overwrite" => if lines.size > 1 { lines[1] = lines[0] }
     "hang" => {
       io.write_stdout("A,,100\nB,,1")
@@ -860,5 +861,13 @@ test "whatever fails, a batch has no comments, and its evidence has them all" wi
       expect read_file("o/batch.csv") == "A,,100\nB,,100\n"
       expect read_file("o/pipes/a.main.csv") == written
     }
+  })
+}
+
+test "a stage that adds a field to every line isn't blamed for an empty one" with scenarios {
+  with_stages("stamp", "copy", () => {
+    scenarios.write_file("in", "\nC-1,,100\n\r\nC-2,,50\n\n")
+    expect run_command("run p in --out o").exit_code == 0
+    expect read_file("o/batch.csv") == "C-1,,100,ok\nC-2,,50,ok\n"
   })
 }

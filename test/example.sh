@@ -23,6 +23,11 @@ review changed payee of C-1003 (1250001 cents) from "Cy Okafor" to "Main Street 
 1 allowed and 0 not allowed. The batch was released.
 END
 
+# validate would add a reason to an empty line, and be blamed for it.
+{ cat claims.csv; echo; } > spaced.csv
+expect_exit 0 "$PROGRAM" run pipeline.json spaced.csv --out spaced
+cmp monday/batch.csv spaced/batch.csv
+
 sed 's/"sort"/"sort -u -t, -k2,2"/' pipeline.json > faulty.json
 expect_exit 1 "$PROGRAM" run faulty.json claims.csv --out tuesday
 expect_text out 'order exited successfully:'
