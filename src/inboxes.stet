@@ -4,6 +4,17 @@ import tasks
 import ./pipeline { Destination, Pipeline, pipes_to }
 
 type Inbox { lines: List<u8> = [], open_pipes: Int, changed: tasks.Notify }
+  // A stage may add a field to each line that it reads, which would make an empty one unreadable.
+  claim has_no_empty_lines(@lines)
+
+// No line ends, by LF or by CR LF, where it begins.
+spec fn has_no_empty_lines(bytes: [u8]) -> Bool {
+  every at, byte in bytes {
+    if at == 0 or bytes[at - 1] == '\n' {
+      byte != '\n' and not (byte == '\r' and bytes.get(at + 1) == '\n')
+    }
+  }
+}
 
 pub type AllInboxes { by_stage: List<Inbox> }
 
