@@ -22,6 +22,7 @@
 16. No comment reaches another stage, the batch or the rejects, whose other lines keep their exact bytes. A comment is a line that begins with `#`, in either pipe of a stage that may comment.
 17. A pipeline in which no stage may comment has no comments: a line that begins with `#` is read like any other.
 18. No batch is released from an input that ends in the middle of a line.
+19. No empty line reaches a stage, whether it ends in LF or CR LF.
 
 ## Other rules
 - A record is one line, `CLAIM,ITEM,CENTS`, and any further fields are carried along without being compared, unless they're watched.
@@ -38,7 +39,7 @@
 - A line that isn't a record or a comment holds the batch, and is blamed on the stage that made it. That includes a line with a carriage return inside it or a quoted field left open, which another program could read as more or fewer claims.
 - Only LF ends a comment, so what follows a carriage return inside one is part of it. A comment that spells a record is still a comment, and has no changes.
 - In its pipe's copy, a comment ends like any line: a last one with no newline is given one, and one that's unfinished when the run is cut short is left out.
-- Empty lines are passed along and ignored. A line may end in CR LF, and a stage's last line with no newline is given one.
+- A line of spaces isn't empty, and is unreadable. A line may end in CR LF, and a stage's last line with no newline is given one.
 - An empty input balances, and releases an empty batch.
 - Items aren't split again, renamed or joined. A stage that may split doesn't have to, and if it may also reject, it can reject some of a claim's items.
 - A bad split's total leaves out the items that are reported as doubled, and then says "without the extras". If a claim reached the stage both whole and as items, the items that were only passed on count in both of the line's figures.

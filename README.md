@@ -46,6 +46,8 @@ A record is one line, `CLAIM,ITEM,CENTS`, with no header and no quotes around th
 
 An input whose last line has no LF may be cut short, so it's refused before any stage starts. **A cut at a line's end can't be noticed,** and an empty input releases an empty batch, so check a transfer's size or checksum first. A stage may leave off its last newline.
 
+No stage is sent an empty line, whether it ends in LF or CR LF. Empty lines stay in the pipes' copies, and the batch and the rejects keep those that were written straight to them.
+
 ## Declaring a pipeline
 The declaration is JSON with a list of `stages`, as in [example/pipeline.json](example/pipeline.json). The first stage gets the input.
 
@@ -145,7 +147,7 @@ From here on, a pipe's lines don't include its comments. So a record that's writ
 **Lines and pipes**
 - Every line that isn't empty is read as the record that it spells, or else counts as unreadable. An input is accepted exactly if it doesn't end inside a line, and has only whole claims, each with its own number. The run then has the very bytes that were read.
 - Each stage has the permissions that were declared, and each pipe leads to the one place that was named. A stage's pipe never leads back, and a reject pipe never leads straight to the batch.
-- A stage is balanced against all the lines of the pipes that lead to it. Those from earlier stages are the very lines that are queued for it to read. That it then gets them all is only tested.
+- A stage is balanced against all the lines of the pipes that lead to it. Those from earlier stages are the very lines that are queued for it to read, apart from the empty ones. No empty line is ever queued, even from the input. That it then gets them all is only tested.
 - A pipe that goes over a limit isn't read again, and never counts as closed. So its run is never released, and nothing is called missing from that stage. Which lines are kept, the limit that the report names, and stopping the run are only tested.
 
 **Blame**

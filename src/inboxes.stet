@@ -1,11 +1,13 @@
 // The lines on their way to each stage. They wait here until the stage reads them, so a stage that
 // hangs doesn't hold up the ones before it, and is the first that a report shows as unfinished.
 import tasks
+import ./comments { is_whole }
 import ./pipeline { Destination, Pipeline, pipes_to }
+import ./records { without_return }
 
 type Inbox { lines: List<u8> = [], open_pipes: Int, changed: tasks.Notify }
   // A stage may add a field to each line that it reads, which would make an empty one unreadable.
-  claim has_no_empty_lines(@lines)
+  claim has_no_empty_lines(@lines) and is_whole(@lines)
 
 // No line ends, by LF or by CR LF, where it begins.
 spec fn has_no_empty_lines(bytes: [u8]) -> Bool {
@@ -14,6 +16,32 @@ spec fn has_no_empty_lines(bytes: [u8]) -> Bool {
       byte != '\n' and not (byte == '\r' and bytes.get(at + 1) == '\n')
     }
   }
+}
+
+// Each line that isn't empty keeps its exact bytes, and its ending.
+spec fn filled_lines(parts: [List<u8>]) -> [u8] {
+  parts.flat_map(part => if without_return(part).size == 0 { [] } else { part + ['\n'] })
+}
+
+fn without_empty_lines(lines: [u8]) -> List<u8> {
+  claim result == filled_lines(lines.parts('\n'))
+  claim has_no_empty_lines(result) and is_whole(result)
+
+  var kept = List<u8>()
+  spec var done: List<List<u8>> = []
+  for raw_line in lines.split('\n') {
+    invariant done + _rest.remaining() == lines.parts('\n')
+    invariant kept == filled_lines(done)
+    invariant has_no_empty_lines(kept) and is_whole(kept)
+
+    spec done += [raw_line]
+    if not records.line_of(raw_line).is_empty() {
+      kept.extend(raw_line)
+      kept.push('\n')
+    }
+  }
+
+  kept
 }
 
 pub type AllInboxes { by_stage: List<Inbox> }
@@ -35,16 +63,16 @@ pub fn AllInboxes.new(plan: Pipeline) -> AllInboxes {
 }
 
 // `lines` have to be whole, since other pipes may lead to the same place. The batch and the rejects
-// have no inbox: they're made from the tapes, after the audit.
+// have no inbox: they're made from the tapes, after the audit, and so keep their empty lines.
 pub fn AllInboxes.deliver(edit self, to: Destination, lines: [u8]) {
   claim @by_stage.size == old @by_stage.size
   claim every at, inbox in old @by_stage {
-    @by_stage[at].lines == (if to == :stage(at) { inbox.lines + lines } else { inbox.lines })
-      and @by_stage[at].open_pipes == inbox.open_pipes
+    added = if to == :stage(at) { filled_lines(lines.parts('\n')) } else { [] }
+    @by_stage[at].lines == inbox.lines + added and @by_stage[at].open_pipes == inbox.open_pipes
   }
 
   :stage(at) = to else return
-  @by_stage[at].lines.extend(lines)
+  @by_stage[at].lines.append(without_empty_lines(lines))
   @by_stage[at].changed.wake_all()
 }
 

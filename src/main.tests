@@ -795,7 +795,7 @@ test "however its bytes arrive, a comment is in its pipe's copy and goes no furt
     }
 
     expect read_file("o/pipes/a.main.csv") == "{written}\n"
-    expect read_file("o/pipes/b.main.csv") == "A,,100,#1\n\nB,,100\n"
+    expect read_file("o/pipes/b.main.csv") == "A,,100,#1\nB,,100\n"
   })
 }
 

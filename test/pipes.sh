@@ -41,6 +41,19 @@ expect_run 0
 printf 'C1,,100\nC2,,200\n' > expected
 expect_same_lines expected night/batch.csv
 
+# No stage gets an empty line from either pipe, even a last one that's only a carriage return. The
+# batch and the rejects keep those that were written straight to them.
+printf '\nC1,,100\n\r\nC2,,50\n\n' > in
+declare_stages 'sed "s/$/,ok/"; printf "\n\r\n"; printf "\n\r" >&3' \
+  'tee read-review; printf "\r\n" >&3' 'tee read-split; echo'
+expect_run 0
+cmp read-review /dev/null
+printf 'C1,,100,ok\nC2,,50,ok\n' | cmp read-split -
+printf 'C1,,100,ok\nC2,,50,ok\n\n' | cmp night/batch.csv -
+printf '\r\n' | cmp night/rejects.csv -
+printf '\n\r\n' | cmp night/pipes/validate.reject.csv -
+make_claims 2
+
 # A claim down both pipes, and a reject by a stage that may not reject.
 declare_stages 'tee /dev/fd/3' cat cat
 expect_run 1
