@@ -902,3 +902,44 @@ test "a stage gets all but the empty lines, from the input or a stage, however t
     if piece_size is not none { expect read_file("o/pipes/a.main.csv") == written }
   })
 }
+
+fn let_comment(stage: Str) {
+  name = "\"name\": \"{stage}\","
+  scenarios.write_file("p", (read_file("p") else "").replace(name, name + ` "may": ["comment"],`))
+}
+
+test "a claim whose number begins with # gets through a stage that may comment" with scenarios {
+  with_stages("copy", "copy", () => {
+    let_comment("a")
+    scenarios.write_file("in", "#1001,,100\n")
+    expect run_command("run p in --out o").exit_code == 0
+    expect run_command("journey o #1001").stdout == """
+      pipe    to     record
+      input   a      #1001,,100
+      a.main  b      #1001,,100
+      b.main  batch  #1001,,100
+
+      100 cents reached the batch, and 0 the rejects. The batch was released.
+
+      """
+  })
+}
+
+test "a stage that may comment isn't blamed for another's total that it passes on" with scenarios {
+  with_stages(`dribble 99 A,,100\nB,,100\n#total,,200`, "copy", () => {
+    let_comment("b")
+    expect run_command("run p in --out o").stdout == """
+      stage  in  cents  main  cents  reject  cents
+      a       2    200     3    400       0      0  UNBALANCED
+      b       2    200     2    200       0      0  balanced
+
+      a exited successfully:
+        invented: #total (200 cents) came out and never went in
+
+      HELD: no batch was released. See o/report.txt
+
+      """
+    journey = run_command("journey o #total").stdout
+    expect journey.contains("invented: #total") and not journey.contains("missing")
+  })
+}
