@@ -943,3 +943,49 @@ test "a stage that may comment isn't blamed for another's total that it passes o
     expect journey.contains("invented: #total") and not journey.contains("missing")
   })
 }
+
+// Claim numbers that look more or less like comments, and like each other.
+table Number | text: Str {
+  plain      | "1001"
+  hashed     | "#1001"
+  shorter    | "#100"
+  only_hash  | "#"
+  total      | "#total"
+}
+
+// What follows a number in a line that a stage adds.
+table Remark | text: Str     | spells_record: Bool {
+  nothing    | ""            | false
+  words      | ", checked"   | false
+  dollars    | ",,1.00"      | false
+  open_quote | `,,100,"late` | false
+  whole      | ",,100"       | true
+  count      | ",2,150\r"    | true
+}
+
+data Addition { number: Number, remark: Remark }
+
+test "whatever the claims are numbered, only a stage that adds what it may not is blamed" (
+  numbers: Set<Number>,
+  additions: List<Addition>,
+  may_comment: Bool,
+  is_cr_lf: Bool,
+) with scenarios {
+  input = numbers.map(number => "{number.text},,100{if is_cr_lf { "\r" } else { "" }}\n").join("")
+  added = additions.map(each => "{each.number.text}{each.remark.text}\n").join("")
+  is_innocent = additions.all(each => {
+    is_of_claim = each.remark.spells_record and numbers.has(each.number)
+    may_comment and each.number is not :plain and not is_of_claim
+  })
+
+  command = json.quote("dribble 99 {added}{input}")
+  with_stages(command[1..command.size - 1], "exact", () => {
+    if may_comment { let_comment("a") }
+    let_comment("b")
+    scenarios.write_file("in", input)
+    rows = run_command("run p in --out o").stdout.lines()
+    expect rows[1].ends_with(" balanced") == is_innocent and rows[2].ends_with(" balanced")
+    expect read_file("o/batch.csv") == if is_innocent { some(input) } else { none }
+    if is_innocent { expect read_file("o/pipes/b.main.csv") == input }
+  })
+}
