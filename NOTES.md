@@ -1,12 +1,12 @@
 # Notes
 
 ## Open questions about the spec
-- **Can a real claim's number begin with `#`?** The input accepts `#12,,100`, as it always has. But when a stage that may comment writes that line, it's a comment, so the claim is called missing there and the batch is held, even if the command is only `cat`. Nothing is lost unnoticed, but such a claim can't get through that stage. The other choice is to refuse such an input before the run, if any stage may comment.
+None.
 
 ## Rules that must always hold
 1. The final batch is released only if every stage succeeded and everything balances.
 2. A stage that drops, doubles or alters a claim, or does something that it wasn't allowed to do, is named, even if it exits successfully. A stage that mishandles an already damaged claim or line needn't be named, so long as the first culprit is and the batch is held.
-3. A stage that did only what it's allowed to do is never blamed, whatever order its records come out in. Writing a record as a comment doesn't pass it on.
+3. A stage that did only what it's allowed to do is never blamed, whatever its claims are numbered and whatever order its records come out in.
 4. Items split from a claim add up to its amount, to the cent.
 5. A claim is called missing only after all of that stage's outputs have closed.
 6. A lost claim and a duplicated one never cancel each other out.
@@ -19,7 +19,7 @@
 13. Every watched value in a released batch and its rejects is as in the input, unless that record or its whole claim went through a stage that may change that field.
 14. A stage is blamed for a change exactly if it made that change without permission. A change is a watched value that differs between a record that left a stage, by either pipe, and its source: the record that entered with the same number and item, or the whole claim with that number. A record with no source or several has no changes. An item has several sources if both it and its whole claim entered the stage.
 15. `changes` lists every change once, and nothing else.
-16. No comment reaches another stage, the batch or the rejects, whose other lines keep their exact bytes. A comment is a line that begins with `#`, in either pipe of a stage that may comment.
+16. No comment reaches another stage, the batch or the rejects, whose other lines keep their exact bytes. A comment is a line that begins with `#`, in either pipe of a stage that may comment, unless it's a record whose number is a claim of the input. So no claim's record is taken for a comment.
 17. A pipeline in which no stage may comment has no comments: a line that begins with `#` is read like any other.
 18. No batch is released from an input that ends in the middle of a line.
 19. No empty line reaches a stage, whether it ends in LF or CR LF.
@@ -37,7 +37,9 @@
 - Claim numbers are compared exactly, so `007` isn't `7`. They're printable ASCII, with no spaces or quotes.
 - An amount is any whole number of cents that fits in 64 bits, and may be zero or negative.
 - A line that isn't a record or a comment holds the batch, and is blamed on the stage that made it. That includes a line with a carriage return inside it or a quoted field left open, which another program could read as more or fewer claims.
-- Only LF ends a comment, so what follows a carriage return inside one is part of it. A comment that spells a record is still a comment, and has no changes.
+- Only LF ends a comment, so what follows a carriage return inside one is part of it. A comment that spells a record has no changes.
+- A line that begins with `#` from a stage that may not comment is still sent on, even to a stage that may.
+- A run from a version that took a claim's record for a comment is read back as it ran, so that claim's journey still calls it missing.
 - In its pipe's copy, a comment ends like any line: a last one with no newline is given one, and one that's unfinished when the run is cut short is left out.
 - A line of spaces isn't empty, and is unreadable. A line may end in CR LF, and a stage's last line with no newline is given one.
 - An empty input balances, and releases an empty batch.

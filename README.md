@@ -63,11 +63,11 @@ The declaration is JSON with a list of `stages`, as in [example/pipeline.json](e
 ## Comments
 Some commands print a banner or a closing count among their records, such as `# 1 claim checked`. Give such a stage `"may": ["comment"]`. Don't pipe it through `grep -v`, which would hide its exit code.
 
-A line that such a stage writes to either pipe is a *comment* if it begins with `#`. It can have any bytes, and a last one needs no newline. A `#` later in a line, even after only a space, doesn't make a comment.
+A line that such a stage writes to either pipe is a *comment* if it begins with `#`, unless it's a record whose number is a claim of the input. So if there's a claim `#1001`, then `#1001,,100` is its record, while `#1001, checked` and `#total,2,150` are comments. A comment can have any bytes, and a last one needs no newline. A `#` later in a line, even after only a space, doesn't make a comment.
 
 **A comment goes no further.** The next stage doesn't get it, and it's left out of the batch and the rejects, whose other lines keep their exact bytes. It isn't counted in the report, isn't a problem or a rejection, and isn't in a journey. It stays in its pipe's copy in pipes/, and counts against `--max-lines` and `--max-bytes`.
 
-The input has no comments, and nor has a stage without this permission. If that stage writes `# rates v7`, it's blamed and the batch is held, even if the line becomes a comment at a later stage. A claim whose number begins with `#` can't get through a stage that may comment, and is called missing there.
+The input has no comments, and nor has a stage without this permission. If that stage writes `# rates v7`, it's blamed and the batch is held, even if the line becomes a comment at a later stage. That later stage doesn't answer for such a line, which isn't counted in its `in`.
 
 ## Watching fields
 Beside `stages`, a declaration may have `"watch": {"payee": 4, "policy": 6}`. Each entry gives a field's name (letters, digits, `-` and `_`) and its position. CLAIM is position 1, and a watched position is a whole number from 4 up. No name or position may be there twice.

@@ -3,6 +3,7 @@ part proofs/audit, proofs/bad_lines, proofs/watched
 
 import ./balance { are_items, has_true_totals, is_allowed }
 import ./changes { Change, described, differences_across, leads_to, sources_of }
+import ./comments { HashClaims, is_comment_number }
 import ./fields { value_at }
 import ./ledger { Discrepancies, calls_losses_missing, calls_nothing_missing, is_fair, of_claim }
 import ./pipeline { Destination, Field, Pipe, Pipeline, Stage, are_in_order, pipes_to }
@@ -13,8 +14,8 @@ import ./traffic { Ending, Overrun, StageRun, Traffic, can_be_followed, carried_
 // For people to read. No decision rests on these, since errors can cancel out in a total.
 pub data Totals { records: Int, cents: i128 }
 
-fn totals(contents: Contents) -> Totals {
-  Totals { records: contents.records.size, cents: contents.records.sum(each => i128(each.cents)) }
+fn totals(counted: [Record]) -> Totals {
+  Totals { records: counted.size, cents: counted.sum(each => i128(each.cents)) }
 }
 
 pub data StageAudit {
@@ -86,6 +87,12 @@ spec fn locked_for(stage: Stage, watched: [Field]) -> [Field] {
   watched.filter(field => not stage.may_change.has(field.name))
 }
 
+// The records that a stage answers for. It couldn't pass on one that would be its own comment.
+spec fn owed_by(stage: Stage, sent: [u8], input: [u8]) -> [Record] {
+  records_in(sent)
+    .filter(record => not (stage.may_comment and is_comment_number(record.number, input)))
+}
+
 // `found` is clean only if the stage ended well, balances and made no bad line or forbidden change,
 // and is always clean if the stage kept to what it's allowed. It has exactly the bad lines and
 // forbidden changes that the stage made. It calls a lost claim missing once both outputs have
@@ -96,8 +103,9 @@ spec fn is_just(
   watched: [Field],
   sent: [u8],
   run: StageRun,
+  input: [u8],
 ) -> Bool {
-  entered = records_in(sent)
+  entered = owed_by(stage, sent, input)
   rejected = records_in(run.reject.bytes)
   left = records_in(run.main.bytes) + rejected
   bad_main = new_bad_lines(sent, run.main.bytes)
@@ -127,13 +135,22 @@ spec fn is_just(
     }
 }
 
-fn audit_stage(stage: Stage, watched: [Field], sent: [u8], run: StageRun) -> StageAudit {
+fn audit_stage(
+  stage: Stage,
+  watched: [Field],
+  sent: [u8],
+  run: StageRun,
+  claims: HashClaims,
+) -> StageAudit {
   proved require are_in_order(watched)
-  claim is_just(result, stage, watched, sent, run)
+  claim is_just(result, stage, watched, sent, run, claims.input)
 
   locked = watched.filter(field => not stage.may_change.has(field.name))
   forbidden_changes = changes.made(locked, sent, run)
-  received = records.parse(sent)
+  var received = records.parse(sent)
+  received.records.retain(
+    record => not (stage.may_comment and claims.takes_for_comment(record.number))
+  )
   main = records.parse(run.main.bytes)
   reject = records.parse(run.reject.bytes)
   left = main.records + reject.records
@@ -142,9 +159,9 @@ fn audit_stage(stage: Stage, watched: [Field], sent: [u8], run: StageRun) -> Sta
   prove bad_main_lines.map(line => line.bytes) == new_bad_lines(sent, run.main.bytes)
   prove bad_reject_lines.map(line => line.bytes) == new_bad_lines(sent, run.reject.bytes)
   StageAudit {
-    entered: totals(received),
-    passed: totals(main),
-    rejected: totals(reject),
+    entered: totals(received.records),
+    passed: totals(main.records),
+    rejected: totals(reject.records),
     discrepancies: ledger.discrepancies(
       received.records,
       left,
@@ -200,11 +217,25 @@ fn first_fields(line: [u8], count: Size) -> Fields {
 pub fn audit_stages(plan: Pipeline, seen: Traffic) -> List<StageAudit> {
   claim result.size == plan.stages.size
   claim every at, found in result {
-    is_just(found, plan.stages[at], plan.watched, routed_to(:stage(at), plan, seen), seen.runs[at])
+    is_just(
+      found,
+      plan.stages[at],
+      plan.watched,
+      routed_to(:stage(at), plan, seen),
+      seen.runs[at],
+      seen.input,
+    )
   }
 
+  claims = HashClaims.of(seen.input)
   List.filled_by(plan.stages.size, at => {
-    audit_stage(plan.stages[at], plan.watched, seen.sent_to(:stage(at), plan), seen.runs[at])
+    audit_stage(
+      plan.stages[at],
+      plan.watched,
+      seen.sent_to(:stage(at), plan),
+      seen.runs[at],
+      claims,
+    )
   })
 }
 

@@ -1,11 +1,31 @@
 // Takes the comments out of what a stage wrote, if it's one that may comment.
+import ./records { lines_in, record_in, records_in, without_return }
 
 pub spec fn is_whole(bytes: [u8]) -> Bool { bytes.size == 0 or bytes[bytes.size - 1] == '\n' }
 
-// Each line that doesn't begin with # keeps its exact bytes, even if it's empty.
-pub spec fn without_comments(lines: [u8]) -> [u8] {
+pub spec fn is_claim_of(input: [u8], number: Text) -> Bool {
+  any whole in records_in(input) { whole.number == number }
+}
+
+// A line that begins with # is a comment, unless it's a record of one of the input's claims.
+pub spec fn is_comment(line: [u8], input: [u8]) -> Bool {
+  line.first() == '#'
+    and not (record_in(line) is some(record) and is_claim_of(input, record.number))
+}
+
+// A record with this number would be a comment.
+pub spec fn is_comment_number(number: Text, input: [u8]) -> Bool {
+  number.bytes.first() == '#' and not is_claim_of(input, number)
+}
+
+// Each line that isn't a comment keeps its exact bytes, even if it's empty.
+pub spec fn without_comments(lines: [u8], input: [u8]) -> [u8] {
   opaque
-  ended_lines(lines).flat_map(line => if line.first() == '#' { [] } else { line + ['\n'] })
+  ended_lines(lines).flat_map(line => unless_comment(line, input))
+}
+
+spec fn unless_comment(raw_line: [u8], input: [u8]) -> [u8] {
+  if is_comment(without_return(raw_line), input) { [] } else { raw_line + ['\n'] }
 }
 
 // What comes before each newline.
@@ -15,26 +35,56 @@ spec fn ended_lines(bytes: [u8]) -> [List<u8>] {
   parts[..parts.size - 1]
 }
 
-// Whoever reads these bytes finds no # at the start of a line.
-pub spec fn has_no_comments(bytes: [u8]) -> Bool {
-  every at, byte in bytes { byte != '#' or (at > 0 and bytes[at - 1] != '\n') }
+pub spec fn has_no_comments(bytes: [u8], input: [u8]) -> Bool {
+  every line in lines_in(bytes) { not is_comment(line, input) }
 }
 
-pub fn remove(lines: [u8]) -> List<u8> {
+// The numbers of the input's claims that begin with #. No other could be taken for a comment.
+pub type HashClaims { numbers: Set<Text>, pub readonly input: ProofOnly<List<u8>> }
+  claim every number: Text {
+    if number.bytes.first() == '#' { @numbers.has(number) == is_claim_of(@input, number) }
+  }
+
+pub fn HashClaims.of(input: [u8]) -> HashClaims {
+  claim result.input == input
+
+  var numbers = Set<Text>()
+  for line in records.lines(input) {
+    if line.first() == '#' and records.read(line) is some(record) { _ = numbers.add(record.number) }
+  }
+
+  HashClaims { numbers, input: proof_only(input) }
+}
+
+pub fn HashClaims.takes_for_comment(self, number: Text) -> Bool {
+  claim result == is_comment_number(number, @input)
+
+  number.bytes.first() == '#' and not @numbers.has(number)
+}
+
+fn HashClaims.finds_comment(self, line: [u8]) -> Bool {
+  claim result == is_comment(line, @input)
+
+  if line.first() != '#' { return false }
+  record = records.read(line) else return true
+  @takes_for_comment(record.number)
+}
+
+pub fn remove(lines: [u8], claims: HashClaims) -> List<u8> {
   proved require is_whole(lines)
-  claim result == without_comments(lines)
-  claim has_no_comments(result) and is_whole(result)
+  claim result == without_comments(lines, claims.input)
+  claim has_no_comments(result, claims.input) and is_whole(result)
 
   var kept = List<u8>(), rest = lines
   while rest.cut('\n') is (line, some(after)) {
     // What's kept so far, and what will be kept of the rest, make up the answer.
-    invariant kept + without_comments(rest) == without_comments(lines)
-    invariant has_no_comments(kept) and is_whole(kept) and is_whole(rest)
+    invariant kept + without_comments(rest, claims.input) == without_comments(lines, claims.input)
+    invariant has_no_comments(kept, claims.input) and is_whole(kept) and is_whole(rest)
 
     prove rest == line + ['\n'] + after
-    proof pieces_join(line + ['\n'], after)
-    proof one_line(line)
-    if line.first() != '#' {
+    proof pieces_join(line + ['\n'], after, claims.input)
+    proof one_line(line, claims.input)
+    if not claims.finds_comment(records.line_of(line)) {
       kept.extend(line)
       kept.push('\n')
     }
@@ -45,15 +95,16 @@ pub fn remove(lines: [u8]) -> List<u8> {
   kept
 }
 
-proof fn one_line(line: [u8]) {
+proof fn one_line(line: [u8], input: [u8]) {
   require not line.has('\n')
-  claim without_comments(line + ['\n']) == if line.first() == '#' { [] } else { line + ['\n'] }
+  claim without_comments(line + ['\n'], input) == unless_comment(line, input)
 }
 
 // It makes no difference how many lines are read at a time.
-pub proof fn pieces_join(first: [u8], second: [u8]) {
+pub proof fn pieces_join(first: [u8], second: [u8], input: [u8]) {
   require is_whole(first)
-  claim without_comments(first + second) == without_comments(first) + without_comments(second)
+  claim without_comments(first + second, input)
+    == without_comments(first, input) + without_comments(second, input)
 
   if first.size > 0 {
     body = first[..first.size - 1]

@@ -801,13 +801,45 @@ test "however its bytes arrive, a comment is in its pipe's copy and goes no furt
 
 test "a comment isn't in a journey or a list of changes, even if it spells a record"
     with scenarios {
-  with_comments("# v7\nA,,100,Ann\n#7,,5,Eve\n", 99, () => {
+  with_comments("# v7\nA,,100,Ann\n#7, checked\n#7,,5,Eve\n#8,,5,Eve\n", 99, () => {
     scenarios.write_file("in", "A,,100,Ann\n#7,,5,Bob\n")
     scenarios.write_file(
       "p",
       (read_file("p") else "").replace(`{"stages"`, `{"watch": {"payee": 4}, "stages"`),
     )
     expect run_command("run p in --out o").exit_code == 1
+    change = `payee of #7 (5 cents) from "Bob" to "Eve"`
+    expect run_command("changes o").stdout
+      == "a changed {change} (not allowed)\n0 allowed and 1 not allowed. {not_released}\n"
+    expect run_command("journey o #8") == refused("o: claim #8 wasn't in this run")
+    expect run_command("journey o #7").stdout == """
+      pipe    to     record
+      input   a      #7,,5,Bob
+      a.main  b      #7,,5,Eve
+      b.main  batch  #7,,5,Eve
+
+      a exited successfully:
+        changed: {change}
+
+      5 cents reached the batch, and 0 the rejects. The batch was NOT released.
+
+      """
+  })
+}
+
+test "a run that took a claim's record for a comment keeps its journey and its changes"
+    with scenarios {
+  with_comments("A,,100,Ann\n", 99, () => {
+    scenarios.write_file("in", "A,,100,Ann\n#7,,5,Bob\n")
+    scenarios.write_file(
+      "p",
+      (read_file("p") else "").replace(`{"stages"`, `{"watch": {"payee": 4}, "stages"`),
+    )
+    expect run_command("run p in --out o").exit_code == 1
+
+    // Stage a wrote the record, and b was never sent it.
+    scenarios.write_file("o/pipes/a.main.csv", "A,,100,Ann\n#7,,5,Eve\n")
+    forget_release()
     expect run_command("changes o").stdout == "0 allowed and 0 not allowed. {not_released}\n"
     expect run_command("journey o #7").stdout == """
       pipe   to  record

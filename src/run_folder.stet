@@ -4,7 +4,7 @@ import crc
 import io
 import json { Json }
 import ./audit { Cleared }
-import ./comments
+import ./comments { HashClaims }
 import ./pipeline { Pipe, Pipeline, pipes_of }
 import ./traffic { Ending, StageRun, Tape, Traffic, written_in }
 
@@ -16,7 +16,13 @@ type Checksums = Map<Text, u32>
 
 // What the tapes don't show. An old folder has no `release` or `checksums`.
 data SavedStage { ending: Ending, main_closed: Bool, reject_closed: Bool }
-data SavedRun { stages: List<SavedStage>, release: Release? = none, checksums: Checksums = Map() }
+
+data SavedRun {
+  stages: List<SavedStage>,
+  release: Release? = none,
+  checksums: Checksums = Map(),
+  keeps_hash_claims: Bool = false,  // An old run took even a claim's record for a comment.
+}
 
 SavedRun is Json { is_saved = true }
 
@@ -92,7 +98,8 @@ fn save_endings(folder: RunFolder, plan: Pipeline, seen: Traffic, status: Releas
   var checksums: Checksums =
     Map.of(plan.pipes(), pipe => (tape_file(plan, pipe), crc.crc32(0, seen.written_to(pipe))))
   checksums[pipeline_file] = crc.crc32(0, plan.source)
-  folder.top.save(endings_file, json.encode(SavedRun { stages, release: status, checksums }))
+  saved = SavedRun { stages, release: status, checksums, keeps_hash_claims: true }
+  folder.top.save(endings_file, json.encode(saved))
 }
 
 // The batch appears whole or not at all, and last, so whoever finds it finds everything else too.
@@ -158,11 +165,17 @@ fn read_evidence(folder: io.Folder, file: Str, saved: SavedRun) -> List<u8> {
 }
 
 // What went on from a pipe, which is its copy without any comments.
-fn read_tape(folder: io.Folder, plan: Pipeline, pipe: Pipe, saved: SavedRun) -> List<u8> {
+fn read_tape(
+  folder: io.Folder,
+  plan: Pipeline,
+  pipe: Pipe,
+  saved: SavedRun,
+  claims: HashClaims,
+) -> List<u8> {
   var written = read_evidence(folder, tape_file(plan, pipe), saved)
   if not plan.allows_comments(pipe) { return written }
   traffic.end_last_line(edit written)
-  comments.remove(written)
+  comments.remove(written, claims)
 }
 
 // Reads a run back, with no comments, and only what `select` keeps of each tape.
@@ -183,11 +196,14 @@ pub fn load(path: Path, select: fn([u8]) -> List<u8>) -> PastRun {
   plan = pipeline.parse(source) catch _ { fail Unreadable.damaged }
   if saved.stages.size != plan.stages.size { fail Unreadable.damaged }
 
-  var seen = Traffic { input: select(read_tape(folder, plan, :input, saved)), runs: [] }
+  // A journey has to show what went on in that run, and not what would today.
+  input = read_evidence(folder, tape_file(plan, :input), saved)
+  claims = HashClaims.of(if saved.keeps_hash_claims { input } else { [] })
+  var seen = Traffic { input: select(input), runs: [] }
 
   for at, stage in saved.stages {
-    main = select(read_tape(folder, plan, :main(at), saved))
-    reject = select(read_tape(folder, plan, :reject(at), saved))
+    main = select(read_tape(folder, plan, :main(at), saved, claims))
+    reject = select(read_tape(folder, plan, :reject(at), saved, claims))
     seen.runs.push(StageRun {
       main: Tape { bytes: main, is_closed: stage.main_closed },
       reject: Tape { bytes: reject, is_closed: stage.reject_closed },

@@ -4,7 +4,7 @@ import exec
 import net
 import system
 import tasks
-import ./comments { has_no_comments, is_whole, without_comments }
+import ./comments { HashClaims, has_no_comments, is_whole, without_comments }
 import ./inboxes { AllInboxes, Inboxes }
 import ./limits { Limits, fits }
 import ./pipeline { Destination, Pipe, Pipeline, Stage, may_have_comments, pipes_to }
@@ -41,36 +41,37 @@ pub fn run(plan: Pipeline, take input: Lines, folder: Path, limits: Limits) -> T
 
   claim if succeeds {
     every at, found in result.runs {
-      any watch(_, stage, _, _) returned seen { stage == at and seen.run == found }
+      any watch(_, stage, _, _, _) returned seen { stage == at and seen.run == found }
     }
   }
 
   // The audit, the batch and the rejects are made from these tapes.
   claim if succeeds {
     every at, found in result.runs {
-      omits_just_comments(found.main, plan.stages[at].may_comment)
-        and omits_just_comments(found.reject, plan.stages[at].may_comment)
+      omits_just_comments(found.main, plan.stages[at].may_comment, input)
+        and omits_just_comments(found.reject, plan.stages[at].may_comment, input)
     }
   }
 
-  claim before relay(_, _, _, given) { given == limits }
+  claim before relay(_, _, _, _, given) { given == limits }
 
   leftovers = Leftovers.adopt() catch reason {
     fail CannotStart { stage: plan.stages[0].name, reason }
   }
 
+  claims = HashClaims.of(input)
   changed = tasks.Notify.new()
   with Inboxes = AllInboxes.new(plan), Overruns = OverrunLog { changed } {
     Inboxes.deliver(plan.end_of(:input), input)
     Inboxes.close_pipe(plan.end_of(:input))
     runs = tasks.cancel_when(
       () => {
-        watched = tasks.map_index(plan.stages.size, at => watch(plan, at, folder, limits))
+        watched = tasks.map_index(plan.stages.size, at => watch(plan, at, claims, folder, limits))
 
         // What `watch` claims of one stage's comments holds for them all.
         prove every at, seen in watched {
-          omits_just_comments(seen.run.main, plan.stages[at].may_comment)
-            and omits_just_comments(seen.run.reject, plan.stages[at].may_comment)
+          omits_just_comments(seen.run.main, plan.stages[at].may_comment, input)
+            and omits_just_comments(seen.run.reject, plan.stages[at].may_comment, input)
         }
 
         if tasks.is_canceled() { leftovers.stop() }
@@ -88,15 +89,15 @@ pub fn run(plan: Pipeline, take input: Lines, folder: Path, limits: Limits) -> T
 // A stopped stage's `input` is kept open until what it left behind is stopped too.
 type Watched { run: StageRun, input: net.Conn }
 
-fn watch(plan: Pipeline, at: Int, folder: Path, limits: Limits) -> Watched {
+fn watch(plan: Pipeline, at: Int, claims: HashClaims, folder: Path, limits: Limits) -> Watched {
   claim if succeeds {
     relay(pipe: :main(at)) returned result.run.main
       and relay(pipe: :reject(at)) returned result.run.reject
   }
 
   claim if succeeds {
-    omits_just_comments(result.run.main, plan.stages[at].may_comment)
-      and omits_just_comments(result.run.reject, plan.stages[at].may_comment)
+    omits_just_comments(result.run.main, plan.stages[at].may_comment, claims.input)
+      and omits_just_comments(result.run.reject, plan.stages[at].may_comment, claims.input)
   }
 
   claim before feed(_, fed) { fed == at }
@@ -113,8 +114,8 @@ fn watch(plan: Pipeline, at: Int, folder: Path, limits: Limits) -> Watched {
   // left behind may have more to write. Once they have, no more input can make a difference.
   (main, reject) = tasks.cancel_when(
     () => tasks.all(
-      () => relay(main_pipe, :main(at), plan, limits),
-      () => relay(reject_pipe, :reject(at), plan, limits),
+      () => relay(main_pipe, :main(at), plan, claims, limits),
+      () => relay(reject_pipe, :reject(at), plan, claims, limits),
     ),
     () => {
       feed(input_id, at)
@@ -181,7 +182,7 @@ fn feed(input: net.ConnId, at: Int) {
 }
 
 // Records what comes out of a pipe, and passes it on a whole line at a time.
-fn relay(source: net.Conn, pipe: Pipe, plan: Pipeline, limits: Limits) -> Tape {
+fn relay(source: net.Conn, pipe: Pipe, plan: Pipeline, claims: HashClaims, limits: Limits) -> Tape {
   // It passes on exactly what's on the tape, to the place where the audit will look for it.
   claim Inboxes.deliver.calls.flat_map(call => call.args.lines) == result.bytes
   claim before Inboxes.deliver(to, lines) {
@@ -191,9 +192,9 @@ fn relay(source: net.Conn, pipe: Pipe, plan: Pipeline, limits: Limits) -> Tape {
   }
 
   // No comment is ever passed on, and nothing else is held back.
-  claim omits_just_comments(result, may_have_comments(pipe, plan.stages))
+  claim omits_just_comments(result, may_have_comments(pipe, plan.stages), claims.input)
   claim before Inboxes.deliver(_, lines) {
-    if may_have_comments(pipe, plan.stages) { has_no_comments(lines) }
+    if may_have_comments(pipe, plan.stages) { has_no_comments(lines, claims.input) }
   }
 
   // A pipe counts as closed exactly when the system has said so, and is read until then, a stop or
@@ -218,12 +219,17 @@ fn relay(source: net.Conn, pipe: Pipe, plan: Pipeline, limits: Limits) -> Tape {
   to = plan.end_of(pipe)
   may_comment = plan.allows_comments(pipe)
   var bytes = List<u8>(), delivered = 0, newlines = 0
-  proof comments.pieces_join([], [])
+  proof comments.pieces_join([], [], claims.input)
   loop {
     invariant 0 <= delivered <= bytes.size
     invariant is_whole(bytes[..delivered])
     invariant Inboxes.deliver.calls.flat_map(call => call.args.lines)
-      == if may_comment { without_comments(bytes[..delivered]) } else { bytes[..delivered] }
+      == if may_comment {
+        without_comments(bytes[..delivered], claims.input)
+      } else {
+        bytes[..delivered]
+      }
+
     invariant Inboxes.close_pipe.calls.size == 0 and not Net.read returned :closed
     invariant fits(bytes, limits) and newlines == bytes.count_of('\n')
     invariant bytes.size == Net.read.calls.sum(call => if call.result is :ok(n) { n } else { 0 })
@@ -234,8 +240,12 @@ fn relay(source: net.Conn, pipe: Pipe, plan: Pipeline, limits: Limits) -> Tape {
         excess = limits.first_excess(bytes, searched, edit newlines)
         fitting = excess?.at else bytes.size
         if bytes[searched..fitting].find_last('\n') is some(at) {
-          proof comments.pieces_join(bytes[..delivered], bytes[delivered..searched + at + 1])
-          pass_on(to, bytes[delivered..searched + at + 1], may_comment)
+          proof comments.pieces_join(
+            bytes[..delivered],
+            bytes[delivered..searched + at + 1],
+            claims.input,
+          )
+          pass_on(to, bytes[delivered..searched + at + 1], may_comment, claims)
           delivered = searched + at + 1
         }
 
@@ -249,10 +259,10 @@ fn relay(source: net.Conn, pipe: Pipe, plan: Pipeline, limits: Limits) -> Tape {
       }
       :closed => {
         traffic.end_last_line(edit bytes)
-        proof comments.pieces_join(bytes[..delivered], bytes[delivered..])
-        pass_on(to, bytes[delivered..], may_comment)
+        proof comments.pieces_join(bytes[..delivered], bytes[delivered..], claims.input)
+        pass_on(to, bytes[delivered..], may_comment, claims)
         Inboxes.close_pipe(to)
-        return Tape.of(bytes, may_comment, is_closed: true)
+        return Tape.of(bytes, may_comment, claims, is_closed: true)
       }
       :timed_out | :canceled => break
       :malformed => panic("only this task reads or closes the pipe")
@@ -260,13 +270,17 @@ fn relay(source: net.Conn, pipe: Pipe, plan: Pipeline, limits: Limits) -> Tape {
   }
 
   bytes.truncate(delivered)  // Half a line could look like an altered amount.
-  Tape.of(bytes, may_comment, is_closed: false)
+  Tape.of(bytes, may_comment, claims, is_closed: false)
 }
 
-fn pass_on(to: Destination, lines: [u8], may_comment: Bool) {
+fn pass_on(to: Destination, lines: [u8], may_comment: Bool, claims: HashClaims) {
   proved require is_whole(lines)
 
-  if may_comment { Inboxes.deliver(to, comments.remove(lines)) } else { Inboxes.deliver(to, lines) }
+  if may_comment {
+    Inboxes.deliver(to, comments.remove(lines, claims))
+  } else {
+    Inboxes.deliver(to, lines)
+  }
 }
 
 fn finish(child: exec.Child) -> Ending {

@@ -1,5 +1,5 @@
 // What was seen of a run: the bytes in each pipe, and how each stage ended.
-import ./comments { has_no_comments, is_whole, without_comments }
+import ./comments { HashClaims, has_no_comments, is_whole, without_comments }
 import ./limits { Limit }
 import ./pipeline { Destination, Pipe, Pipeline, pipes_to }
 import ./records { records_in, unreadable_in }
@@ -20,21 +20,26 @@ pub spec fn written_on(tape: Tape) -> [u8] {
 }
 
 // All that was written went on, apart from the comments of a stage that may comment.
-pub spec fn omits_just_comments(tape: Tape, may_comment: Bool) -> Bool {
+pub spec fn omits_just_comments(tape: Tape, may_comment: Bool, input: [u8]) -> Bool {
   opaque
   if may_comment {
-    tape.bytes == without_comments(written_on(tape)) and has_no_comments(tape.bytes)
+    tape.bytes == without_comments(written_on(tape), input) and has_no_comments(tape.bytes, input)
   } else {
     tape.bytes == written_on(tape)
   }
 }
 
-pub fn Tape.of(take written: Lines, may_comment: Bool, is_closed: Bool) -> Tape {
-  claim written_on(result) == written and omits_just_comments(result, may_comment)
+pub fn Tape.of(
+  take written: Lines,
+  may_comment: Bool,
+  claims: HashClaims,
+  is_closed: Bool,
+) -> Tape {
+  claim written_on(result) == written and omits_just_comments(result, may_comment, claims.input)
   claim result.is_closed == is_closed
 
   if not may_comment { return Tape { bytes: written, is_closed } }
-  Tape { bytes: comments.remove(written), is_closed, with_comments: written }
+  Tape { bytes: comments.remove(written, claims), is_closed, with_comments: written }
 }
 
 pub fn Tape.as_written(self) -> [u8] {

@@ -112,6 +112,21 @@ HELD: no batch was released. See night/report.txt
 END
 expect_text night/pipes/tidy.main.csv '# rates v7'
 
+# So it is if that line spells a record, which the next stage doesn't answer for.
+sed -i "s/echo '# rates v7'; cat/cat; echo '#total,,150'/" pipeline.json
+expect_run 1
+expect_output <<'END'
+stage  in  cents  main  cents  reject  cents
+rate    2    150     3    300       0      0  UNBALANCED
+tidy    2    150     2    150       0      0  balanced
+pay     2    150     2    150       0      0  balanced
+
+rate exited successfully:
+  invented: #total (150 cents) came out and never went in
+
+HELD: no batch was released. See night/report.txt
+END
+
 # Nor is it excused because an earlier stage wrote the same line as a comment.
 declare_stages "echo '# v7'; cat" cat "echo '# v7'; cat"
 sed -i '/"validate"/s/"reject"/&, "comment"/' pipeline.json
@@ -146,6 +161,55 @@ echo '# end of night' >> in
 declare_stage cat '"comment"'
 expect_run 2
 expect_text err 'line 3'
+
+# A claim's record is no comment, though its number begins with #. Other lines about it still are.
+printf '#1001,,100\nC-2,,50\n' > in
+cat > split.awk <<'END'
+$1 == "#1001" { print $1 ",door,60"; print $1 ",hood,40"; next }
+/^#/ { exit 9 }
+{ print }
+END
+cat > pipeline.json <<'END'
+{"stages": [
+  {"name": "rate", "run": "echo '# rates v7'; cat; echo '#1001, checked'; echo '#total,2,150'",
+   "may": ["comment"], "main_to": "split"},
+  {"name": "split", "run": "awk -F, -f split.awk", "may": ["split", "comment"], "main_to": "batch"}
+]}
+END
+expect_run 0
+expect_output <<'END'
+stage  in  cents  main  cents  reject  cents
+rate    2    150     2    150       0      0  balanced
+split   2    150     3    150       0      0  balanced
+
+Everything balances. Released night/batch.csv
+END
+expect_exit 0 "$PROGRAM" journey night '#1001'
+expect_output <<'END'
+pipe        to     record
+input       rate   #1001,,100
+rate.main   split  #1001,,100
+split.main  batch  #1001,door,60
+split.main  batch  #1001,hood,40
+
+100 cents reached the batch, and 0 the rejects. The batch was released.
+END
+
+# So it can be doubled, or rejected.
+declare_stage "sed '/^#1001,/p'" '"comment"'
+expect_run 1
+expect_output <<'END'
+stage  in  cents  main  cents  reject  cents
+a       2    150     3    250       0      0  UNBALANCED
+
+a exited successfully:
+  doubled: an extra #1001 (100 cents) came out
+
+HELD: no batch was released. See night/report.txt
+END
+declare_stage 'cat >&3' '"comment", "reject"'
+expect_run 0
+cmp in night/rejects.csv
 
 # Four pipes carry a comment for each of many claims, and two stages write to a third at once.
 make_claims 200000
