@@ -1,9 +1,9 @@
 // Judges each stage of a run, and decides whether the batch may be released.
-part proofs/audit, proofs/bad_lines, proofs/watched
+part proofs/audit, proofs/bad_lines, proofs/comments, proofs/watched
 
 import ./balance { are_items, has_true_totals, is_allowed }
 import ./changes { Change, described, differences_across, leads_to, sources_of }
-import ./comments { HashClaims, is_comment_number }
+import ./comments { HashClaims, is_comment_number, is_whole, without_comments }
 import ./fields { value_at }
 import ./ledger { Discrepancies, calls_losses_missing, calls_nothing_missing, is_fair, of_claim }
 import ./pipeline { Destination, Field, Pipe, Pipeline, Stage, are_in_order, pipes_to }
@@ -296,7 +296,8 @@ pub fn audit(plan: Pipeline, seen: Traffic) -> Audit {
   stages = audit_stages(plan, seen)
   if not stages.all(stage => stage.is_clean()) { return Audit { stages, cleared: none } }
 
-  prove every at in 0..plan.stages.size { is_sound(at, plan, seen) }
+  prove every at in 0..plan.stages.size { is_blameless(at, plan, seen) }
+  proof nothing_is_excused(plan, seen, plan.stages.size)
   proof no_bad_lines(plan, seen, plan.stages.size)
   proof run_balances(plan, seen)
   prove every at in 0..plan.stages.size { keeps_locked_fields(at, plan, seen) }

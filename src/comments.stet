@@ -49,10 +49,21 @@ pub fn HashClaims.of(input: [u8]) -> HashClaims {
   claim result.input == input
 
   var numbers = Set<Text>()
-  for line in records.lines(input) {
+  for at, line in records.lines(input) {
+    invariant every number: Text {
+      if number.bytes.first() == '#' {
+        numbers.has(number)
+          == any whole in lines_in(input)[..at].filter_map(each => record_in(each)) {
+            whole.number == number
+          }
+      }
+    }
+
+    proof records.number_begins_line(line)
     if line.first() == '#' and records.read(line) is some(record) { _ = numbers.add(record.number) }
   }
 
+  proof records.records_are_lines(input)
   HashClaims { numbers, input: proof_only(input) }
 }
 
@@ -75,11 +86,12 @@ pub fn remove(lines: [u8], claims: HashClaims) -> List<u8> {
   claim result == without_comments(lines, claims.input)
   claim has_no_comments(result, claims.input) and is_whole(result)
 
+  proof other_lines_stay(lines, claims.input)
   var kept = List<u8>(), rest = lines
   while rest.cut('\n') is (line, some(after)) {
     // What's kept so far, and what will be kept of the rest, make up the answer.
     invariant kept + without_comments(rest, claims.input) == without_comments(lines, claims.input)
-    invariant has_no_comments(kept, claims.input) and is_whole(kept) and is_whole(rest)
+    invariant is_whole(kept) and is_whole(rest)
 
     prove rest == line + ['\n'] + after
     proof pieces_join(line + ['\n'], after, claims.input)
@@ -93,6 +105,52 @@ pub fn remove(lines: [u8], claims: HashClaims) -> List<u8> {
   }
 
   kept
+}
+
+// Every record of an input's claim goes on, whatever its number.
+pub proof fn claims_stay(lines: [u8], input: [u8]) {
+  require is_whole(lines)
+  claim records_in(without_comments(lines, input))
+    == records_in(lines).filter(record => not is_comment_number(record.number, input))
+
+  other_lines_stay(lines, input)
+  records.records_are_lines(lines)
+  records.records_are_lines(without_comments(lines, input))
+  comments_go_by_number(lines_in(lines), input)
+}
+
+proof fn comments_go_by_number(lines: [List<u8>], input: [u8]) {
+  claim lines.filter(line => not is_comment(line, input)).filter_map(line => record_in(line))
+    == lines
+      .filter_map(line => record_in(line))
+      .filter(record => not is_comment_number(record.number, input))
+
+  if lines.last() is some(last) {
+    comments_go_by_number(lines[..lines.size - 1], input)
+    records.number_begins_line(last)
+  }
+}
+
+proof fn other_lines_stay(lines: [u8], input: [u8]) {
+  require is_whole(lines)
+  claim lines_in(without_comments(lines, input))
+    == lines_in(lines).filter(line => not is_comment(line, input))
+  decreases lines.size
+
+  if lines.find('\n') is some(at) {
+    line = lines[..at]
+    rest = lines[at + 1..]
+    prove lines == line + ['\n'] + rest
+    other_lines_stay(rest, input)
+    pieces_join(line + ['\n'], rest, input)
+    one_line(line, input)
+    parts_join(line, '\n', [])
+    prove lines_in(line + ['\n']) == records.lines_among([line])
+    records.lines_join(line + ['\n'], rest)
+    records.lines_join(unless_comment(line, input), without_comments(rest, input))
+  } else {
+    pieces_join([], [], input)
+  }
 }
 
 proof fn one_line(line: [u8], input: [u8]) {

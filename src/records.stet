@@ -219,6 +219,10 @@ pub proof fn number_comes_first(line: [u8]) {
   claim if record_in(line) is some(record) { record.number.bytes == line.parts(',')[0] }
 }
 
+pub proof fn number_begins_line(line: [u8]) {
+  claim if record_in(line) is some(record) { record.number.bytes.first() == line.first() }
+}
+
 pub proof fn records_are_lines(bytes: [u8]) {
   claim records_in(bytes) == lines_in(bytes).filter_map(line => record_in(line))
 }

@@ -2,13 +2,24 @@
 // pipe only leads onward.
 part of audit
 
-// What it takes for a stage to be clean, as far as its lines go.
+// The stage balances against all that it was sent, and made no bad line.
 spec fn is_sound(at: Int, plan: Pipeline, seen: Traffic) -> Bool {
   stage = plan.stages.get(at) else return false
   run = seen.runs.get(at) else return false
   sent = routed_to(:stage(at), plan, seen)
   left = records_in(run.main.bytes) + records_in(run.reject.bytes)
   balances(records_in(sent), left, stage.may_split)
+    and new_bad_lines(sent, run.main.bytes).size == 0
+    and new_bad_lines(sent, run.reject.bytes).size == 0
+}
+
+// The same without the records that it doesn't answer for, which is what it takes to be clean.
+spec fn is_blameless(at: Int, plan: Pipeline, seen: Traffic) -> Bool {
+  stage = plan.stages.get(at) else return false
+  run = seen.runs.get(at) else return false
+  sent = routed_to(:stage(at), plan, seen)
+  left = records_in(run.main.bytes) + records_in(run.reject.bytes)
+  balances(owed_by(stage, sent, seen.input), left, stage.may_split)
     and new_bad_lines(sent, run.main.bytes).size == 0
     and new_bad_lines(sent, run.reject.bytes).size == 0
 }
@@ -241,6 +252,42 @@ proof fn numbers_differ(claims: [Record], number: Text) {
   }
 
   claim of_claim(claims, number).size <= 1
+}
+
+// After sound stages, only the input's claims are under way.
+proof fn only_claims_arrive(number: Text, at: Size, plan: Pipeline, seen: Traffic) {
+  require at < plan.stages.size, seen.runs.size == plan.stages.size
+  require every each in 0..at { is_sound(each, plan, seen) }
+  require not comments.is_claim_of(seen.input, number)
+  claim claim_in(routed_to(:stage(at), plan, seen), number).size == 0
+
+  prove claim_in(seen.input, number).size == 0
+
+  claim_is_kept(number, plan, seen, at)
+  under_way_divides(number, at, plan, seen, at)
+  only_earlier_stages_feed(at, plan, plan.stages.size)
+}
+
+// So where no stage is blamed, each answers for all that it was sent.
+proof fn nothing_is_excused(plan: Pipeline, seen: Traffic, count: Size) {
+  require count <= plan.stages.size, seen.runs.size == plan.stages.size
+  require every at in 0..count { is_blameless(at, plan, seen) }
+  claim every at in 0..count { is_sound(at, plan, seen) }
+
+  if count > 0 {
+    at = count - 1
+    sent = routed_to(:stage(at), plan, seen)
+    nothing_is_excused(plan, seen, at)
+    prove every record in records_in(sent) { comments.is_claim_of(seen.input, record.number) } by {
+      if not comments.is_claim_of(seen.input, record.number) {
+        only_claims_arrive(record.number, at, plan, seen)
+      }
+    }
+
+    prove owed_by(plan.stages[at], sent, seen.input) == records_in(sent)
+    prove is_blameless(at, plan, seen)
+    prove is_sound(at, plan, seen)
+  }
 }
 
 proof fn run_balances(plan: Pipeline, seen: Traffic) {
