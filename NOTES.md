@@ -53,6 +53,8 @@ None.
 - Damage that a later stage undoes still holds the batch, and both stages are named.
 - A declaration is refused if a stage or the batch has no pipe leading to it, or if a reject pipe leads straight to the batch.
 - The limit of 200 characters on a stage's name is for new runs. An older folder with a longer name still gives its journeys.
+- A log has all that its stage wrote to standard error, in order, however it was opened, and also while the stage is being stopped. Only its owner can read it. If it can't be written, there's a warning, and the run goes on.
+- A process that holds only standard error isn't waited for, or stopped by a run that ends normally. A `cat` stays behind to add what it writes to the log, and ends with it.
 - Stages have no terminal. When a run is cut short, the processes that its stages started get SIGTERM, and SIGKILL if they're still there 3 seconds later. That includes those in another process group, and those that a stage left behind.
 - Ctrl-C, SIGTERM or SIGHUP holds the batch even if every stage has finished and balances, unless the release has begun. The run first finishes its audit and saves its report, and then ends by that signal. A second Ctrl-C kills it outright.
 - The printed report has up to 20 problems for each stage, and up to 20 wrong shares, in the input's order. report.txt has them all.

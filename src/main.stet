@@ -106,7 +106,7 @@ fn run(pipeline_file: cli.File, claims_file: cli.File, options: RunOptions) -> E
   // however long the audit takes.
   ((outcome, is_released), signal) = sockets.until_signal([:int, :term, :hup], forever, () => {
     limits = Limits { lines: options.max_lines, bytes: options.max_bytes }
-    seen = run_stages(plan, input, folder.path, limits, options.timeout else forever)
+    seen = run_stages(plan, input, folder, limits, options.timeout else forever)
     audited = audit.audit(plan, seen)
     has_released = save_and_release(folder, plan, seen, audited) catch io.Error(e) {
       fail breakdown(e)
@@ -126,7 +126,7 @@ fn run(pipeline_file: cli.File, claims_file: cli.File, options: RunOptions) -> E
 fn run_stages(
   plan: Pipeline,
   input: Lines,
-  folder: Path,
+  folder: RunFolder,
   limits: Limits,
   time_limit: Duration,
 ) -> Traffic {

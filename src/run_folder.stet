@@ -3,6 +3,7 @@
 import crc
 import io
 import json { Json }
+import system
 import ./audit { Cleared }
 import ./comments { HashClaims }
 import ./pipeline { Pipe, Pipeline, pipes_of }
@@ -35,8 +36,6 @@ const endings_file = "endings.json"
 
 fn tape_file(plan: Pipeline, pipe: Pipe) -> Text { "pipes/{plan.pipe_name(pipe)}.csv" }
 
-pub fn log_file(folder: Path, stage: Str) -> Path { "{folder}/logs/{stage}.log" }
-
 // A run's own folder. It's kept open and written through `top`, because by the end of a long run
 // `path` may lead to another run's. `pipes` tells a folder that has been emptied and used again.
 pub type RunFolder { pub readonly path: Path, top: io.Folder, pipes: io.Folder }
@@ -52,6 +51,18 @@ pub fn reserve(path: Path) -> RunFolder? {
   pipes = top.subfolder("pipes")
   RunFolder { path, top, pipes }
 }
+
+pub type LogFile { file: io.File }
+
+const owner_only = 0x180  // This is mode 600.
+
+pub fn open_log(folder: RunFolder, stage: Str) -> LogFile {
+  LogFile { file: folder.top.open_to_write("logs/{stage}.log", mode: owner_only, durable: false) }
+}
+
+pub fn LogFile.add(self, bytes: [u8]) { @file.add(bytes) }
+pub fn LogFile.size(self) -> Size { @file.size() }
+pub fn LogFile.handle(self) -> read system.OpenFile { @file.handle }
 
 // Keeps `load` waiting, so that it can't call a batch unreleased just before it's released, and
 // keeps `reserve` waiting too. Returns none if the run no longer has this folder under its name.

@@ -1,6 +1,9 @@
 // Runs all the stages at once, and stands between them. No stage is connected to another, so every
 // line goes through here and onto a tape.
+part logs
+
 import exec
+import io
 import net
 import system
 import tasks
@@ -8,7 +11,7 @@ import ./comments { HashClaims, has_no_comments, is_whole, without_comments }
 import ./inboxes { AllInboxes, Inboxes }
 import ./limits { Limits, fits }
 import ./pipeline { Destination, Pipe, Pipeline, Stage, may_have_comments, pipes_to }
-import ./run_folder
+import ./run_folder { RunFolder }
 import ./traffic { Ending, Lines, Overrun, StageRun, Tape, Traffic, omits_just_comments }
 
 pub data CannotStart { stage: Text, reason: system.FsError }
@@ -34,7 +37,7 @@ fn OverrunLog.first_of(self, stage: Int) -> Overrun? {
 
 // The stages' logs go in the run's `folder`. If the task is canceled, or a pipe goes over a limit,
 // this stops the stages and returns what it has seen so far.
-pub fn run(plan: Pipeline, take input: Lines, folder: Path, limits: Limits) -> Traffic {
+pub fn run(plan: Pipeline, take input: Lines, folder: RunFolder, limits: Limits) -> Traffic {
   claim if succeeds {
     result.input == input and result.runs.size == plan.stages.size
   }
@@ -59,27 +62,32 @@ pub fn run(plan: Pipeline, take input: Lines, folder: Path, limits: Limits) -> T
     fail CannotStart { stage: plan.stages[0].name, reason }
   }
 
+  logs = plan.stages.map(stage => StageLog.open(folder, stage))
   claims = HashClaims.of(input)
   changed = tasks.Notify.new()
   with Inboxes = AllInboxes.new(plan), Overruns = OverrunLog { changed } {
     Inboxes.deliver(plan.end_of(:input), input)
     Inboxes.close_pipe(plan.end_of(:input))
-    runs = tasks.cancel_when(
-      () => {
-        watched = tasks.map_index(plan.stages.size, at => watch(plan, at, claims, folder, limits))
+    runs = while_logging(
+      logs,
+      () => tasks.cancel_when(
+        () => {
+          watched =
+            tasks.map_index(plan.stages.size, at => watch(plan, at, claims, logs[at], limits))
 
-        // What `watch` claims of one stage's comments holds for them all.
-        prove every at, seen in watched {
-          omits_just_comments(seen.run.main, plan.stages[at].may_comment, input)
-            and omits_just_comments(seen.run.reject, plan.stages[at].may_comment, input)
-        }
+          // What `watch` claims of one stage's comments holds for them all.
+          prove every at, seen in watched {
+            omits_just_comments(seen.run.main, plan.stages[at].may_comment, input)
+              and omits_just_comments(seen.run.reject, plan.stages[at].may_comment, input)
+          }
 
-        if tasks.is_canceled() { leftovers.stop() }
-        watched.map(each => each.run)
-      },
-      () => {
-        _ = changed.wait_until(forever, () => not Overruns.is_empty())
-      },
+          if tasks.is_canceled() { leftovers.stop() }
+          watched.map(each => each.run)
+        },
+        () => {
+          _ = changed.wait_until(forever, () => not Overruns.is_empty())
+        },
+      ),
     )
 
     Traffic { input, runs }
@@ -89,7 +97,7 @@ pub fn run(plan: Pipeline, take input: Lines, folder: Path, limits: Limits) -> T
 // A stopped stage's `input` is kept open until what it left behind is stopped too.
 type Watched { run: StageRun, input: net.Conn }
 
-fn watch(plan: Pipeline, at: Int, claims: HashClaims, folder: Path, limits: Limits) -> Watched {
+fn watch(plan: Pipeline, at: Int, claims: HashClaims, log: StageLog, limits: Limits) -> Watched {
   claim if succeeds {
     relay(pipe: :main(at)) returned result.run.main
       and relay(pipe: :reject(at)) returned result.run.reject
@@ -103,10 +111,10 @@ fn watch(plan: Pipeline, at: Int, claims: HashClaims, folder: Path, limits: Limi
   claim before feed(_, fed) { fed == at }
 
   stage = plan.stages[at]
-  log = run_folder.log_file(folder, stage.name)
 
   // A cancel would make the start fail. The stage is stopped below instead, like the others.
-  (child, input, reject_pipe) = tasks.uncanceled(forever, () => start(stage, log))
+  (child, input, reject_pipe) = tasks.uncanceled(forever, () => start(stage, log.its_end))
+  Net.close(log.its_end)
   input_id = input.id()
   main_pipe = Exec.stream(child, :output) else panic("the output is a pipe")
 
@@ -133,13 +141,13 @@ fn watch(plan: Pipeline, at: Int, claims: HashClaims, folder: Path, limits: Limi
 
 // Returns the child, and our ends of its input and of the pipe that it has as descriptor 3. A stage
 // gets that pipe even if it may not reject, so that it's seen if it does.
-fn start(stage: Stage, log: Path) -> (exec.Child, net.Conn, net.Conn) {
+fn start(stage: Stage, its_errors: net.Conn) -> (exec.Child, net.Conn, net.Conn) {
   (its_input, our_input) = new_pipe(stage)  // With `input: :pipe`, stopping it would close this.
   (our_rejects, its_rejects) = new_pipe(stage)
   options = exec.Start {
     input: :conn(its_input.id()),
     output: :pipe,
-    error: :file(log, :append),
+    error: :conn(its_errors.id()),
     extra_fds: [its_rejects.id()],
     // This stops all its processes with it, whichever group they're in. It also takes away the
     // terminal, so a command that asks for a password fails, and doesn't wait all night.

@@ -13,6 +13,7 @@ make_claims 1
 declare_stage 'echo rates are stale > /dev/stderr; cat; echo done > /dev/stderr'
 expect_run 0
 expect_log 'rates are stale' done
+[ "$(stat -c %a night/logs/a.log)" = 600 ] || fail "others can read the log"
 
 # Each of these copies its input to standard error, and most of them open it afresh.
 cat > ways <<'END'
@@ -28,13 +29,13 @@ sed -n 'w /dev/stderr'
 END
 
 # This writes a line in every way, and then far more than a pipe holds.
-{ sed 's/.*/echo "$1 $((count += 1))" | &/' ways; echo 'seq 50000 > /dev/stderr'; } > talk.sh
+{ awk '{ print "echo $1 " NR " | " $0 }' ways; echo 'seq 50000 > /dev/stderr'; } > talk.sh
 expect_talk() {
   expect_log "$(for occasion in "$@"; do seq "$(wc -l < ways)" | sed "s/^/$occasion /"; seq 50000; done)"
 }
 
 # Before its records, after them, and once its outputs have closed.
-declare_stage 'sh talk.sh first; cat; sh talk.sh then; exec >&- 3>&-; sh talk.sh last'
+declare_stage 'sh talk.sh first; cat; sh talk.sh then; exec > /dev/null 3>&-; sh talk.sh last'
 expect_run 0
 expect_talk first then last
 
@@ -89,3 +90,8 @@ expect_run 0
 for stage in validate review split; do
   { seq 200000 | sed "s/^/$stage/"; printf '\377\000'; } | cmp - "night/logs/$stage.log"
 done
+
+# If a log can't be written, the run says so once, and the stage goes on.
+declare_stage 'seq 200000 >&2 && cat'
+(ulimit -f 100; expect_run 0)
+[ "$(grep -c 'the log of stage a is incomplete' err)" = 1 ] || fail "expected one warning"
