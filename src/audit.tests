@@ -1,4 +1,5 @@
 import random
+import tasks
 import ./samples {
   branching_pipeline, good_night, itemized_night, itemizing_pipeline, stage_run, tape,
   watched_night, watching_pipeline,
@@ -252,4 +253,28 @@ test "a night that balances is cleared exactly if no claim is overpaid or paid t
   outcome = audit(itemizing_pipeline(), itemized_night(input, passed, rejected))
   expect outcome.stages.all(stage => stage.is_clean())
   expect (outcome.cleared is not none) == is_harmless
+}
+
+// How many stages are blamed. The test fails if finding out takes more than this much memory.
+fn blamed_within(max_bytes: Int, plan: Pipeline, seen: Traffic) -> Int {
+  tasks.isolated(limits: tasks.Limits { memory: max_bytes }, () => blamed(seen, plan).size)
+}
+
+// A run of the branching pipeline in which validate writes `line` and split passes it on.
+fn night_of(count: Size, line: fn(Int) -> List<u8>) -> Traffic {
+  var seen = Traffic { input: [], runs: List.filled(3, stage_run("")) }
+  for number in 0..count {
+    seen.input.extend("C{number},,45000\n")
+    for at in [0, 2] {
+      seen.runs[at].main.bytes.extend(concat([line(number), "\n"]))
+    }
+  }
+
+  seen
+}
+
+test "unreadable lines take no more memory for having many empty fields" {
+  filler = each("x", ",").repeat(70)
+  seen = night_of(10_000, number => concat(["C{number},,450.00,Ann Smith", filler]))
+  expect blamed_within(16_000_000, branching_pipeline(), seen) == 1
 }
