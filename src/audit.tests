@@ -278,3 +278,11 @@ test "unreadable lines take no more memory for having many empty fields" {
   seen = night_of(10_000, number => concat(["C{number},,450.00,Ann Smith", filler]))
   expect blamed_within(16_000_000, branching_pipeline(), seen) == 1
 }
+
+test "whatever a long line is made of, the audit's memory is in proportion to its bytes" {
+  start = each("", ",", ",,", ",,450.00,", ",,45000,", ",,45000,Ann,,")
+  filler = each("x", ",", "x,", `"`, `"",`, " ", "\r", "#", "é").repeat(10_000)
+  seen = night_of(20, number => concat(["C{number}", start, filler]))
+  plan = each(branching_pipeline(), watching_pipeline())
+  expect blamed_within(12 * seen.runs[0].main.bytes.size, plan, seen) <= 1
+}
