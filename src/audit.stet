@@ -206,11 +206,18 @@ fn is_inherited(line: [u8], inherited: Set<Fields>) -> Bool {
     or inherited.has(first_fields(line, 1))
 }
 
+// This stops at `count`, since a list of all of a line's fields can be far larger than the line.
 fn first_fields(line: [u8], count: Size) -> Fields {
   claim result == front(line.parts(','), count)
 
-  var fields = line.split(',').map(field => copy field)
-  fields.truncate(count)
+  var fields = Fields()
+  for field in line.split(',') {
+    invariant fields.size <= count and fields + _rest.remaining() == line.parts(',')
+
+    if fields.size == count { break }
+    fields.push(copy field)
+  }
+
   fields
 }
 
