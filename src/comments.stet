@@ -76,7 +76,9 @@ pub fn HashClaims.takes_for_comment(self, number: Text) -> Bool {
 fn HashClaims.finds_comment(self, line: [u8]) -> Bool {
   claim result == is_comment(line, @input)
 
+  proof records.number_begins_line(line)
   if line.first() != '#' { return false }
+  if @numbers.is_empty() { return true }  // Most inputs have none, and then no line needs reading.
   record = records.read(line) else return true
   @takes_for_comment(record.number)
 }
