@@ -16,3 +16,15 @@ expect_text out 'bad split: the items of C777777 add up to 77777670 cents, not 7
 
 expect_exit 0 "$PROGRAM" journey night C777777
 expect_text out 'bad split'
+
+# Every claim's number begins with #, and each is followed by an empty line and by a comment.
+sed -i 's/^/#/; G' in
+declare_stage "sed 'p; s/,/ checked,/'" '"comment"'
+expect_run 0
+grep . in | cmp - night/batch.csv
+
+# A million wide lines are made unreadable, and passed on.
+seq 1000000 | sed "s/.*/C&,,45000,Ann Smith$(printf '%70s' '' | tr ' ' ,)/" > in
+declare_stages 'sed s/,,45000,/,,450.00,/' cat cat
+expect_run 1
+[ "$(grep UNBALANCED out | cut -d ' ' -f 1)" = validate ] || fail "expected just validate to be blamed"
