@@ -33,10 +33,11 @@ None.
 - `changes` waits for, refuses and fails on a folder as a journey does, and ends with the same sentence about the release.
 - An input with a claim that can't be followed, such as a repeated claim number or an amount that isn't a number, is refused before any stage starts.
 - An input whose last line has no LF is refused as cut short, whatever else is wrong with it, and even if that line is only a carriage return. Empty lines count in the line's number.
-- No stage may change an amount. A split can show a deductible as a negative item.
+- No stage may change an amount's value, though it may respell it. A split can show a deductible as a negative item.
 - Claim numbers are compared exactly, so `007` isn't `7`. They're printable ASCII, with no spaces or quotes.
 - An amount is any whole number of cents that fits in 64 bits, and may be zero or negative.
-- A line that isn't a record or a comment holds the batch, and is blamed on the stage that made it. That includes a line with a carriage return inside it or a quoted field left open, which another program could read as more or fewer claims.
+- A line that isn't a record or a comment holds the batch, and is blamed on the stage that made it. That includes a line with a carriage return inside it or a quoted field left open, which another program could read as more or fewer claims. It doesn't include one with a form feed or U+2028 in a further field.
+- A `#` after a record that has no newline is part of that record, and no comment.
 - Only LF ends a comment, so what follows a carriage return inside one is part of it. A comment that spells a record has no changes.
 - A line that begins with `#` from a stage that may not comment is still sent on, even to a stage that may.
 - A run from a version that took a claim's record for a comment is read back as it ran, so that claim's journey still calls it missing.
@@ -55,11 +56,11 @@ None.
 - The limit of 200 characters on a stage's name is for new runs. An older folder with a longer name still gives its journeys.
 - A log has all that its stage wrote to standard error, in order, however it was opened, and also while the stage is being stopped. Only its owner can read it. If it can't be written, there's a warning, and the run goes on.
 - A process that holds only standard error isn't waited for, or stopped by a run that ends normally. A `cat` stays behind to add what it writes to the log, and ends with it.
-- Stages have no terminal. When a run is cut short, the processes that its stages started get SIGTERM, and SIGKILL if they're still there 3 seconds later. That includes those in another process group, and those that a stage left behind.
+- Stages have no terminal. When a run is cut short, the processes that its stages started get SIGTERM, and SIGKILL if they're still there 3 seconds later. That includes those in another process group, and those that a stage left behind, apart from the cases under "Stopping a run" in README.md's known limits.
 - Ctrl-C, SIGTERM or SIGHUP holds the batch even if every stage has finished and balances, unless the release has begun. The run first finishes its audit and saves its report, and then ends by that signal. A second Ctrl-C kills it outright.
 - The printed report has up to 20 problems for each stage, and up to 20 wrong shares, in the input's order. report.txt has them all.
 - A wrong share isn't mentioned in a journey, and the journey of an earlier run keeps its ending, even if that run overpaid.
-- batch.csv is the last file to appear, and the batch is released once it's there. If the disk fails just after that, the exit code can be 3 with a good batch in place. If all that fails is recording the release, there's a warning and the exit code is 0.
+- batch.csv is the last file that the run puts in place, and the batch is released once it has. If the disk fails just after that, the exit code can be 3 with a good batch in place. If all that fails is recording the release, there's a warning and the exit code is 0.
 - An `--out`, or a journey's folder, that names something other than a folder, or a path below such a thing, is refused with exit code 2. A folder that can't be made for another reason, such as its permissions or a link that leads nowhere, gives 3.
 - A run whose folder is moved, removed or emptied while its stages run saves and releases nothing, and exits with 3. So does one whose `--out` is a link that has come to lead elsewhere. Another run may have that name by then.
 - A journey also shows a line that isn't a record or a comment, if all that comes before its first comma, or the whole line, is the claim's number.

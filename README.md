@@ -84,7 +84,7 @@ split exited successfully:
 `claimwatch changes FOLDER` prints every change of a released or held run, stage by stage, and marks some `(not allowed)`. It refuses a run that watched nothing, since an empty list would mislead.
 
 ## What a run leaves
-`--out` names a new or empty folder. It gets report.txt, a copy of each pipe in pipes/, and each stage's standard error in logs/. **batch.csv and rejects.csv appear only if every stage exited with 0, everything balances, no watched field was changed without permission and no share is wrong.**
+`--out` names a new or empty folder. It gets report.txt, a copy of each pipe in pipes/, and each stage's standard error in logs/. **The run writes batch.csv and rejects.csv only if every stage exited with 0, everything balances, no watched field was changed without permission and no share is wrong.**
 
 A claim's *share* is the sum of its records in the batch, and has to lie between zero and the amount claimed, both included. If 100 cents are split into a door at 600 and a deductible at -500, and only one of them is rejected, the batch is held. No stage is blamed, and shares are only looked at once every stage balances:
 
@@ -93,7 +93,7 @@ Every stage balances, but:
   wrong share: C-1 (100 cents) has 600 cents in the batch
 ```
 
-A run waits until every output has closed, even one that's held by a process that a stage left behind. With `--timeout 90m`, or at Ctrl-C or SIGTERM, it stops the stages and holds the batch. Claims inside a stage with an open output are then *unsettled*, and not missing.
+A run waits until every main and reject pipe has closed, even one that's held by a process that a stage left behind. It doesn't wait for standard error. With `--timeout 90m`, or at Ctrl-C or SIGTERM, it stops the stages and holds the batch. Claims inside a stage with an open output are then *unsettled*, and not missing.
 
 | Exit code | Meaning |
 |-|-|
@@ -135,6 +135,25 @@ In two cases a journey ends "It isn't known whether the batch was released." Ask
 - **The run was cut off in the act of releasing,** by SIGKILL, a second Ctrl-C, a power cut or a failing disk, just before or after batch.csv appeared.
 - **The folder is from a version that didn't record the release,** its run balanced, and batch.csv is gone or has changed. While that file is byte for byte the run's batch, it's taken as released, even if someone copied it there. Whether such a run balanced or was held is read from its report.txt, so without that it isn't known either.
 
+## Known limits
+**What can be released**
+- If a stage leaves off its last record's newline and then prints a comment, that becomes part of the record, as in `C2,,200,Bob# 2 claims checked`. Watch the last field to catch it.
+- Only a claim's share is bounded, and not its items. So 100 cents can be split into 1000000 and -999900, and a stage that may change the payee can change it on just one of them.
+- A further field may have a form feed or U+2028, which some readers take for a line's end. An amount may be respelled, as `+100` or `0100`.
+- `changes` doesn't escape a value's own quotes, or an invisible character such as U+200B. So two different values can look alike.
+
+**What stages do**
+- Stages run before the audit, and a failed stage's half line goes on as a whole one. So don't let a stage pay or post anything.
+- If a stage writes batch.csv into the run's folder itself, it's still there after a held run. Go by the exit code.
+- A log has no limit, so a stage that loops on standard error can fill the disk.
+- Once a stage's command has exited, its orphans stay as zombies until the run ends. One for each claim could use up the process IDs.
+
+**Stopping a run**
+- `--timeout` covers only the stages, and not a wait for the input or for the folder's lock. So `flock night claimwatch run … --out night` waits forever, with no message.
+- A process that a stage left behind may not get to clean up. It dies if it writes to its main or reject pipe as it stops, and a command under such a script may get only SIGKILL.
+- If a stage can't start, what the others left behind isn't stopped.
+- If your script starts a service that detaches itself, and then `exec`s claimwatch, a run that's cut short can stop that service too. Leave out the `exec`.
+
 ## What's proved
 These hold for any declaration that's accepted. A run records the lines of the input and of each pipe. Its *audit* then balances each stage, and either holds the batch or *clears* it for release.
 
@@ -142,9 +161,10 @@ These hold for any declaration that's accepted. A run records the lines of the i
 
 **Comments**
 - No comment goes on to the next stage, the audit, the batch or the rejects. All of a pipe's other lines do, in order and with their exact bytes. Nothing is taken out of the pipes of a stage that may not comment.
-- That comments count against the limits, and that a journey and `changes` leave them out, are only tested.
+- No record of one of the input's claims is taken for a comment. If a stage wrote a claim as it's allowed to, then that claim still balances once the comments are out, whatever its number.
+- That comments count against the limits, and that a journey and `changes` leave out just those lines, are only tested.
 
-From here on, a pipe's lines don't include its comments. So a record that's written as a comment counts as never having come out.
+From here on, a pipe's lines don't include its comments. And what went into a stage that may comment doesn't include a record that would be its own comment. No cleared run has such a record.
 
 **Lines and pipes**
 - Every line that isn't empty is read as the record that it spells, or else counts as unreadable. An input is accepted exactly if it doesn't end inside a line, and has only whole claims, each with its own number. The run then has the very bytes that were read.
@@ -181,6 +201,8 @@ The proofs cover what the audit finds and what the program asks the system to do
 **Also only tested**
 - Reading the declaration's JSON, and which declarations are refused.
 - Starting and stopping the stages, which real pipe is which, and how a stage ended.
+- That a log has all of its stage's standard error.
+- That the audit's memory goes by the bytes in a line, and not by its fields.
 - Whether a problem is called doubled, altered or invented, and its other figures.
 - That a stage isn't blamed for splitting a claim that arrived doubled.
 - Reading a run's folder back, for a journey or `changes`.
