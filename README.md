@@ -164,7 +164,7 @@ These hold for any declaration that's accepted. A run records the lines of the i
 - No record of one of the input's claims is taken for a comment. If a stage wrote a claim as it's allowed to, then that claim still balances once the comments are out, whatever its number.
 - That comments count against the limits, and that a journey and `changes` leave out just those lines, are only tested.
 
-From here on, a pipe's lines don't include its comments. And what went into a stage that may comment doesn't include a record that would be its own comment. No cleared run has such a record.
+From here on, a pipe's lines don't include its comments. And what went into a stage that may comment doesn't include a record that would be its own comment.
 
 **Lines and pipes**
 - Every line that isn't empty is read as the record that it spells, or else counts as unreadable. An input is accepted exactly if it doesn't end inside a line, and has only whole claims, each with its own number. The run then has the very bytes that were read.

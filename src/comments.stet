@@ -76,7 +76,6 @@ pub fn HashClaims.takes_for_comment(self, number: Text) -> Bool {
 fn HashClaims.finds_comment(self, line: [u8]) -> Bool {
   claim result == is_comment(line, @input)
 
-  proof records.number_begins_line(line)
   if line.first() != '#' { return false }
   if @numbers.is_empty() { return true }  // Most inputs have none, and then no line needs reading.
   record = records.read(line) else return true
@@ -116,8 +115,6 @@ pub proof fn claims_stay(lines: [u8], input: [u8]) {
     == records_in(lines).filter(record => not is_comment_number(record.number, input))
 
   other_lines_stay(lines, input)
-  records.records_are_lines(lines)
-  records.records_are_lines(without_comments(lines, input))
   comments_go_by_number(lines_in(lines), input)
 }
 

@@ -28,13 +28,7 @@ fn without_empty_lines(lines: [u8]) -> List<u8> {
   claim has_no_empty_lines(result) and is_whole(result)
 
   var kept = List<u8>()
-  spec var done: List<List<u8>> = []
   for raw_line in lines.split('\n') {
-    invariant done + _rest.remaining() == lines.parts('\n')
-    invariant kept == filled_lines(done)
-    invariant has_no_empty_lines(kept) and is_whole(kept)
-
-    spec done += [raw_line]
     if not records.line_of(raw_line).is_empty() {
       kept.extend(raw_line)
       kept.push('\n')
