@@ -124,7 +124,7 @@ This is what a run took under those limits, with a stage that loops. Most of it 
 
 Allow twice that if it fills both of its pipes, and up to 2 GB more for each later stage that passes the lines on. A stage that may comment has its pipes kept both with and without the comments, which took 0.5 to 1 GB more for a full pipe.
 
-Those runs had next to no input, and a large one adds to them. A million claims of 100 bytes, which one stage makes unreadable and the next passes on, take 1.4 GB and 7 seconds. Five million take 7.2 GB and 30 seconds, or 4.8 GB if they balance. How many fields a line has makes no difference to any of these figures.
+Those runs had next to no input, and a large one adds to them. A million claims of 100 bytes, which one stage makes unreadable and the next passes on, take 1.4 GB and 7 seconds. Five million take 7.2 GB and 30 seconds, or 4.8 GB if they balance. The figures are the same whether the rest of a line is one long field or many empty ones.
 
 Changes are kept in memory too, each with both of its values in full, so long values or many fields take more. A stage that looped on one claim took 3.1 GB if it changed one short watched value in every line, and 4.4 GB if it changed two. Listing those took 1.3 and 2.6 GB.
 
