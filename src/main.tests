@@ -698,6 +698,84 @@ test "a folder from a version that allowed a longer stage name still gives a jou
   })
 }
 
+// A scene whose disk has only these files.
+fn with_files(files: [(Str, [u8])], scene: fn()) {
+  scenarios.run(main, autostart: false, files: files, scene)
+}
+
+test "a folder with checksums, from before a claim's record was spared, is read as it ran"
+    with scenarios {
+  declaration = `{"watch": {"payee": 4}, "stages": [{"name": "a", `
+    + `"run": "echo '# v7'; sed 's/Ann/Bo/; s/Bob/Eve/'", `
+    + `"may": ["comment"], "may_change": ["payee"], "main_to": "batch"}]}`
+    + "\n"
+  endings = `{"stages":[{"ending":{"exited":0},"main_closed":true,"reject_closed":true}],`
+    + `"release":"not_released","checksums":{"pipes/input.csv":364133363,`
+    + `"pipes/a.main.csv":2716877457,"pipes/a.reject.csv":0,"pipeline.json":3333170193}}`
+  files: [(Str, [u8])] = [
+    ("o/pipeline.json", declaration),
+    ("o/endings.json", endings),
+    ("o/pipes/input.csv", "C-1,,100,\"Lee, Ann\"\n#7,,5,Bob\n"),
+    ("o/pipes/a.main.csv", "# v7\nC-1,,100,\"Lee, Bo\"\n#7,,5,Eve\n"),
+    ("o/pipes/a.reject.csv", ""),
+  ]
+
+  with_files(files, () => {
+    expect run_command("journey o #7") == CommandResult {
+      stdout: """
+        pipe   to  record
+        input  a   #7,,5,Bob
+
+        a exited successfully:
+          missing: #7 (5 cents) went in and never came out
+
+        0 cents reached the batch, and 0 the rejects. The batch was NOT released.
+
+        """,
+    }
+
+    expect run_command("changes o") == CommandResult {
+      stdout: """
+        a changed payee of C-1 (100 cents) from "Lee, Ann" to "Lee, Bo"
+        1 allowed and 0 not allowed. The batch was NOT released.
+
+        """,
+    }
+  })
+}
+
+test "an old folder's copy that has lost its last newline still gives a journey" with scenarios {
+  report = """
+    stage  in  cents  main  cents  reject  cents
+    a       2    300     2    300       0      0  balanced
+
+    """
+  files: [(Str, [u8])] = [
+    ("o/pipeline.json", `{"stages": [{"name": "a", "run": "cat", "main_to": "batch"}]}`),
+    (
+      "o/endings.json",
+      `{"stages":[{"ending":{"exited":0},"main_closed":true,"reject_closed":true}]}`,
+    ),
+    ("o/report.txt", report),
+    ("o/pipes/input.csv", "C-1,,100\nC-2,,200\n"),
+    ("o/pipes/a.main.csv", "C-1,,100\nC-2,,200"),
+    ("o/pipes/a.reject.csv", ""),
+  ]
+
+  with_files(files, () => {
+    expect run_command("journey o C-2") == CommandResult {
+      stdout: """
+        pipe    to     record
+        input   a      C-2,,200
+        a.main  batch  C-2,,200
+
+        200 cents reached the batch, and 0 the rejects. {not_known}
+
+        """,
+    }
+  })
+}
+
 // A scene as in `with_stages`, in which the payee is watched and only stage a may change it.
 fn with_payee_watched(first: Str, second: Str, scene: fn()) {
   with_stages(first, second, () => {

@@ -72,3 +72,50 @@ declare_stages cat no-such-command cat
 expect_run 1
 expect_text out 'review exited with code 127.'
 expect_text night/logs/review.log no-such-command
+
+# One stage does four kinds of damage, and each is named.
+printf '%s\n' C-1,,100 C-2,,100 C-3,,70 C-4,,50 > in
+printf '%s\n' C-1,,100 C-1,,100 C-3,door,70 > main.txt
+declare_stage 'cat > /dev/null; cat main.txt; echo C-4,,50 >&3'
+expect_run 1
+expect_output <<'END'
+stage  in  cents  main  cents  reject  cents
+a       4    320     3    270       1     50  UNBALANCED
+
+a exited successfully:
+  doubled: an extra C-1 (100 cents) came out
+  missing: C-2 (100 cents) went in and never came out
+  not allowed: C-3 was split
+  not allowed: C-4 (50 cents) was rejected
+
+HELD: no batch was released. See night/report.txt
+END
+
+# Mending the pipe's copy doesn't bring the lost claim back.
+printf '%s\n' C-1,,100 C-2,,100 C-3,door,70 > night/pipes/a.main.csv
+expect_exit 2 "$PROGRAM" journey night C-2
+expect_output < /dev/null
+expect_text err 'its pipes/a.main.csv has changed since the run'
+
+# A stage that passes on another's unreadable line, and then fails, answers only for failing.
+printf '%s\n' C-1,,100 C-2,,200 > in
+cat > pipeline.json <<'END'
+{"stages": [
+  {"name": "a", "run": "sed s/,,100/,,1.00/", "main_to": "b"},
+  {"name": "b", "run": "sed 's/$/,ok/'; exit 4", "main_to": "batch"}
+]}
+END
+expect_run 1
+expect_output <<'END'
+stage  in  cents  main  cents  reject  cents
+a       2    300     1    200       0      0  UNBALANCED
+b       1    200     1    200       0      0  FAILED
+
+a exited successfully:
+  missing: C-1 (100 cents) went in and never came out
+  unreadable: "C-1,,1.00" in its main pipe: an amount has to be a whole number of cents that fits in 64 bits
+
+b exited with code 4.
+
+HELD: no batch was released. See night/report.txt
+END

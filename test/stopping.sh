@@ -110,3 +110,28 @@ expect_exit 1 sh -c '(cat log > logged; touch logger-done) &
   exec "$PROGRAM" run pipeline.json in --out night --timeout 1s > log'
 await test -e logger-done
 expect_text logged 'HELD: no batch was released'
+
+# Half a line that was written by the time limit is no altered amount, and isn't in a journey.
+printf '%s\n' C-1,,100 C-2,,200 > in
+declare_stage 'echo C-1,,100; printf C-2,,2; exec sleep 120'
+expect_run 1 --timeout 2s
+expect_text err 'the time limit ran out'
+expect_output <<'END'
+stage  in  cents  main  cents  reject  cents
+a       2    300     1    100       0      0  UNFINISHED
+
+a was stopped with an output still open:
+  unsettled: 1 claim had yet to come out in full
+
+HELD: no batch was released. See night/report.txt
+END
+expect_exit 0 "$PROGRAM" journey night C-2
+expect_output <<'END'
+pipe   to  record
+input  a   C-2,,200
+
+a was stopped with an output still open:
+  unsettled: 1 claim had yet to come out in full
+
+0 cents reached the batch, and 0 the rejects. The batch was NOT released.
+END
