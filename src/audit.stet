@@ -3,11 +3,12 @@ part proofs/audit, proofs/bad_lines, proofs/comments, proofs/watched
 
 import ./balance { are_items, has_true_totals, is_allowed }
 import ./changes { Change, described, differences_across, leads_to, sources_of }
-import ./comments { HashClaims, is_comment_number, is_whole, without_comments }
+import ./comments { HashClaims, is_comment_number, without_comments }
 import ./fields { value_at }
 import ./ledger { Discrepancies, calls_losses_missing, calls_nothing_missing, is_fair, of_claim }
+import ./lines { ends_at_line_end, lines_in }
 import ./pipeline { Destination, Field, Pipe, Pipeline, Stage, are_in_order, pipes_to }
-import ./records { BadLine, Contents, Record, lines_in, record_in, records_in, unreadable_in }
+import ./records { BadLine, Contents, Record, record_in, records_in, unreadable_in }
 import ./shares { WrongShare, has_right_share, lists_wrong_shares }
 import ./traffic { Ending, Overrun, StageRun, Traffic, can_be_followed, carried_by, routed_to }
 

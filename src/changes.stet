@@ -1,8 +1,9 @@
 // Finds the watched values that a stage changed, by comparing each record that left it with its
 // source.
 import ./fields { value_at }
+import ./lines { lines_in, split_lines }
 import ./pipeline { Field, are_in_order }
-import ./records { Record, lines_in, record_in }
+import ./records { Record, record_in }
 import ./traffic { StageRun }
 
 // `record` is as it came out, and `field` is a watched field's name.
@@ -66,7 +67,7 @@ pub fn made(watched: [Field], sent: [u8], run: StageRun) -> List<Change> {
 
   if watched.is_empty() { return [] }
   entered = entries(watched, sent)
-  left = records.lines(run.main.bytes) + records.lines(run.reject.bytes)
+  left = split_lines(run.main.bytes) + split_lines(run.reject.bytes)
   var found = List<Change>()
   for at, line in left {
     invariant described(found)
@@ -113,7 +114,7 @@ fn entries(watched: [Field], sent: [u8]) -> Entries {
   claim are_entries_of(result, lines_in(sent), watched)
 
   var entered = Entries()
-  for at, line in records.lines(sent) {
+  for at, line in split_lines(sent) {
     invariant are_entries_of(entered, lines_in(sent)[..at], watched)
 
     record = records.read(line) else continue

@@ -1,7 +1,8 @@
 // Takes the comments out of what a stage wrote, if it's one that may comment.
-import ./records { lines_in, record_in, records_in, without_return }
-
-pub spec fn is_whole(bytes: [u8]) -> Bool { bytes.size == 0 or bytes[bytes.size - 1] == '\n' }
+import ./lines {
+  ends_at_line_end, line_of, lines_among, lines_in, lines_join, split_lines, without_return,
+}
+import ./records { record_in, records_in }
 
 pub spec fn is_claim_of(input: [u8], number: Text) -> Bool {
   any whole in records_in(input) { whole.number == number }
@@ -49,7 +50,7 @@ pub fn HashClaims.of(input: [u8]) -> HashClaims {
   claim result.input == input
 
   var numbers = Set<Text>()
-  for at, line in records.lines(input) {
+  for at, line in split_lines(input) {
     invariant every number: Text {
       if number.bytes.first() == '#' {
         numbers.has(number)
@@ -83,21 +84,21 @@ fn HashClaims.finds_comment(self, line: [u8]) -> Bool {
 }
 
 pub fn remove(lines: [u8], claims: HashClaims) -> List<u8> {
-  proved require is_whole(lines)
+  proved require ends_at_line_end(lines)
   claim result == without_comments(lines, claims.input)
-  claim has_no_comments(result, claims.input) and is_whole(result)
+  claim has_no_comments(result, claims.input) and ends_at_line_end(result)
 
   proof other_lines_stay(lines, claims.input)
   var kept = List<u8>(), rest = lines
   while rest.cut('\n') is (line, some(after)) {
     // What's kept so far, and what will be kept of the rest, make up the answer.
     invariant kept + without_comments(rest, claims.input) == without_comments(lines, claims.input)
-    invariant is_whole(kept) and is_whole(rest)
+    invariant ends_at_line_end(kept) and ends_at_line_end(rest)
 
     prove rest == line + ['\n'] + after
     proof pieces_join(line + ['\n'], after, claims.input)
     proof one_line(line, claims.input)
-    if not claims.finds_comment(records.line_of(line)) {
+    if not claims.finds_comment(line_of(line)) {
       kept.extend(line)
       kept.push('\n')
     }
@@ -110,7 +111,7 @@ pub fn remove(lines: [u8], claims: HashClaims) -> List<u8> {
 
 // Every record of an input's claim goes on, whatever its number.
 pub proof fn claims_stay(lines: [u8], input: [u8]) {
-  require is_whole(lines)
+  require ends_at_line_end(lines)
   claim records_in(without_comments(lines, input))
     == records_in(lines).filter(record => not is_comment_number(record.number, input))
 
@@ -131,7 +132,7 @@ proof fn comments_go_by_number(lines: [List<u8>], input: [u8]) {
 }
 
 proof fn other_lines_stay(lines: [u8], input: [u8]) {
-  require is_whole(lines)
+  require ends_at_line_end(lines)
   claim lines_in(without_comments(lines, input))
     == lines_in(lines).filter(line => not is_comment(line, input))
   decreases lines.size
@@ -144,9 +145,9 @@ proof fn other_lines_stay(lines: [u8], input: [u8]) {
     pieces_join(line + ['\n'], rest, input)
     one_line(line, input)
     parts_join(line, '\n', [])
-    prove lines_in(line + ['\n']) == records.lines_among([line])
-    records.lines_join(line + ['\n'], rest)
-    records.lines_join(unless_comment(line, input), without_comments(rest, input))
+    prove lines_in(line + ['\n']) == lines_among([line])
+    lines_join(line + ['\n'], rest)
+    lines_join(unless_comment(line, input), without_comments(rest, input))
   } else {
     pieces_join([], [], input)
   }
@@ -159,7 +160,7 @@ proof fn one_line(line: [u8], input: [u8]) {
 
 // It makes no difference how many lines are read at a time.
 pub proof fn pieces_join(first: [u8], second: [u8], input: [u8]) {
-  require is_whole(first)
+  require ends_at_line_end(first)
   claim without_comments(first + second, input)
     == without_comments(first, input) + without_comments(second, input)
 

@@ -1,13 +1,12 @@
 // The lines on their way to each stage. They wait here until the stage reads them, so a stage that
 // hangs doesn't hold up the ones before it, and is the first that a report shows as unfinished.
 import tasks
-import ./comments { is_whole }
+import ./lines { ends_at_line_end, line_of, without_return }
 import ./pipeline { Destination, Pipeline, pipes_to }
-import ./records { without_return }
 
 type Inbox { lines: List<u8> = [], open_pipes: Int, changed: tasks.Notify }
   // A stage may add a field to each line that it reads, which would make an empty one unreadable.
-  claim has_no_empty_lines(@lines) and is_whole(@lines)
+  claim has_no_empty_lines(@lines) and ends_at_line_end(@lines)
 
 // No line ends, by LF or by CR LF, where it begins.
 spec fn has_no_empty_lines(bytes: [u8]) -> Bool {
@@ -25,11 +24,11 @@ spec fn filled_lines(parts: [List<u8>]) -> [u8] {
 
 fn without_empty_lines(lines: [u8]) -> List<u8> {
   claim result == filled_lines(lines.parts('\n'))
-  claim has_no_empty_lines(result) and is_whole(result)
+  claim has_no_empty_lines(result) and ends_at_line_end(result)
 
   var kept = List<u8>()
   for raw_line in lines.split('\n') {
-    if not records.line_of(raw_line).is_empty() {
+    if not line_of(raw_line).is_empty() {
       kept.extend(raw_line)
       kept.push('\n')
     }

@@ -5,8 +5,11 @@ import unicode
 import ./audit
 import ./escapes
 import ./ledger { of_claim }
+import ./lines {
+  ends_at_line_end, line_of, lines_among, lines_in, lines_join, split_lines, without_return,
+}
 import ./pipeline { Destination, Pipe, Pipeline, pipes_of }
-import ./records { lines_among, lines_in, record_in, records_in }
+import ./records { record_in, records_in }
 import ./report
 import ./run_folder { Release }
 import ./traffic { Traffic, carried_by }
@@ -30,12 +33,11 @@ pub fn lines_about(number: Str, tape: [u8]) -> List<u8> {
     invariant done + _rest.remaining() == tape.parts('\n')
 
     // `kept` has the claim's lines so far, and ends where another can be added.
-    invariant lines_in(kept) == lines_with(number, lines_among(done))
-      and (kept.size == 0 or kept[kept.size - 1] == '\n')
+    invariant lines_in(kept) == lines_with(number, lines_among(done)) and ends_at_line_end(kept)
 
     proof one_more_line(number, kept, done, raw_line)
     spec done += [raw_line]
-    line = records.line_of(raw_line)
+    line = line_of(raw_line)
     prove is_about(number, line) == (line.cut(',').0 == number.bytes)
     if not line.is_empty() and line.cut(',').0 == number.bytes {
       kept.extend(concat([raw_line, "\n"]))
@@ -90,10 +92,7 @@ fn hops_of(plan: Pipeline, seen: Traffic) -> List<Hop> {
 fn hops_in(pipe: Pipe, tape: [u8]) -> List<Hop> {
   claim result.map(hop => (hop.pipe, hop.line)) == lines_in(tape).map(line => (pipe, line))
 
-  lines =
-    tape.split('\n').map(raw_line => copy records.line_of(raw_line)).filter(line => line.size > 0)
-  prove lines == lines_in(tape)
-  lines.map(line => Hop { pipe, line })
+  split_lines(tape).map(line => Hop { pipe, line })
 }
 
 fn hop_table(plan: Pipeline, hops: [Hop]) -> Text {

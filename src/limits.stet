@@ -1,16 +1,12 @@
 // How much each of a stage's pipes may carry. The pipes are kept in memory, so without this a stage
 // that loops would use it all up.
+import ./lines { line_count }
 
 pub type Positive = Int where it > 0, "expected a positive whole number"
 
 pub data Limits { lines: Positive, bytes: Positive }
 
 pub type Limit = lines(Int) | bytes(Int)
-
-// A line counts from its first byte, whether or not it ever ends.
-pub spec fn line_count(bytes: [u8]) -> Int {
-  bytes.count_of('\n') + if bytes.size == 0 or bytes[bytes.size - 1] == '\n' { 0 } else { 1 }
-}
 
 pub spec fn fits(bytes: [u8], limits: Limits) -> Bool {
   line_count(bytes) <= limits.lines and bytes.size <= limits.bytes

@@ -6,14 +6,14 @@ import system
 import tasks
 import ./audit { Audit }
 import ./change_list
-import ./comments
 import ./journey
 import ./limits { Limits, Positive }
+import ./lines { Lines, end_last_line, ends_at_line_end }
 import ./pipeline { Pipeline }
 import ./report
 import ./run_folder { PastRun, RunFolder }
 import ./runner
-import ./traffic { Lines, Traffic }
+import ./traffic { Traffic }
 
 // Follows claim numbers and amounts through a pipeline of commands, and releases the final batch
 // only if everything balances.
@@ -61,7 +61,7 @@ fn breakdown(e: io.Error) -> Failure { Failure { exit: :broken, message: e.unquo
 fn run(pipeline_file: cli.File, claims_file: cli.File, options: RunOptions) -> Exit {
   // The stages start on the input file's very bytes, and only if those don't end inside a line.
   claim before run_stages(_, given, _, _, _) {
-    read_given(claims_file) returned given and comments.is_whole(given)
+    read_given(claims_file) returned given and ends_at_line_end(given)
   }
 
   // What's audited is what the stages did, and what's released is what that audit cleared.
@@ -221,7 +221,7 @@ fn print_changes(folder: cli.File) -> Exit {
   // A copy in an old folder has no checksum, so it may have lost its last newline.
   past = load_run(folder, tape => {
     var lines = copy tape
-    traffic.end_last_line(edit lines)
+    end_last_line(edit lines)
     lines
   })
 

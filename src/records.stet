@@ -1,4 +1,5 @@
 // The lines that go through the pipes: CLAIM,ITEM,CENTS and then any other fields.
+import ./lines { ends_at_line_end, line_of, lines_among, lines_in, lines_join, without_return }
 
 // A claim, or one repair item of a claim. The fields after CENTS play no part in balancing it, so
 // they aren't here.
@@ -30,19 +31,8 @@ pub data BadLine { position: Int, bytes: List<u8>, flaw: Flaw }
 // All that a pipe or a file held, apart from empty lines.
 pub data Contents { records: List<Record> = [], bad_lines: List<BadLine> = [] }
 
-// The spec functions below say what README.md and NOTES.md do about lines. Claims in other modules
-// use them, and not `parse`, so that a slip in `parse` can't change those claims too.
-
-// A line may end in CR LF, and empty lines don't count.
-pub spec fn lines_in(bytes: [u8]) -> [List<u8>] { lines_among(bytes.parts('\n')) }
-
-pub spec fn lines_among(parts: [List<u8>]) -> [List<u8>] {
-  parts.map(part => without_return(part)).filter(line => line.size > 0)
-}
-
-pub spec fn without_return(part: [u8]) -> [u8] {
-  if part.last() == '\r' { part[..part.size - 1] } else { part }
-}
+// The spec functions below say what README.md and NOTES.md do about records. Claims in other
+// modules use them, and not `parse`, so that a slip in `parse` can't change those claims too.
 
 pub spec fn records_in(bytes: [u8]) -> [Record] {
   opaque
@@ -145,19 +135,6 @@ fn leaves_quote_open(fields: [u8]) -> Bool {
   is_open
 }
 
-// `raw_line` is what comes before a newline.
-pub fn line_of(raw_line: [u8]) -> [u8] {
-  claim result == without_return(raw_line)
-
-  raw_line.strip_suffix("\r") else raw_line
-}
-
-pub fn lines(bytes: [u8]) -> List<[u8]> {
-  claim result == lines_in(bytes)
-
-  bytes.split('\n').map(raw_line => line_of(raw_line)).filter(line => line.size > 0)
-}
-
 pub fn read(line: [u8]) -> Record? {
   claim result == record_in(line)
 
@@ -194,25 +171,14 @@ pub fn parse(bytes: [u8]) -> Contents {
   contents
 }
 
-// Joining two pipes' bytes neither makes nor loses a line, if the first ends in a newline.
-pub proof fn lines_join(first: [u8], second: [u8]) {
-  require first.size == 0 or first[first.size - 1] == '\n'
+// Joining two pipes' bytes neither makes nor loses a record, or a line that isn't one.
+pub proof fn records_join(first: [u8], second: [u8]) {
+  require ends_at_line_end(first)
   claim lines_in(first + second) == lines_in(first) + lines_in(second)
   claim records_in(first + second) == records_in(first) + records_in(second)
   claim unreadable_in(first + second) == unreadable_in(first) + unreadable_in(second)
 
-  prove lines_in([]).size == 0
-
-  if first.size > 0 {
-    body = first[..first.size - 1]
-    parts_join(body, '\n', second)
-    parts_join(body, '\n', [])
-    prove first == body + ['\n']
-    prove lines_in(first) == lines_in(body)
-    prove lines_in(first + second) == lines_in(body) + lines_in(second)
-  }
-
-  prove lines_in(first + second) == lines_in(first) + lines_in(second)
+  lines_join(first, second)
 }
 
 pub proof fn number_comes_first(line: [u8]) {

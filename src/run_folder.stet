@@ -6,6 +6,7 @@ import json { Json }
 import system
 import ./audit { Cleared }
 import ./comments { HashClaims }
+import ./lines { end_last_line }
 import ./pipeline { Pipe, Pipeline, pipes_of }
 import ./traffic { Ending, StageRun, Tape, Traffic, written_in }
 
@@ -185,7 +186,7 @@ fn read_tape(
 ) -> List<u8> {
   var written = read_evidence(folder, tape_file(plan, pipe), saved)
   if not plan.allows_comments(pipe) { return written }
-  traffic.end_last_line(edit written)
+  end_last_line(edit written)
   comments.remove(written, claims)
 }
 

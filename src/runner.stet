@@ -7,12 +7,13 @@ import io
 import net
 import system
 import tasks
-import ./comments { HashClaims, has_no_comments, is_whole, without_comments }
+import ./comments { HashClaims, has_no_comments, without_comments }
 import ./inboxes { AllInboxes, Inboxes }
 import ./limits { Limits, fits }
+import ./lines { Lines, end_last_line, ends_at_line_end }
 import ./pipeline { Destination, Pipe, Pipeline, Stage, may_have_comments, pipes_to }
 import ./run_folder { RunFolder }
-import ./traffic { Ending, Lines, Overrun, StageRun, Tape, Traffic, omits_just_comments }
+import ./traffic { Ending, Overrun, StageRun, Tape, Traffic, omits_just_comments }
 
 pub data CannotStart { stage: Text, reason: system.FsError }
 
@@ -195,7 +196,7 @@ fn relay(source: net.Conn, pipe: Pipe, plan: Pipeline, claims: HashClaims, limit
   claim Inboxes.deliver.calls.flat_map(call => call.args.lines) == result.bytes
   claim before Inboxes.deliver(to, lines) {
     pipes_to(to, plan.stages, plan.stages.size).has(pipe)
-      and (lines.size == 0 or lines[lines.size - 1] == '\n')
+      and ends_at_line_end(lines)
       and Inboxes.close_pipe never called
   }
 
@@ -230,7 +231,7 @@ fn relay(source: net.Conn, pipe: Pipe, plan: Pipeline, claims: HashClaims, limit
   proof comments.pieces_join([], [], claims.input)
   loop {
     invariant 0 <= delivered <= bytes.size
-    invariant is_whole(bytes[..delivered])
+    invariant ends_at_line_end(bytes[..delivered])
     invariant Inboxes.deliver.calls.flat_map(call => call.args.lines)
       == if may_comment {
         without_comments(bytes[..delivered], claims.input)
@@ -266,7 +267,7 @@ fn relay(source: net.Conn, pipe: Pipe, plan: Pipeline, claims: HashClaims, limit
         }
       }
       :closed => {
-        traffic.end_last_line(edit bytes)
+        end_last_line(edit bytes)
         proof comments.pieces_join(bytes[..delivered], bytes[delivered..], claims.input)
         pass_on(to, bytes[delivered..], may_comment, claims)
         Inboxes.close_pipe(to)
@@ -282,7 +283,7 @@ fn relay(source: net.Conn, pipe: Pipe, plan: Pipeline, claims: HashClaims, limit
 }
 
 fn pass_on(to: Destination, lines: [u8], may_comment: Bool, claims: HashClaims) {
-  proved require is_whole(lines)
+  proved require ends_at_line_end(lines)
 
   if may_comment {
     Inboxes.deliver(to, comments.remove(lines, claims))

@@ -1,11 +1,9 @@
 // What was seen of a run: the bytes in each pipe, and how each stage ended.
-import ./comments { HashClaims, has_no_comments, is_whole, without_comments }
+import ./comments { HashClaims, has_no_comments, without_comments }
 import ./limits { Limit }
+import ./lines { Lines, ends_at_line_end, ends_inside_line }
 import ./pipeline { Destination, Pipe, Pipeline, pipes_to }
 import ./records { records_in, unreadable_in }
-
-// The last line has its newline, so that it can't run into a line from another pipe.
-pub type Lines = List<u8> where it.size == 0 or it[it.size - 1] == '\n'
 
 // All that came out of one pipe. It's closed if every process that could write to the pipe had let
 // go of it. One that went over a limit has only the lines that fit, and is never closed.
@@ -111,10 +109,6 @@ pub fn Traffic.sent_to(self, place: Destination, plan: Pipeline) -> List<u8> {
   sent
 }
 
-pub fn end_last_line(edit bytes: List<u8>) {
-  if bytes.last() is some(last) and last != '\n' { bytes.push('\n') }
-}
-
 pub data BadInput { message: Text }
 
 // Every line is a whole claim, with its own number.
@@ -128,10 +122,10 @@ pub spec fn can_be_followed(input: [u8]) -> Bool {
 }
 
 pub fn check_input(input: [u8]) {
-  claim succeeds == (is_whole(input) and can_be_followed(input))
+  claim succeeds == (ends_at_line_end(input) and can_be_followed(input))
 
   // This comes first, since the cut would explain whatever else is wrong with that line.
-  if input.last() is some(last) and last != '\n' {
+  if ends_inside_line(input) {
     position = input.count(byte => byte == '\n') + 1
     fail BadInput {
       message: "line {position}: it has no newline at its end, so the file may be cut short",

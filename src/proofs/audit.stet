@@ -41,13 +41,11 @@ proof fn stage_adds_bytes(place: Destination, plan: Pipeline, seen: Traffic, at:
       + bytes_if(plan.stages[at].reject_to == place, seen.runs[at].reject.bytes)
 }
 
-proof fn lines_are_whole(place: Destination, plan: Pipeline, seen: Traffic, count: Size) {
+proof fn no_line_is_unfinished(place: Destination, plan: Pipeline, seen: Traffic, count: Size) {
   require count <= plan.stages.size, seen.runs.size == plan.stages.size
+  claim ends_at_line_end(sent_so_far(place, plan, seen, count))
 
-  spec sent = sent_so_far(place, plan, seen, count)
-  claim sent.size == 0 or sent[sent.size - 1] == '\n'
-
-  if count > 0 { lines_are_whole(place, plan, seen, count - 1) }
+  if count > 0 { no_line_is_unfinished(place, plan, seen, count - 1) }
 }
 
 proof fn stage_adds_lines(place: Destination, plan: Pipeline, seen: Traffic, at: Size) {
@@ -62,9 +60,9 @@ proof fn stage_adds_lines(place: Destination, plan: Pipeline, seen: Traffic, at:
   claim unreadable_in(all) == unreadable_in(earlier) + unreadable_in(main) + unreadable_in(reject)
 
   stage_adds_bytes(place, plan, seen, at)
-  lines_are_whole(place, plan, seen, at)
-  records.lines_join(earlier, main)
-  records.lines_join(earlier + main, reject)
+  no_line_is_unfinished(place, plan, seen, at)
+  records.records_join(earlier, main)
+  records.records_join(earlier + main, reject)
 }
 
 proof fn only_earlier_stages_feed(at: Size, plan: Pipeline, count: Size) {
@@ -86,7 +84,7 @@ proof fn no_bad_lines(plan: Pipeline, seen: Traffic, count: Size) {
       }
   }
 
-  records.lines_join([], [])
+  records.records_join([], [])
   if count > 0 and unreadable_in(seen.input).size == 0 {
     at = count - 1
     no_bad_lines(plan, seen, at)
@@ -159,7 +157,7 @@ proof fn stage_adds_records(
         []
       })
 
-  records.lines_join([], [])
+  records.records_join([], [])
   stage_adds_lines(place, plan, seen, at)
 }
 
@@ -172,7 +170,7 @@ proof fn under_way_divides(number: Text, next: Size, plan: Pipeline, seen: Traff
       + under_way(number, next + 1, plan, seen, count),
   )
 
-  records.lines_join([], [])
+  records.records_join([], [])
   if count > 0 {
     under_way_divides(number, next, plan, seen, count - 1)
     stage_adds_records(number, :stage(next), plan, seen, count - 1)
@@ -187,7 +185,7 @@ proof fn under_way_ends(number: Text, plan: Pipeline, seen: Traffic, count: Size
     arrived(number, :batch, plan, seen, count) + arrived(number, :rejects, plan, seen, count),
   )
 
-  records.lines_join([], [])
+  records.records_join([], [])
   if count > 0 {
     under_way_ends(number, plan, seen, count - 1)
     stage_adds_records(number, :batch, plan, seen, count - 1)

@@ -11,7 +11,7 @@ pub proof fn commenting_is_harmless(
   input: [u8],
   number: Text,
 ) {
-  require stage.may_comment, is_whole(main), is_whole(reject)
+  require stage.may_comment, ends_at_line_end(main), ends_at_line_end(reject)
 
   spec written = records_in(main) + records_in(reject)
   spec left =

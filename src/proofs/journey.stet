@@ -2,10 +2,10 @@
 part of journey
 
 proof fn one_more_line(number: Str, kept: [u8], done: [List<u8>], raw_line: [u8]) {
-  require not raw_line.has('\n'), kept.size == 0 or kept[kept.size - 1] == '\n'
+  require not raw_line.has('\n'), ends_at_line_end(kept)
   require lines_in(kept) == lines_with(number, lines_among(done))
 
-  spec line = records.without_return(raw_line)
+  spec line = without_return(raw_line)
   claim lines_with(number, lines_among(done + [raw_line]))
     == if line.size > 0 and is_about(number, line) {
       lines_in(kept + raw_line + ['\n'])
@@ -15,7 +15,7 @@ proof fn one_more_line(number: Str, kept: [u8], done: [List<u8>], raw_line: [u8]
 
   parts_join(raw_line, '\n', [])
   prove lines_in(raw_line + ['\n']) == lines_among([raw_line])
-  records.lines_join(kept, raw_line + ['\n'])
+  lines_join(kept, raw_line + ['\n'])
   prove lines_among(done + [raw_line]) == lines_among(done) + lines_among([raw_line])
 }
 

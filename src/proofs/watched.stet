@@ -119,7 +119,7 @@ proof fn values_are_kept(field: Field, plan: Pipeline, seen: Traffic, count: Siz
     keeps_values(sent_so_far(place, plan, seen, count), field, plan, seen)
   }
 
-  records.lines_join([], [])
+  records.records_join([], [])
   if count == 0 {
     prove keeps_values(seen.input, field, plan, seen)
   } else {
