@@ -1,6 +1,6 @@
 // The values of a line's fields, as a CSV reader would count and read them.
 import ./pipeline { Field, are_in_order }
-import ./records { quoting_after }
+import ./quotes { QuoteScan, quoting_after, stands_at }
 
 // The value of the field at this position, counting from 1. One that's absent is empty.
 pub spec fn value_at(line: [u8], position: Int) -> [u8] {
@@ -109,14 +109,12 @@ pub fn values(line: [u8], watched: [Field]) -> List<List<u8>> {
 fn first_size(line: [u8]) -> Int {
   claim result == first_end(line, 0)
 
-  var is_open = false, may_open = true
+  var scan = QuoteScan.new()
   for at, byte in line {
-    invariant is_open == (quoting_after(line[..at]) is :quoted)
-    invariant is_open or may_open == (quoting_after(line[..at]) is not :plain)
+    invariant stands_at(scan, quoting_after(line[..at]))
 
-    if byte == ',' and not is_open { return at }
-    may_open = byte == '"' and (is_open or may_open)
-    if may_open { is_open = not is_open }
+    if byte == ',' and not scan.is_open { return at }
+    scan.add(byte)
   }
 
   line.size

@@ -1,5 +1,6 @@
 // The lines that go through the pipes: CLAIM,ITEM,CENTS and then any other fields.
 import ./lines { ends_at_line_end, line_of, lines_among, lines_in, lines_join, without_return }
+import ./quotes { QuoteScan, quoting_after, stands_at }
 
 // A claim, or one repair item of a claim. The fields after CENTS play no part in balancing it, so
 // they aren't here.
@@ -68,19 +69,6 @@ spec fn is_item(name: Str) -> Bool {
   every char in name.chars { char != '"' and not char.is_unsafe_to_print() }
 }
 
-// Where a CSV reader stands.
-pub spec type Quoting = field_start | plain | quoted | after_quote
-
-pub spec fn quoting_after(bytes: [u8]) -> Quoting {
-  last = bytes.last() else return :field_start
-  match (quoting_after(bytes[..bytes.size - 1]), last) {
-    (:quoted, '"') => :after_quote
-    (:quoted, _) | (:field_start | :after_quote, '"') => :quoted
-    (_, ',') => :field_start
-    else => :plain
-  }
-}
-
 fn parse_line(line: [u8]) -> Record {
   claim if succeeds { record_in(line) == result } else { record_in(line) is none }
 
@@ -120,19 +108,14 @@ fn parse_item(field: [u8]) -> Str? {
 fn leaves_quote_open(fields: [u8]) -> Bool {
   claim result == (quoting_after(fields) is :quoted)
 
-  var is_open = false, may_open = true
+  var scan = QuoteScan.new()
   for at, byte in fields {
-    invariant is_open == (quoting_after(fields[..at]) is :quoted)
-    invariant is_open or may_open == (quoting_after(fields[..at]) is not :plain)
+    invariant stands_at(scan, quoting_after(fields[..at]))
 
-    // A quote opens at the start of a field, or straight after it closed, which makes an escaped
-    // "".
-    is_toggle = byte == '"' and (is_open or may_open)
-    if is_toggle { is_open = not is_open }
-    may_open = is_toggle or byte == ','
+    scan.add(byte)
   }
 
-  is_open
+  scan.is_open
 }
 
 pub fn read(line: [u8]) -> Record? {
