@@ -3,7 +3,7 @@ part proofs/audit, proofs/bad_lines, proofs/comments, proofs/watched
 
 import ./balance { are_items, has_true_totals, is_allowed }
 import ./changes { Change, described, differences_across, leads_to, sources_of }
-import ./comments { HashClaims, is_comment_number, without_comments }
+import ./comments { CommentRule, is_comment_number, without_comments }
 import ./fields { value_at }
 import ./ledger { Discrepancies, calls_losses_missing, calls_nothing_missing, is_fair, of_claim }
 import ./lines { ends_at_line_end, lines_in }
@@ -141,16 +141,16 @@ fn audit_stage(
   watched: [Field],
   sent: [u8],
   run: StageRun,
-  claims: HashClaims,
+  comment_rule: CommentRule,
 ) -> StageAudit {
   proved require are_in_order(watched)
-  claim is_just(result, stage, watched, sent, run, claims.input)
+  claim is_just(result, stage, watched, sent, run, comment_rule.input)
 
   locked = watched.filter(field => not stage.may_change.has(field.name))
   forbidden_changes = changes.made(locked, sent, run)
   var received = records.parse(sent)
   received.records.retain(
-    record => not (stage.may_comment and claims.takes_for_comment(record.number))
+    record => not (stage.may_comment and comment_rule.takes_for_comment(record.number))
   )
   main = records.parse(run.main.bytes)
   reject = records.parse(run.reject.bytes)
@@ -235,14 +235,14 @@ pub fn audit_stages(plan: Pipeline, seen: Traffic) -> List<StageAudit> {
     )
   }
 
-  claims = HashClaims.of(seen.input)
+  comment_rule = CommentRule.of(seen.input)
   List.filled_by(plan.stages.size, at => {
     audit_stage(
       plan.stages[at],
       plan.watched,
       seen.sent_to(:stage(at), plan),
       seen.runs[at],
-      claims,
+      comment_rule,
     )
   })
 }

@@ -40,13 +40,14 @@ pub spec fn has_no_comments(bytes: [u8], input: [u8]) -> Bool {
   every line in lines_in(bytes) { not is_comment(line, input) }
 }
 
-// The numbers of the input's claims that begin with #. No other could be taken for a comment.
-pub type HashClaims { numbers: Set<Text>, pub readonly input: ProofOnly<List<u8>> }
+// Tells which lines are comments in a run of this input. It keeps the numbers of the claims that
+// begin with #, since no other could be taken for a comment.
+pub type CommentRule { hash_numbers: Set<Text>, pub readonly input: ProofOnly<List<u8>> }
   claim every number: Text {
-    if number.bytes.first() == '#' { @numbers.has(number) == is_claim_of(@input, number) }
+    if number.bytes.first() == '#' { @hash_numbers.has(number) == is_claim_of(@input, number) }
   }
 
-pub fn HashClaims.of(input: [u8]) -> HashClaims {
+pub fn CommentRule.of(input: [u8]) -> CommentRule {
   claim result.input == input
 
   var numbers = Set<Text>()
@@ -65,40 +66,42 @@ pub fn HashClaims.of(input: [u8]) -> HashClaims {
   }
 
   proof records.records_are_lines(input)
-  HashClaims { numbers, input: proof_only(input) }
+  CommentRule { hash_numbers: numbers, input: proof_only(input) }
 }
 
-pub fn HashClaims.takes_for_comment(self, number: Text) -> Bool {
+pub fn CommentRule.takes_for_comment(self, number: Text) -> Bool {
   claim result == is_comment_number(number, @input)
 
-  number.bytes.first() == '#' and not @numbers.has(number)
+  number.bytes.first() == '#' and not @hash_numbers.has(number)
 }
 
-fn HashClaims.finds_comment(self, line: [u8]) -> Bool {
+fn CommentRule.finds_comment(self, line: [u8]) -> Bool {
   claim result == is_comment(line, @input)
 
   if line.first() != '#' { return false }
-  if @numbers.is_empty() { return true }  // Most inputs have none, and then no line needs reading.
+
+  // Most inputs have none, and then no line needs reading.
+  if @hash_numbers.is_empty() { return true }
   record = records.read(line) else return true
   @takes_for_comment(record.number)
 }
 
-pub fn remove(lines: [u8], claims: HashClaims) -> List<u8> {
+pub fn remove(lines: [u8], rule: CommentRule) -> List<u8> {
   proved require ends_at_line_end(lines)
-  claim result == without_comments(lines, claims.input)
-  claim has_no_comments(result, claims.input) and ends_at_line_end(result)
+  claim result == without_comments(lines, rule.input)
+  claim has_no_comments(result, rule.input) and ends_at_line_end(result)
 
-  proof other_lines_stay(lines, claims.input)
+  proof other_lines_stay(lines, rule.input)
   var kept = List<u8>(), rest = lines
   while rest.cut('\n') is (line, some(after)) {
     // What's kept so far, and what will be kept of the rest, make up the answer.
-    invariant kept + without_comments(rest, claims.input) == without_comments(lines, claims.input)
+    invariant kept + without_comments(rest, rule.input) == without_comments(lines, rule.input)
     invariant ends_at_line_end(kept) and ends_at_line_end(rest)
 
     prove rest == line + ['\n'] + after
-    proof pieces_join(line + ['\n'], after, claims.input)
-    proof one_line(line, claims.input)
-    if not claims.finds_comment(line_of(line)) {
+    proof pieces_join(line + ['\n'], after, rule.input)
+    proof one_line(line, rule.input)
+    if not rule.finds_comment(line_of(line)) {
       kept.extend(line)
       kept.push('\n')
     }

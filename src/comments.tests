@@ -1,6 +1,6 @@
 // What's kept in a run whose input has these claims.
 fn kept(lines: [u8], input: Str = "A,,1\n#1001,,100\n") -> List<u8> {
-  remove(lines, HashClaims.of(input))
+  remove(lines, CommentRule.of(input))
 }
 
 test "a line that begins with # is taken out, whatever else is in it" {

@@ -5,7 +5,7 @@ import io
 import json { Json }
 import system
 import ./audit { Cleared }
-import ./comments { HashClaims }
+import ./comments { CommentRule }
 import ./lines { end_last_line }
 import ./pipeline { Pipe, Pipeline, pipes_of }
 import ./traffic { Ending, StageRun, Tape, Traffic, written_in }
@@ -182,12 +182,12 @@ fn read_tape(
   plan: Pipeline,
   pipe: Pipe,
   saved: SavedRun,
-  claims: HashClaims,
+  comment_rule: CommentRule,
 ) -> List<u8> {
   var written = read_evidence(folder, tape_file(plan, pipe), saved)
   if not plan.allows_comments(pipe) { return written }
   end_last_line(edit written)
-  comments.remove(written, claims)
+  comments.remove(written, comment_rule)
 }
 
 // Reads a run back, with no comments, and only what `select` keeps of each tape.
@@ -210,12 +210,12 @@ pub fn load(path: Path, select: fn([u8]) -> List<u8>) -> PastRun {
 
   // A journey has to show what went on in that run, and not what would today.
   input = read_evidence(folder, tape_file(plan, :input), saved)
-  claims = HashClaims.of(if saved.keeps_hash_claims { input } else { [] })
+  comment_rule = CommentRule.of(if saved.keeps_hash_claims { input } else { [] })
   var seen = Traffic { input: select(input), runs: [] }
 
   for at, stage in saved.stages {
-    main = select(read_tape(folder, plan, :main(at), saved, claims))
-    reject = select(read_tape(folder, plan, :reject(at), saved, claims))
+    main = select(read_tape(folder, plan, :main(at), saved, comment_rule))
+    reject = select(read_tape(folder, plan, :reject(at), saved, comment_rule))
     seen.runs.push(StageRun {
       main: Tape { bytes: main, is_closed: stage.main_closed },
       reject: Tape { bytes: reject, is_closed: stage.reject_closed },

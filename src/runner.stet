@@ -7,7 +7,7 @@ import io
 import net
 import system
 import tasks
-import ./comments { HashClaims, has_no_comments, without_comments }
+import ./comments { CommentRule, has_no_comments, without_comments }
 import ./inboxes { AllInboxes, Inboxes }
 import ./limits { Limits, fits }
 import ./lines { Lines, end_last_line, ends_at_line_end }
@@ -45,7 +45,7 @@ pub fn run(plan: Pipeline, take input: Lines, folder: RunFolder, limits: Limits)
 
   claim if succeeds {
     every at, found in result.runs {
-      any watch(_, stage, _, _, _) returned seen { stage == at and seen.run == found }
+      any run_stage(_, stage, _, _, _) returned seen { stage == at and seen.run == found }
     }
   }
 
@@ -64,7 +64,7 @@ pub fn run(plan: Pipeline, take input: Lines, folder: RunFolder, limits: Limits)
   }
 
   logs = plan.stages.map(stage => StageLog.open(folder, stage))
-  claims = HashClaims.of(input)
+  comment_rule = CommentRule.of(input)
   changed = tasks.Notify.new()
   with Inboxes = AllInboxes.new(plan), Overruns = OverrunLog { changed } {
     Inboxes.deliver(plan.end_of(:input), input)
@@ -73,17 +73,19 @@ pub fn run(plan: Pipeline, take input: Lines, folder: RunFolder, limits: Limits)
       logs,
       () => tasks.cancel_when(
         () => {
-          watched =
-            tasks.map_index(plan.stages.size, at => watch(plan, at, claims, logs[at], limits))
+          ended = tasks.map_index(
+            plan.stages.size,
+            at => run_stage(plan, at, comment_rule, logs[at], limits),
+          )
 
-          // What `watch` claims of one stage's comments holds for them all.
-          prove every at, seen in watched {
+          // What `run_stage` claims of one stage's comments holds for them all.
+          prove every at, seen in ended {
             omits_just_comments(seen.run.main, plan.stages[at].may_comment, input)
               and omits_just_comments(seen.run.reject, plan.stages[at].may_comment, input)
           }
 
           if tasks.is_canceled() { leftovers.stop() }
-          watched.map(each => each.run)
+          ended.map(each => each.run)
         },
         () => {
           _ = changed.wait_until(forever, () => not Overruns.is_empty())
@@ -96,17 +98,23 @@ pub fn run(plan: Pipeline, take input: Lines, folder: RunFolder, limits: Limits)
 }
 
 // A stopped stage's `input` is kept open until what it left behind is stopped too.
-type Watched { run: StageRun, input: net.Conn }
+type EndedStage { run: StageRun, input: net.Conn }
 
-fn watch(plan: Pipeline, at: Int, claims: HashClaims, log: StageLog, limits: Limits) -> Watched {
+fn run_stage(
+  plan: Pipeline,
+  at: Int,
+  comment_rule: CommentRule,
+  log: StageLog,
+  limits: Limits,
+) -> EndedStage {
   claim if succeeds {
     relay(pipe: :main(at)) returned result.run.main
       and relay(pipe: :reject(at)) returned result.run.reject
   }
 
   claim if succeeds {
-    omits_just_comments(result.run.main, plan.stages[at].may_comment, claims.input)
-      and omits_just_comments(result.run.reject, plan.stages[at].may_comment, claims.input)
+    omits_just_comments(result.run.main, plan.stages[at].may_comment, comment_rule.input)
+      and omits_just_comments(result.run.reject, plan.stages[at].may_comment, comment_rule.input)
   }
 
   claim before feed(_, fed) { fed == at }
@@ -123,8 +131,8 @@ fn watch(plan: Pipeline, at: Int, claims: HashClaims, log: StageLog, limits: Lim
   // left behind may have more to write. Once they have, no more input can make a difference.
   (main, reject) = tasks.cancel_when(
     () => tasks.all(
-      () => relay(main_pipe, :main(at), plan, claims, limits),
-      () => relay(reject_pipe, :reject(at), plan, claims, limits),
+      () => relay(main_pipe, :main(at), plan, comment_rule, limits),
+      () => relay(reject_pipe, :reject(at), plan, comment_rule, limits),
     ),
     () => {
       feed(input_id, at)
@@ -134,7 +142,7 @@ fn watch(plan: Pipeline, at: Int, claims: HashClaims, log: StageLog, limits: Lim
 
   // A stage that's about to be stopped keeps its input open, or it could take a part for the whole.
   if main.is_closed and reject.is_closed { Net.close(input) }
-  Watched {
+  EndedStage {
     run: StageRun { main, reject, ending: finish(child), overrun: Overruns.first_of(at) },
     input,
   }
@@ -191,7 +199,13 @@ fn feed(input: net.ConnId, at: Int) {
 }
 
 // Records what comes out of a pipe, and passes it on a whole line at a time.
-fn relay(source: net.Conn, pipe: Pipe, plan: Pipeline, claims: HashClaims, limits: Limits) -> Tape {
+fn relay(
+  source: net.Conn,
+  pipe: Pipe,
+  plan: Pipeline,
+  comment_rule: CommentRule,
+  limits: Limits,
+) -> Tape {
   // It passes on exactly what's on the tape, to the place where the audit will look for it.
   claim Inboxes.deliver.calls.flat_map(call => call.args.lines) == result.bytes
   claim before Inboxes.deliver(to, lines) {
@@ -201,9 +215,9 @@ fn relay(source: net.Conn, pipe: Pipe, plan: Pipeline, claims: HashClaims, limit
   }
 
   // No comment is ever passed on, and nothing else is held back.
-  claim omits_just_comments(result, may_have_comments(pipe, plan.stages), claims.input)
+  claim omits_just_comments(result, may_have_comments(pipe, plan.stages), comment_rule.input)
   claim before Inboxes.deliver(_, lines) {
-    if may_have_comments(pipe, plan.stages) { has_no_comments(lines, claims.input) }
+    if may_have_comments(pipe, plan.stages) { has_no_comments(lines, comment_rule.input) }
   }
 
   // A pipe counts as closed exactly when the system has said so, and is read until then, a stop or
@@ -228,13 +242,13 @@ fn relay(source: net.Conn, pipe: Pipe, plan: Pipeline, claims: HashClaims, limit
   to = plan.end_of(pipe)
   may_comment = plan.allows_comments(pipe)
   var bytes = List<u8>(), delivered = 0, newlines = 0
-  proof comments.pieces_join([], [], claims.input)
+  proof comments.pieces_join([], [], comment_rule.input)
   loop {
     invariant 0 <= delivered <= bytes.size
     invariant ends_at_line_end(bytes[..delivered])
     invariant Inboxes.deliver.calls.flat_map(call => call.args.lines)
       == if may_comment {
-        without_comments(bytes[..delivered], claims.input)
+        without_comments(bytes[..delivered], comment_rule.input)
       } else {
         bytes[..delivered]
       }
@@ -252,9 +266,9 @@ fn relay(source: net.Conn, pipe: Pipe, plan: Pipeline, claims: HashClaims, limit
           proof comments.pieces_join(
             bytes[..delivered],
             bytes[delivered..searched + at + 1],
-            claims.input,
+            comment_rule.input,
           )
-          pass_on(to, bytes[delivered..searched + at + 1], may_comment, claims)
+          pass_on(to, bytes[delivered..searched + at + 1], may_comment, comment_rule)
           delivered = searched + at + 1
         }
 
@@ -268,10 +282,10 @@ fn relay(source: net.Conn, pipe: Pipe, plan: Pipeline, claims: HashClaims, limit
       }
       :closed => {
         end_last_line(edit bytes)
-        proof comments.pieces_join(bytes[..delivered], bytes[delivered..], claims.input)
-        pass_on(to, bytes[delivered..], may_comment, claims)
+        proof comments.pieces_join(bytes[..delivered], bytes[delivered..], comment_rule.input)
+        pass_on(to, bytes[delivered..], may_comment, comment_rule)
         Inboxes.close_pipe(to)
-        return Tape.of(bytes, may_comment, claims, is_closed: true)
+        return Tape.of(bytes, may_comment, comment_rule, is_closed: true)
       }
       :timed_out | :canceled => break
       :malformed => panic("only this task reads or closes the pipe")
@@ -279,14 +293,14 @@ fn relay(source: net.Conn, pipe: Pipe, plan: Pipeline, claims: HashClaims, limit
   }
 
   bytes.truncate(delivered)  // Half a line could look like an altered amount.
-  Tape.of(bytes, may_comment, claims, is_closed: false)
+  Tape.of(bytes, may_comment, comment_rule, is_closed: false)
 }
 
-fn pass_on(to: Destination, lines: [u8], may_comment: Bool, claims: HashClaims) {
+fn pass_on(to: Destination, lines: [u8], may_comment: Bool, comment_rule: CommentRule) {
   proved require ends_at_line_end(lines)
 
   if may_comment {
-    Inboxes.deliver(to, comments.remove(lines, claims))
+    Inboxes.deliver(to, comments.remove(lines, comment_rule))
   } else {
     Inboxes.deliver(to, lines)
   }
