@@ -5,5 +5,5 @@ limits src/main.stet
   may read args
   may edit $--out
   may run sh -c -- *
-  only src/runner may use programs, exec.any_program
+  only src/processes may use programs, exec.any_program
   only src/run_folder may use files except files.read

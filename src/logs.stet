@@ -1,20 +1,32 @@
 // Copies each stage's standard error to its log. A stage is given a pipe and not the file, which it
 // would empty by opening /dev/stderr.
-part of runner
+import io
+import net
+import system
+import tasks
+import ./pipeline { Stage }
+import ./processes { CannotStart }
+import ./run_folder { RunFolder }
+import ./traffic { StageRun }
 
-type StageLog { stage: Text, file: run_folder.LogFile, our_end: net.Conn, its_end: net.Conn }
+pub type StageLog {
+  stage: Text,
+  file: run_folder.LogFile,
+  our_end: net.Conn,
+  pub its_end: net.Conn,
+}
 
-fn StageLog.open(folder: RunFolder, stage: Stage) -> StageLog {
+pub fn StageLog.open(folder: RunFolder, stage: Stage) -> StageLog {
   file = run_folder.open_log(folder, stage.name) catch e {
     fail CannotStart { stage: stage.name, reason: e.reason }
   }
 
-  (our_end, its_end) = new_pipe(stage)
+  (our_end, its_end) = processes.new_pipe(stage)
   StageLog { stage: stage.name, file, our_end, its_end }
 }
 
 // Keeps the logs until `work` ends. A cancel doesn't stop that, since stages write as they stop.
-inline fn while_logging(
+pub inline fn while_logging(
   logs: [StageLog],
   work: fn() -> List<StageRun> fails CannotStart,
 ) -> List<StageRun> {
@@ -78,22 +90,7 @@ fn StageLog.finish(self) {
 // it. So a cat takes over, and ends when that process lets go.
 fn StageLog.hand_over(self) {
   size = @file.size() catch e { fail e.reason }
-  output = match Exec.from_file(@file.handle(), size) {
-    :ok(conn) => conn
-    :failed(reason) => fail reason
-  }
-
-  options = exec.Start {
-    input: :conn(@our_end.id()),
-    output: :conn(output.id()),
-    group: :new_session,
-  }
-
-  match exec.start_detached(exec.any_program("sh", ["-c", "--", "exec cat"]), options) {
-    :started(_) => {}
-    :not_runnable => fail system.FsError.invalid
-    :failed(reason) => fail reason
-  }
+  processes.leave_cat(@our_end, @file.handle(), size)
 }
 
 fn StageLog.warn(self, reason: system.FsError) {

@@ -1,24 +1,16 @@
 // Runs all the stages at once, and stands between them. No stage is connected to another, so every
 // line goes through here and onto a tape.
-part logs
-
-import exec
-import io
 import net
-import system
 import tasks
 import ./comments { CommentRule, has_no_comments, without_comments }
 import ./inboxes { AllInboxes, Inboxes }
 import ./limits { Limits, fits }
 import ./lines { Lines, end_last_line, ends_at_line_end }
-import ./pipeline { Destination, Pipe, Pipeline, Stage, may_have_comments, pipes_to }
+import ./logs { StageLog, while_logging }
+import ./pipeline { Destination, Pipe, Pipeline, may_have_comments, pipes_to }
+import ./processes { CannotStart, Leftovers }
 import ./run_folder { RunFolder }
-import ./traffic { Ending, Overrun, StageRun, Tape, Traffic, omits_just_comments }
-
-pub data CannotStart { stage: Text, reason: system.FsError }
-
-// How long a stage that's stopped has to clean up, between SIGTERM and SIGKILL.
-pub const grace = 3s
+import ./traffic { Overrun, StageRun, Tape, Traffic, omits_just_comments }
 
 // The pipes that have gone over a limit, in the order that they were seen to.
 type OverrunLog { all: List<Overrun> = [], changed: tasks.Notify }
@@ -122,10 +114,10 @@ fn run_stage(
   stage = plan.stages[at]
 
   // A cancel would make the start fail. The stage is stopped below instead, like the others.
-  (child, input, reject_pipe) = tasks.uncanceled(forever, () => start(stage, log.its_end))
+  (child, input, reject_pipe) = tasks.uncanceled(forever, () => processes.start(stage, log.its_end))
   Net.close(log.its_end)
   input_id = input.id()
-  main_pipe = Exec.stream(child, :output) else panic("the output is a pipe")
+  main_pipe = processes.main_pipe_of(child)
 
   // The pipes are read until they close, even after the command has exited, since a process that it
   // left behind may have more to write. Once they have, no more input can make a difference.
@@ -143,39 +135,8 @@ fn run_stage(
   // A stage that's about to be stopped keeps its input open, or it could take a part for the whole.
   if main.is_closed and reject.is_closed { Net.close(input) }
   EndedStage {
-    run: StageRun { main, reject, ending: finish(child), overrun: Overruns.first_of(at) },
+    run: StageRun { main, reject, ending: processes.finish(child), overrun: Overruns.first_of(at) },
     input,
-  }
-}
-
-// Returns the child, and our ends of its input and of the pipe that it has as descriptor 3. A stage
-// gets that pipe even if it may not reject, so that it's seen if it does.
-fn start(stage: Stage, its_errors: net.Conn) -> (exec.Child, net.Conn, net.Conn) {
-  (its_input, our_input) = new_pipe(stage)  // With `input: :pipe`, stopping it would close this.
-  (our_rejects, its_rejects) = new_pipe(stage)
-  options = exec.Start {
-    input: :conn(its_input.id()),
-    output: :pipe,
-    error: :conn(its_errors.id()),
-    extra_fds: [its_rejects.id()],
-    // This stops all its processes with it, whichever group they're in. It also takes away the
-    // terminal, so a command that asks for a password fails, and doesn't wait all night.
-    group: :tree_until_exit,
-    ends_group: :after(grace),
-  }
-
-  // Returning drops our copies of its ends, without which the pipes could never close.
-  match exec.start(exec.any_program("sh", ["-c", "--", stage.command]), options) {
-    :started(child) => (child, our_input, our_rejects)
-    :not_runnable => fail CannotStart { stage: stage.name, reason: :invalid }
-    :failed(reason) => fail CannotStart { stage: stage.name, reason }
-  }
-}
-
-fn new_pipe(stage: Stage) -> (net.Conn, net.Conn) {
-  match Exec.pipe() {
-    :ok(reading, writing) => (reading, writing)
-    :failed(reason) => fail CannotStart { stage: stage.name, reason }
   }
 }
 
@@ -304,55 +265,4 @@ fn pass_on(to: Destination, lines: [u8], may_comment: Bool, comment_rule: Commen
   } else {
     Inboxes.deliver(to, lines)
   }
-}
-
-fn finish(child: exec.Child) -> Ending {
-  if not tasks.is_canceled() and ending(exec.wait_for_end(child)) is some(ended) { return ended }
-
-  had_ended = Exec.has_ended(child)
-  last = ending(exec.stop(child, :term, grace))
-  if had_ended and last is some(ended) { ended } else { :stopped }
-}
-
-fn ending(status: exec.StopResult) -> Ending? {
-  match status {
-    :exited(code) => Ending.exited(code)
-    :killed(signal) => Ending.killed(signal)
-    :gone | :timed_out => none
-  }
-}
-
-// The processes that stages leave behind when they exit, which become this program's children.
-// `spared` are those that it had already, such as the tee in `claimwatch … > >(tee log)`.
-type Leftovers { spared: List<Int> }
-
-fn Leftovers.adopt() -> Leftovers {
-  if Exec.adopt_orphans() is :failed(reason) { fail reason }
-  match Exec.adopted() {
-    :ok(spared) => Leftovers { spared }
-    :failed(reason) => fail reason
-  }
-}
-
-// One that ends may leave others in turn, so this keeps looking. It gives up on any that outlasts
-// SIGKILL by a second, as one under sudo can.
-fn Leftovers.stop(self) {
-  kill_at = Clock.monotonic() + grace
-  var warned = Set<Int>()
-  tasks.uncanceled(
-    grace + 1s,
-    () => loop {
-      :ok(children) = Exec.adopted() else return
-      running = children.filter(pid => not @spared.has(pid))
-      for pid in running {
-        if Clock.monotonic() >= kill_at {
-          _ = Exec.signal_adopted(pid, :kill)
-        } else if warned.add(pid) {
-          _ = Exec.signal_adopted(pid, :term)
-        }
-      }
-
-      if running.is_empty() or tasks.sleep(20ms) is not :woke { return }
-    },
-  )
 }
