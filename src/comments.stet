@@ -134,7 +134,7 @@ proof fn comments_go_by_number(lines: [List<u8>], input: [u8]) {
   }
 }
 
-proof fn other_lines_stay(lines: [u8], input: [u8]) {
+pub proof fn other_lines_stay(lines: [u8], input: [u8]) {
   require ends_at_line_end(lines)
   claim lines_in(without_comments(lines, input))
     == lines_in(lines).filter(line => not is_comment(line, input))

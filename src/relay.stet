@@ -4,11 +4,11 @@ import net
 import tasks
 import ./comments { CommentRule, has_no_comments, without_comments }
 import ./inboxes { Inboxes }
-import ./limits { Limits, fits }
+import ./limits { Limit, Limits, fits }
 import ./lines { end_last_line, ends_at_line_end }
 import ./overruns { Overruns }
 import ./pipeline { Destination, Pipe, Pipeline, may_have_comments, pipes_to }
-import ./traffic { Overrun, Tape, omits_just_comments }
+import ./traffic { Overrun, Tape, omits_just_comments, written_on }
 
 // Returns when the stage has had all its lines, or has stopped reading them.
 pub fn feed(input: net.ConnId, at: Int) {
@@ -70,69 +70,111 @@ pub fn relay(
   // A pipe that goes over is always reported, which stops the run.
   claim Overruns.add called == Limits.first_excess returned some(_)
 
-  to = plan.end_of(pipe)
-  may_comment = plan.allows_comments(pipe)
-  var bytes = List<u8>(), delivered = 0, newlines = 0
+  var intake = Intake {}, outlet = Outlet.of(pipe, plan)
   proof comments.pieces_join([], [], comment_rule.input)
   loop {
-    invariant 0 <= delivered <= bytes.size
-    invariant ends_at_line_end(bytes[..delivered])
+    invariant is_within(intake, limits) and outlet.done == intake.ready
+    invariant outlet.to == plan.end_of(pipe)
+    invariant (outlet.kept is not none) == may_have_comments(pipe, plan.stages)
+    invariant has_kept_up(outlet, intake.bytes[..intake.ready], comment_rule.input)
     invariant Inboxes.deliver.calls.flat_map(call => call.args.lines)
-      == if may_comment {
-        without_comments(bytes[..delivered], comment_rule.input)
-      } else {
-        bytes[..delivered]
-      }
-
+      == if outlet.kept is some(kept) { kept } else { intake.bytes[..intake.ready] }
     invariant Inboxes.close_pipe.calls.size == 0 and not Net.read returned :closed
-    invariant fits(bytes, limits) and newlines == bytes.count_of('\n')
-    invariant bytes.size == Net.read.calls.sum(call => if call.result is :ok(n) { n } else { 0 })
+    invariant intake.bytes.size
+      == Net.read.calls.sum(call => if call.result is :ok(n) { n } else { 0 })
 
-    searched = bytes.size
-    match Net.read(source, edit bytes, 1 << 16) {
-      :ok(_) => {
-        excess = limits.first_excess(bytes, searched, edit newlines)
-        fitting = excess?.at else bytes.size
-        if bytes[searched..fitting].find_last('\n') is some(at) {
-          proof comments.pieces_join(
-            bytes[..delivered],
-            bytes[delivered..searched + at + 1],
-            comment_rule.input,
-          )
-          pass_on(to, bytes[delivered..searched + at + 1], may_comment, comment_rule)
-          delivered = searched + at + 1
-        }
+    flow = intake.read(source, limits)
+    outlet.pass_on(intake.bytes[..intake.ready], comment_rule)
+    match flow {
+      :open => continue
+      :closed => Inboxes.close_pipe(outlet.to)
+      :stopped => {}
+      :over(limit) => {
+        Overruns.add(Overrun { pipe, limit })
 
-        if excess is some(found) {
-          Overruns.add(Overrun { pipe, limit: found.limit })
-
-          // Wait for the stop, or the run could end first and leave processes running.
-          _ = tasks.sleep(forever)
-          break
-        }
+        // Wait for the stop, or the run could end first and leave processes running.
+        _ = tasks.sleep(forever)
       }
-      :closed => {
-        end_last_line(edit bytes)
-        proof comments.pieces_join(bytes[..delivered], bytes[delivered..], comment_rule.input)
-        pass_on(to, bytes[delivered..], may_comment, comment_rule)
-        Inboxes.close_pipe(to)
-        return Tape.of(bytes, may_comment, comment_rule, is_closed: true)
-      }
-      :timed_out | :canceled => break
-      :malformed => panic("only this task reads or closes the pipe")
     }
-  }
 
-  bytes.truncate(delivered)  // Half a line could look like an altered amount.
-  Tape.of(bytes, may_comment, comment_rule, is_closed: false)
+    proof comments.other_lines_stay(intake.bytes[..intake.ready], comment_rule.input)
+    return tape_of(intake, outlet, is_closed: flow is :closed)
+  }
 }
 
-fn pass_on(to: Destination, lines: [u8], may_comment: Bool, comment_rule: CommentRule) {
-  proved require ends_at_line_end(lines)
+// What has been read from a pipe. The first `ready` bytes are whole lines that fit the limits.
+data Intake { bytes: List<u8> = [], newlines: Int = 0, ready: Size = 0 }
 
-  if may_comment {
-    Inboxes.deliver(to, comments.remove(lines, comment_rule))
-  } else {
-    Inboxes.deliver(to, lines)
+type Flow = open | closed | stopped | over(Limit)
+
+spec fn is_within(intake: Intake, limits: Limits) -> Bool {
+  fits(intake.bytes, limits)
+    and intake.newlines == intake.bytes.count_of('\n')
+    and intake.ready <= intake.bytes.size
+    and ends_at_line_end(intake.bytes[..intake.ready])
+}
+
+// Waits for more bytes, and makes ready the lines that they finish.
+fn Intake.read(edit self, source: net.Conn, limits: Limits) -> Flow {
+  proved require is_within(self, limits)
+
+  start = @bytes.size
+  match Net.read(source, edit @bytes, 1 << 16) {
+    :ok(_) => {
+      excess = limits.first_excess(@bytes, start, edit @newlines)
+      end = excess?.at else @bytes.size
+      if @bytes[start..end].find_last('\n') is some(at) { @ready = start + at + 1 }
+      if excess is some(found) { :over(found.limit) } else { :open }
+    }
+    :closed => {
+      end_last_line(edit @bytes)
+      @ready = @bytes.size
+      :closed
+    }
+    :timed_out | :canceled => :stopped
+    :malformed => panic("only this task reads or closes the pipe")
   }
+}
+
+// Where a pipe's lines go, and how many of its bytes have been dealt with. If its stage may
+// comment, `kept` has those that went on.
+data Outlet { to: Destination, done: Size = 0, kept: List<u8>? }
+
+fn Outlet.of(pipe: Pipe, plan: Pipeline) -> Outlet {
+  Outlet { to: plan.end_of(pipe), kept: if plan.allows_comments(pipe) { some([]) } else { none } }
+}
+
+spec fn has_kept_up(outlet: Outlet, lines: [u8], input: [u8]) -> Bool {
+  kept = outlet.kept else return true
+  kept == without_comments(lines, input)
+}
+
+// `lines` are all of the pipe's so far. This delivers the new ones, apart from any comments.
+fn Outlet.pass_on(edit self, lines: [u8], comment_rule: CommentRule) {
+  proved require @done <= lines.size
+    and ends_at_line_end(lines[..@done])
+    and ends_at_line_end(lines)
+
+  fresh = lines[@done..]
+  if fresh.is_empty() { return }
+  proof comments.pieces_join(lines[..@done], fresh, comment_rule.input)
+  @done = lines.size
+  if edit @kept is some(kept) {
+    start = kept.size
+    kept.append(comments.remove(fresh, comment_rule))
+    Inboxes.deliver(@to, kept[start..])
+  } else {
+    Inboxes.deliver(@to, fresh)
+  }
+}
+
+fn tape_of(take intake: Intake, take outlet: Outlet, is_closed: Bool) -> Tape {
+  proved require intake.ready <= intake.bytes.size
+  claim written_on(result) == (old intake).bytes[..(old intake).ready]
+  claim result.is_closed == is_closed
+
+  var written = take intake.bytes
+  written.truncate(intake.ready)  // Half a line could look like an altered amount.
+  kept = take outlet.kept else return Tape { bytes: written, is_closed }
+  Tape { bytes: kept, is_closed, with_comments: written }
 }

@@ -1,5 +1,5 @@
 // What was seen of a run: the bytes in each pipe, and how each stage ended.
-import ./comments { CommentRule, has_no_comments, without_comments }
+import ./comments { has_no_comments, without_comments }
 import ./limits { Limit }
 import ./lines { Lines, ends_at_line_end, ends_inside_line }
 import ./pipeline { Destination, Pipe, Pipeline, pipes_to }
@@ -25,20 +25,6 @@ pub spec fn omits_just_comments(tape: Tape, may_comment: Bool, input: [u8]) -> B
   } else {
     tape.bytes == written_on(tape)
   }
-}
-
-pub fn Tape.of(
-  take written: Lines,
-  may_comment: Bool,
-  comment_rule: CommentRule,
-  is_closed: Bool,
-) -> Tape {
-  claim written_on(result) == written
-    and omits_just_comments(result, may_comment, comment_rule.input)
-  claim result.is_closed == is_closed
-
-  if not may_comment { return Tape { bytes: written, is_closed } }
-  Tape { bytes: comments.remove(written, comment_rule), is_closed, with_comments: written }
 }
 
 pub fn Tape.as_written(self) -> [u8] {
