@@ -69,6 +69,14 @@ pub fn CommentRule.of(input: [u8]) -> CommentRule {
   CommentRule { hash_numbers: numbers, input: proof_only(input) }
 }
 
+// The rule that spares no claim, by which every line that begins with # is a comment.
+pub fn CommentRule.every_hash_line() -> CommentRule {
+  claim every line: List<u8> { is_comment(line, result.input) == (line.first() == '#') }
+
+  proof records.records_join([], [])
+  CommentRule { hash_numbers: Set(), input: proof_only([]) }
+}
+
 pub fn CommentRule.takes_for_comment(self, number: Text) -> Bool {
   claim result == is_comment_number(number, @input)
 

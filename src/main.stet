@@ -8,10 +8,11 @@ import ./audit { Audit }
 import ./change_list
 import ./journey
 import ./limits { Limits, Positive }
-import ./lines { Lines, end_last_line, ends_at_line_end }
+import ./lines { Lines, ends_at_line_end }
+import ./past_runs { PastRun }
 import ./pipeline { Pipeline }
 import ./report
-import ./run_folder { PastRun, RunFolder }
+import ./run_folder { RunFolder }
 import ./runner
 import ./traffic { Traffic }
 
@@ -200,10 +201,10 @@ fn announce(folder: Path, plan: Pipeline, outcome: Audit, is_released: Bool) {
   }
 }
 
-fn load_run(folder: cli.File, select: fn([u8]) -> List<u8>) -> PastRun {
-  run_folder.load(folder.path(), select) catch e {
+fn load_run(folder: cli.File, select: fn(take Lines) -> Lines) -> PastRun {
+  past_runs.load(folder.path(), select) catch e {
     fail match e {
-      run_folder.Unreadable(why) => refusal(folder, why.message())
+      past_runs.Unreadable(why) => refusal(folder, why.message())
       io.Error(error) => breakdown(error)
     }
   }
@@ -218,13 +219,7 @@ fn print_journey(folder: cli.File, number: Str) -> Exit {
 }
 
 fn print_changes(folder: cli.File) -> Exit {
-  // A copy in an old folder has no checksum, so it may have lost its last newline.
-  past = load_run(folder, tape => {
-    var lines = copy tape
-    end_last_line(edit lines)
-    lines
-  })
-
+  past = load_run(folder, tape => tape)
   if past.plan.watched.is_empty() { fail refusal(folder, "its run watched no fields") }
   io.write_stdout(change_list.text(past.plan, past.seen, past.release)) catch e {
     fail breakdown(e)

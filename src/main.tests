@@ -819,6 +819,17 @@ test "a run that watched nothing has no list of changes, however old its folder"
   })
 }
 
+test "an old folder's copy that has lost its last newline still gives its changes" with scenarios {
+  with_payee_watched("repay", "copy", () => {
+    expect run_command("run p in --out o").exit_code == 0
+    forget_release()
+    file = "o/pipes/{each("input", "a.main")}.csv"
+    scenarios.write_file(file, (read_file(file) else "").trim_suffix("\n"))
+    expect run_command("changes o")
+      == CommandResult { stdout: "a {repaid}\n1 allowed and 0 not allowed. {released}\n" }
+  })
+}
+
 test "the list of changes refuses and fails on a folder as a journey does" with scenarios {
   with_payee_watched("repay", "copy", () => {
     expect run_command("run p in --out o").exit_code == 0

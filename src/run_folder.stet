@@ -1,14 +1,12 @@
-// The folder that one run leaves behind: what went through each pipe, and the batch if it's
-// released.
+// Writes the folder that one run leaves behind: what went through each pipe, and the batch if it's
+// released. past_runs.stet reads it back.
 import crc
 import io
 import json { Json }
 import system
 import ./audit { Cleared }
-import ./comments { CommentRule }
-import ./lines { end_last_line }
 import ./pipeline { Pipe, Pipeline, pipes_of }
-import ./traffic { Ending, StageRun, Tape, Traffic, written_in }
+import ./traffic { Ending, Traffic, written_in }
 
 // What a run did with its batch. The folder's other files can't tell, since people move them.
 pub type Release = released | not_released | unknown
@@ -16,26 +14,26 @@ pub type Release = released | not_released | unknown
 // The CRC-32 of each file that a journey is made from, by name.
 type Checksums = Map<Text, u32>
 
-// What the tapes don't show. An old folder has no `release` or `checksums`.
-data SavedStage { ending: Ending, main_closed: Bool, reject_closed: Bool }
+pub data SavedStage { ending: Ending, main_closed: Bool, reject_closed: Bool }
 
-data SavedRun {
+// What the tapes don't show. The defaults are for the sake of old_folders.stet.
+pub data SavedRun {
   stages: List<SavedStage>,
   release: Release? = none,
   checksums: Checksums = Map(),
-  keeps_hash_claims: Bool = false,  // An old run took even a claim's record for a comment.
+  keeps_hash_claims: Bool = false,
 }
 
-SavedRun is Json { is_saved = true }
+pub SavedRun is Json { is_saved = true }
 
 pub const batch_file = "batch.csv"
 pub const report_file = "report.txt"
 const rejects_file = "rejects.csv"
 const draft_file = ".batch-draft"
-const pipeline_file = "pipeline.json"
-const endings_file = "endings.json"
+pub const pipeline_file = "pipeline.json"
+pub const endings_file = "endings.json"
 
-fn tape_file(plan: Pipeline, pipe: Pipe) -> Text { "pipes/{plan.pipe_name(pipe)}.csv" }
+pub fn tape_file(plan: Pipeline, pipe: Pipe) -> Text { "pipes/{plan.pipe_name(pipe)}.csv" }
 
 // A run's own folder. It's kept open and written through `top`, because by the end of a long run
 // `path` may lead to another run's. `pipes` tells a folder that has been emptied and used again.
@@ -65,8 +63,12 @@ pub fn LogFile.add(self, bytes: [u8]) { @file.add(bytes) }
 pub fn LogFile.size(self) -> Size { @file.size() }
 pub fn LogFile.handle(self) -> read system.OpenFile { @file.handle }
 
-// Keeps `load` waiting, so that it can't call a batch unreleased just before it's released, and
-// keeps `reserve` waiting too. Returns none if the run no longer has this folder under its name.
+// Waits for a run that's saving its files, so that a reader can't call a batch unreleased just
+// before it's released.
+pub fn lock_to_read(folder: io.Folder) -> io.Lock { folder.lock(shared: true) }
+
+// Keeps `lock_to_read` and `reserve` waiting. Returns none if the run no longer has this folder
+// under its name.
 pub fn lock(folder: RunFolder) -> io.Lock? {
   held = folder.top.lock()
   ours = try folder.pipes.stat()
@@ -96,7 +98,7 @@ pub fn save_evidence(folder: RunFolder, plan: Pipeline, seen: Traffic, report: S
 
   folder.top.save(pipeline_file, plan.source)
 
-  // This comes last, so that `load` never takes a part of the evidence for the whole.
+  // This comes last, so that a reader never takes a part of the evidence for the whole.
   save_endings(folder, plan, seen, :not_released)
 }
 
@@ -152,90 +154,4 @@ fn withdraw_draft(folder: RunFolder, plan: Pipeline, seen: Traffic) {
 
 pub fn confirm_release(folder: RunFolder, plan: Pipeline, seen: Traffic) {
   save_endings(folder, plan, seen, :released)
-}
-
-pub data PastRun { plan: Pipeline, seen: Traffic, release: Release }
-
-pub type Unreadable = not_folder | unfinished | damaged | changed(Text)
-
-pub fn Unreadable.message(self) -> Text {
-  match self {
-    :not_folder => "it isn't a folder"
-    :unfinished => "no run has finished in this folder"
-    :damaged => "its pipeline.json or endings.json is damaged"
-    :changed(file) => "its {file} has changed since the run"
-  }
-}
-
-fn read_evidence(folder: io.Folder, file: Str, saved: SavedRun) -> List<u8> {
-  contents = folder.read(file)
-  if saved.checksums.get(file) is some(sum) and sum != crc.crc32(0, contents) {
-    fail Unreadable.changed(file)
-  }
-
-  contents
-}
-
-// What went on from a pipe, which is its copy without any comments.
-fn read_tape(
-  folder: io.Folder,
-  plan: Pipeline,
-  pipe: Pipe,
-  saved: SavedRun,
-  comment_rule: CommentRule,
-) -> List<u8> {
-  var written = read_evidence(folder, tape_file(plan, pipe), saved)
-  if not plan.allows_comments(pipe) { return written }
-  end_last_line(edit written)
-  comments.remove(written, comment_rule)
-}
-
-// Reads a run back, with no comments, and only what `select` keeps of each tape.
-pub fn load(path: Path, select: fn([u8]) -> List<u8>) -> PastRun {
-  folder = io.Folder.open_to_read(path) catch e {
-    if e.reason is :missing { fail Unreadable.unfinished }
-    if e.reason is :not_folder { fail Unreadable.not_folder }
-    fail e
-  }
-
-  _lock = folder.lock(shared: true)
-  endings = folder.read(endings_file) catch io.Error { reason: :missing, .. } {
-    fail Unreadable.unfinished
-  }
-
-  saved = json.decode<SavedRun>(endings) catch _ { fail Unreadable.damaged }
-  source = read_evidence(folder, pipeline_file, saved)
-  plan = pipeline.parse(source) catch _ { fail Unreadable.damaged }
-  if saved.stages.size != plan.stages.size { fail Unreadable.damaged }
-
-  // A journey has to show what went on in that run, and not what would today.
-  input = read_evidence(folder, tape_file(plan, :input), saved)
-  comment_rule = CommentRule.of(if saved.keeps_hash_claims { input } else { [] })
-  var seen = Traffic { input: select(input), runs: [] }
-
-  for at, stage in saved.stages {
-    main = select(read_tape(folder, plan, :main(at), saved, comment_rule))
-    reject = select(read_tape(folder, plan, :reject(at), saved, comment_rule))
-    seen.runs.push(StageRun {
-      main: Tape { bytes: main, is_closed: stage.main_closed },
-      reject: Tape { bytes: reject, is_closed: stage.reject_closed },
-      ending: stage.ending,
-    })
-  }
-
-  PastRun { plan, seen, release: saved.release else infer_release(folder, plan) }
-}
-
-// An old folder's report shows whether its run was held. If it wasn't, only the batch itself shows
-// that it was written.
-fn infer_release(folder: io.Folder, plan: Pipeline) -> Release {
-  report = folder.read_text(report_file) catch _ { return :unknown }
-  stage_rows = report.lines().slice(1, plan.stages.size + 1) else return :unknown
-  verdicts = stage_rows.map(row => row.words().last() else "")
-  if verdicts.any(word => word is "UNBALANCED" | "UNFINISHED" | "FAILED") { return :not_released }
-  if not verdicts.all(word => word == "balanced") { return :unknown }
-
-  found = folder.read(batch_file) catch _ { return :unknown }
-  batch = plan.pipes_into(:batch).flat_map(pipe => folder.read(tape_file(plan, pipe)))
-  if found == batch { :released } else { :unknown }
 }
