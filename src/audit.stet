@@ -1,6 +1,7 @@
 // Judges each stage of a run, and decides whether the batch may be released.
-part proofs/audit, proofs/bad_lines, proofs/comments, proofs/watched
+part proofs/audit, proofs/comments, proofs/watched
 
+import ./bad_lines { new_bad_lines }
 import ./balance { are_items, has_true_totals, is_allowed }
 import ./changes { Change, described, differences_across, leads_to, sources_of }
 import ./comments { CommentRule, is_comment_number, without_comments }
@@ -61,26 +62,6 @@ spec fn is_all_allowed(entered: [Record], left: [Record], may_split: Bool) -> Bo
   every number: Text {
     is_allowed(of_claim(entered, number), of_claim(left, number), may_split)
   }
-}
-
-// `line` is one of `received`, apart from any fields that were added or come after the third.
-spec fn is_passed_along(line: [u8], received: [List<u8>]) -> Bool {
-  any sent in received { keeps_first_fields(line.parts(','), sent.parts(',')) }
-}
-
-spec fn keeps_first_fields(written: [List<u8>], sent: [List<u8>]) -> Bool {
-  every at in 0..3 {
-    at >= sent.size or (at < written.size and written[at] == sent[at])
-  }
-}
-
-// The lines of an output that aren't records, apart from those that the stage only passed along.
-spec fn new_bad_lines(sent: [u8], output: [u8]) -> [List<u8>] {
-  not_passed_along(unreadable_in(output), unreadable_in(sent))
-}
-
-spec fn not_passed_along(lines: [List<u8>], received: [List<u8>]) -> [List<u8>] {
-  lines.filter(line => not is_passed_along(line, received))
 }
 
 // The watched fields that the stage may not change.
@@ -155,8 +136,8 @@ fn audit_stage(
   main = records.parse(run.main.bytes)
   reject = records.parse(run.reject.bytes)
   left = main.records + reject.records
-  bad_main_lines = not_inherited(main.bad_lines, received.bad_lines)
-  bad_reject_lines = not_inherited(reject.bad_lines, received.bad_lines)
+  bad_main_lines = bad_lines.made(main.bad_lines, received.bad_lines)
+  bad_reject_lines = bad_lines.made(reject.bad_lines, received.bad_lines)
   prove bad_main_lines.map(line => line.bytes) == new_bad_lines(sent, run.main.bytes)
   prove bad_reject_lines.map(line => line.bytes) == new_bad_lines(sent, run.reject.bytes)
   StageAudit {
@@ -177,49 +158,6 @@ fn audit_stage(
     outputs_closed: run.outputs_closed(),
     overrun: run.overrun,
   }
-}
-
-// A bad line is blamed on the stage that made it, and not on those that passed it along.
-fn not_inherited(written: [BadLine], received: [BadLine]) -> List<BadLine> {
-  claim result.map(line => line.bytes)
-    == not_passed_along(written.map(line => line.bytes), received.map(line => line.bytes))
-
-  spec known = received.map(line => line.bytes)
-  inherited = Set.of(received.map(line => first_fields(line.bytes, 3)))
-  prove are_fronts_of(inherited, known)
-  prove every line: List<u8> {
-    is_passed_along(line, known) == has_front(inherited, line.parts(','))
-  } by {
-    fronts_are_enough(line, known, inherited)
-  }
-
-  written.filter(line => not is_inherited(line.bytes, inherited))
-}
-
-type Fields = List<List<u8>>
-
-// A line that was sent may have had fewer than three fields.
-fn is_inherited(line: [u8], inherited: Set<Fields>) -> Bool {
-  claim result == has_front(inherited, line.parts(','))
-
-  inherited.has(first_fields(line, 3))
-    or inherited.has(first_fields(line, 2))
-    or inherited.has(first_fields(line, 1))
-}
-
-// This stops at `count`, since a list of all of a line's fields can be far larger than the line.
-fn first_fields(line: [u8], count: Size) -> Fields {
-  claim result == front(line.parts(','), count)
-
-  var fields = Fields()
-  for field in line.split(',') {
-    invariant fields.size <= count and fields + _rest.remaining() == line.parts(',')
-
-    if fields.size == count { break }
-    fields.push(copy field)
-  }
-
-  fields
 }
 
 pub fn audit_stages(plan: Pipeline, seen: Traffic) -> List<StageAudit> {
