@@ -242,7 +242,7 @@ pub fn audit(plan: Pipeline, seen: Traffic) -> Audit {
   stages = audit_stages(plan, seen)
   if not stages.all(stage => stage.is_clean()) { return Audit { stages, cleared: none } }
 
-  prove every at in 0..plan.stages.size { is_blameless(at, plan, seen) }
+  prove every at in 0..plan.stages.size { accounts_for_all_owed(at, plan, seen) }
   proof nothing_is_excused(plan, seen, plan.stages.size)
   proof no_bad_lines(plan, seen, plan.stages.size)
   proof run_balances(plan, seen)

@@ -33,9 +33,7 @@ pub fn discrepancies(
   }
 
   // Nothing is called missing, or short of its total, while more of it could still come out.
-  claim outputs_closed or every _, faults in result {
-    every fault in faults { fault is not :missing(_) | :bad_total(_, _) }
-  }
+  claim outputs_closed or calls_nothing_missing(result)
 
   // Once no more can come out, what was lost is called missing, and nothing is unsettled.
   claim if outputs_closed { calls_losses_missing(result, entered, left) }

@@ -2,26 +2,26 @@
 // pipe only leads onward.
 part of audit
 
-// The stage balances against all that it was sent, and made no bad line.
-spec fn is_sound(at: Int, plan: Pipeline, seen: Traffic) -> Bool {
+// The stage balances against `entered`, and made no bad line.
+spec fn accounts_for(entered: [Record], at: Int, plan: Pipeline, seen: Traffic) -> Bool {
   stage = plan.stages.get(at) else return false
   run = seen.runs.get(at) else return false
   sent = routed_to(:stage(at), plan, seen)
   left = records_in(run.main.bytes) + records_in(run.reject.bytes)
-  balances(records_in(sent), left, stage.may_split)
+  balances(entered, left, stage.may_split)
     and new_bad_lines(sent, run.main.bytes).size == 0
     and new_bad_lines(sent, run.reject.bytes).size == 0
 }
 
-// The same without the records that it doesn't answer for, which is what it takes to be clean.
-spec fn is_blameless(at: Int, plan: Pipeline, seen: Traffic) -> Bool {
+// The proofs about a whole run need this of each stage.
+spec fn accounts_for_all_sent(at: Int, plan: Pipeline, seen: Traffic) -> Bool {
+  accounts_for(records_in(routed_to(:stage(at), plan, seen)), at, plan, seen)
+}
+
+// A stage only needs this to be clean. It leaves out the records that would be its own comments.
+spec fn accounts_for_all_owed(at: Int, plan: Pipeline, seen: Traffic) -> Bool {
   stage = plan.stages.get(at) else return false
-  run = seen.runs.get(at) else return false
-  sent = routed_to(:stage(at), plan, seen)
-  left = records_in(run.main.bytes) + records_in(run.reject.bytes)
-  balances(owed_by(stage, sent, seen.input), left, stage.may_split)
-    and new_bad_lines(sent, run.main.bytes).size == 0
-    and new_bad_lines(sent, run.reject.bytes).size == 0
+  accounts_for(owed_by(stage, routed_to(:stage(at), plan, seen), seen.input), at, plan, seen)
 }
 
 // What the input and the first `count` stages sent to `place`.
@@ -74,7 +74,7 @@ proof fn only_earlier_stages_feed(at: Size, plan: Pipeline, count: Size) {
 
 proof fn no_bad_lines(plan: Pipeline, seen: Traffic, count: Size) {
   require count <= plan.stages.size, seen.runs.size == plan.stages.size
-  require every at in 0..count { is_sound(at, plan, seen) }
+  require every at in 0..count { accounts_for_all_sent(at, plan, seen) }
   claim if unreadable_in(seen.input).size == 0 {
     (every place: Destination {
       unreadable_in(sent_so_far(place, plan, seen, count)).size == 0
@@ -198,8 +198,8 @@ proof fn order_is_ignored(original: [Record], before: [Record], after: [Record])
   claim is_allowed(original, after, true)
 }
 
-// A stage that balances its share of a claim leaves the whole of it accounted for.
-proof fn share_is_replaced(
+// A stage that balances what it got of a claim leaves the whole of it accounted for.
+proof fn stage_keeps_claim(
   original: [Record],
   entered: [Record],
   left: [Record],
@@ -222,7 +222,7 @@ proof fn share_is_replaced(
 
 proof fn claim_is_kept(number: Text, plan: Pipeline, seen: Traffic, count: Size) {
   require count <= plan.stages.size, seen.runs.size == plan.stages.size
-  require every at in 0..count { is_sound(at, plan, seen) }
+  require every at in 0..count { accounts_for_all_sent(at, plan, seen) }
   require claim_in(seen.input, number).size <= 1
   claim is_allowed(claim_in(seen.input, number), under_way(number, count, plan, seen, count), true)
 
@@ -238,9 +238,9 @@ proof fn claim_is_kept(number: Text, plan: Pipeline, seen: Traffic, count: Size)
     order_is_ignored(original, under_way(number, at, plan, seen, at), entered + rest)
     only_earlier_stages_feed(at, plan, plan.stages.size)
     prove routed_to(:stage(at), plan, seen) == sent_so_far(:stage(at), plan, seen, at)
-    prove is_sound(at, plan, seen)
+    prove accounts_for_all_sent(at, plan, seen)
     prove left == of_claim(records_in(run.main.bytes) + records_in(run.reject.bytes), number)
-    share_is_replaced(original, entered, left, rest, plan.stages[at].may_split)
+    stage_keeps_claim(original, entered, left, rest, plan.stages[at].may_split)
   }
 }
 
@@ -252,10 +252,10 @@ proof fn numbers_differ(claims: [Record], number: Text) {
   claim of_claim(claims, number).size <= 1
 }
 
-// After sound stages, only the input's claims are under way.
+// After stages that account for all they were sent, only the input's claims are under way.
 proof fn only_claims_arrive(number: Text, at: Size, plan: Pipeline, seen: Traffic) {
   require at < plan.stages.size, seen.runs.size == plan.stages.size
-  require every each in 0..at { is_sound(each, plan, seen) }
+  require every each in 0..at { accounts_for_all_sent(each, plan, seen) }
   require not comments.is_claim_of(seen.input, number)
   claim claim_in(routed_to(:stage(at), plan, seen), number).size == 0
 
@@ -269,8 +269,8 @@ proof fn only_claims_arrive(number: Text, at: Size, plan: Pipeline, seen: Traffi
 // So where no stage is blamed, each answers for all that it was sent.
 proof fn nothing_is_excused(plan: Pipeline, seen: Traffic, count: Size) {
   require count <= plan.stages.size, seen.runs.size == plan.stages.size
-  require every at in 0..count { is_blameless(at, plan, seen) }
-  claim every at in 0..count { is_sound(at, plan, seen) }
+  require every at in 0..count { accounts_for_all_owed(at, plan, seen) }
+  claim every at in 0..count { accounts_for_all_sent(at, plan, seen) }
 
   if count > 0 {
     at = count - 1
@@ -288,7 +288,7 @@ proof fn nothing_is_excused(plan: Pipeline, seen: Traffic, count: Size) {
 
 proof fn run_balances(plan: Pipeline, seen: Traffic) {
   require seen.runs.size == plan.stages.size, can_be_followed(seen.input)
-  require every at in 0..plan.stages.size { is_sound(at, plan, seen) }
+  require every at in 0..plan.stages.size { accounts_for_all_sent(at, plan, seen) }
 
   spec batch = routed_to(:batch, plan, seen)
   spec rejects = routed_to(:rejects, plan, seen)

@@ -1,4 +1,4 @@
-// Why permission to comment does a sound stage no harm.
+// Why permission to comment does no harm to a stage that behaves.
 part of audit
 
 // Taking out the comments never gets a stage blamed for a claim that it really passed on, rejected

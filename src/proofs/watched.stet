@@ -13,8 +13,8 @@ spec fn source_count(record: Record, entered: [Record]) -> Int {
   entered.count(earlier => leads_to(earlier, record))
 }
 
-// `entered` is a stage's share of a claim that's undamaged, and `rest` is elsewhere.
-proof fn share_has_one_source(
+// `entered` is what a stage got of a claim that's undamaged, and `rest` is elsewhere.
+proof fn undamaged_claim_has_one_source(
   record: Record,
   original: [Record],
   entered: [Record],
@@ -46,7 +46,7 @@ proof fn sources_are_records(record: Record, lines: [List<u8>]) {
 
 proof fn has_one_source(record: Record, at: Size, plan: Pipeline, seen: Traffic) {
   require at < plan.stages.size, seen.runs.size == plan.stages.size, can_be_followed(seen.input)
-  require every each in 0..plan.stages.size { is_sound(each, plan, seen) }
+  require every each in 0..plan.stages.size { accounts_for_all_sent(each, plan, seen) }
   require (records_in(seen.runs[at].main.bytes) + records_in(seen.runs[at].reject.bytes)).has(
     record
   )
@@ -64,7 +64,7 @@ proof fn has_one_source(record: Record, at: Size, plan: Pipeline, seen: Traffic)
   under_way_divides(number, at, plan, seen, at)
   order_is_ignored(original, under_way(number, at, plan, seen, at), entered + rest)
   only_earlier_stages_feed(at, plan, plan.stages.size)
-  share_has_one_source(record, original, entered, left, rest, plan.stages[at].may_split)
+  undamaged_claim_has_one_source(record, original, entered, left, rest, plan.stages[at].may_split)
   records.records_are_lines(sent)
   sources_are_records(record, lines_in(sent))
 }
@@ -81,7 +81,7 @@ proof fn value_is_inherited(source: [u8], line: [u8], field: Field, plan: Pipeli
 
 proof fn stage_keeps_value(line: [u8], field: Field, at: Size, plan: Pipeline, seen: Traffic) {
   require at < plan.stages.size, seen.runs.size == plan.stages.size, can_be_followed(seen.input)
-  require every each in 0..plan.stages.size { is_sound(each, plan, seen) }
+  require every each in 0..plan.stages.size { accounts_for_all_sent(each, plan, seen) }
   require keeps_locked_fields(at, plan, seen), plan.watched.has(field)
   require keeps_values(routed_to(:stage(at), plan, seen), field, plan, seen)
   require (lines_in(seen.runs[at].main.bytes) + lines_in(seen.runs[at].reject.bytes)).has(line)
@@ -113,7 +113,7 @@ proof fn stage_keeps_value(line: [u8], field: Field, at: Size, plan: Pipeline, s
 proof fn values_are_kept(field: Field, plan: Pipeline, seen: Traffic, count: Size) {
   require count <= plan.stages.size, seen.runs.size == plan.stages.size
   require can_be_followed(seen.input), plan.watched.has(field)
-  require every at in 0..plan.stages.size { is_sound(at, plan, seen) }
+  require every at in 0..plan.stages.size { accounts_for_all_sent(at, plan, seen) }
   require every at in 0..plan.stages.size { keeps_locked_fields(at, plan, seen) }
   claim every place: Destination {
     keeps_values(sent_so_far(place, plan, seen, count), field, plan, seen)
@@ -143,7 +143,7 @@ proof fn values_are_kept(field: Field, plan: Pipeline, seen: Traffic, count: Siz
 
 proof fn run_keeps_values(plan: Pipeline, seen: Traffic) {
   require seen.runs.size == plan.stages.size, can_be_followed(seen.input)
-  require every at in 0..plan.stages.size { is_sound(at, plan, seen) }
+  require every at in 0..plan.stages.size { accounts_for_all_sent(at, plan, seen) }
   require every at in 0..plan.stages.size { keeps_locked_fields(at, plan, seen) }
   claim every field in plan.watched {
     keeps_values(routed_to(:batch, plan, seen), field, plan, seen)
