@@ -48,12 +48,50 @@ fn play(command: Str) -> u8 {
   if command == "fail" { 4 } else { 0 }
 }
 
-// A scene in which `p` declares two stages with these commands, and `in` has two claims.
-fn with_stages(first: Str, second: Str, scene: fn()) {
-  declaration = `{"stages": [{"name": "a", "run": "FIRST", "main_to": "b"},`.replace("FIRST", first)
-    + `{"name": "b", "run": "SECOND", "main_to": "batch"}]}`.replace("SECOND", second)
-  files: [(Str, [u8])] = [("p", declaration), ("in", "A,,100\nB,,100\n")]
+// The command of a stage that writes `text` in pieces of this size, whatever it's sent.
+fn writing(text: Str, piece_size: Int = 99) -> Text { "dribble {piece_size} {text}" }
+
+// A stage with no name of its own is called a if it's the first, and b if it's the second.
+data Stage { name: Text? = none, run: Text, may: List<Text> = [], may_change: List<Text> = [] }
+
+// A declaration's `watch`, for the payee alone.
+const payee = `{"payee": 4}`
+
+// Declares these stages in a row, with the last one's main pipe leading to the batch.
+fn declaration(stages: [Stage], watch: Str? = none) -> Text {
+  names = List.filled_by(stages.size, at => json.quote(stages[at].name else ["a", "b"][at]))
+  declared = List.filled_by(stages.size, at => {
+    stage = stages[at]
+    var fields = "\"name\": {names[at]}, \"run\": {json.quote(stage.run)}"
+    if not stage.may.is_empty() { fields.add(", \"may\": {json_list(stage.may)}") }
+    if not stage.may_change.is_empty() {
+      fields.add(", \"may_change\": {json_list(stage.may_change)}")
+    }
+
+    main_to = names.get(at + 1) else `"batch"`
+    "\{{fields}, \"main_to\": {main_to}}"
+  })
+
+  watching = if watch is some(watched) { "\"watch\": {watched}, " } else { "" }
+  "\{{watching}\"stages\": [{declared.join(",")}]}"
+}
+
+fn json_list(words: [Text]) -> Text { "[{words.map(word => json.quote(word)).join(", ")}]" }
+
+// A scene whose disk has only these files.
+fn with_files(files: [(Str, [u8])], scene: fn()) {
   scenarios.run(main, autostart: false, files: files, other_programs: shell, scene)
+}
+
+// A scene in which `p` has this declaration, and `in` has two claims.
+fn with_pipeline(stages: [Stage], watch: Str? = none, scene: fn()) {
+  source = declaration(stages, watch)
+  with_files([("p", source), ("in", "A,,100\nB,,100\n")], scene)
+}
+
+// The same, for two stages with these commands and no permissions.
+fn with_stages(first: Str, second: Str, scene: fn()) {
+  with_pipeline([Stage { run: first }, Stage { run: second }], scene)
 }
 
 test "a run that only reorders its claims is released" with scenarios {
@@ -150,22 +188,16 @@ test "wherever an input is cut, it's released as it is or refused as cut short" 
 
 test "permission to change a field that isn't watched is refused before any stage starts"
     with scenarios {
-  with_stages("unknown", "unknown", () => {
-    stage = `{"name": "a", "run": "cat", "may_change": ["payeee"], "main_to": "batch"}`
-    scenarios.write_file("p", `{"watch": {"payee": 4}, "stages": [STAGE]}`.replace("STAGE", stage))
+  with_pipeline([Stage { run: "cat", may_change: ["payeee"] }], watch: payee, () => {
     expect run_command("run p in --out o")
       == refused(`p: stage "a": its may_change has "payeee", which isn't watched`)
     expect files_in("o").is_empty()
   })
 }
 
-// The declaration in `p`, with its second stage given this name.
-fn with_second_named(name: Str) -> Text { (read_file("p") else "").replace(`"b"`, "\"{name}\"") }
-
 test "a stage name that's too long is refused before any stage starts" with scenarios {
-  with_stages("copy", "copy", () => {
-    name = "n".repeat(250)
-    scenarios.write_file("p", with_second_named(name))
+  name = "n".repeat(250)
+  with_pipeline([Stage { run: "copy" }, Stage { name, run: "copy" }], () => {
     expect run_command("run p in --out o")
       == refused("p: stage \"{name}\": a name can't be longer than 200 characters")
     expect files_in("o").is_empty()
@@ -222,7 +254,7 @@ test "a run that's given up on doesn't write over the one that took its place" w
     expect stuck.wait_for_exit(1m) is none
     clear_away(each(Clearing.all))
     second = each("copy", "overwrite")
-    scenarios.write_file("p", (read_file("p") else "").replace("slow", second))
+    scenarios.write_file("p", declaration([Stage { run: "copy" }, Stage { run: second }]))
     expect run_command("run p in --out o").exit_code == if second == "copy" { 0 } else { 1 }
 
     files = files_in("o")
@@ -367,13 +399,8 @@ fn fitting_lines(written: Str, max_lines: Int, max_bytes: Int) -> (Text, Text?) 
 test "wherever the limits fall, a run is released if its pipe fits, and is cut at a line if not"
     with scenarios {
   set_time_limit(120s)
-  with_stages("copy", "copy", () => {
-    written = "A,,100\n\r\n\nB,,100{each("", "\n", "\n\n")}"
-    command = json.quote("dribble {each(1, 5, 99)} {written}")
-    scenarios.write_file(
-      "p",
-      `{"stages": [{"name": "a", "run": COMMAND, "main_to": "batch"}]}`.replace("COMMAND", command),
-    )
+  written = "A,,100\n\r\n\nB,,100{each("", "\n", "\n\n")}"
+  with_pipeline([Stage { run: writing(written, each(1, 5, 99)) }], () => {
     max_lines = each(1..=5)
     max_bytes = each(1..=19)
     result = run_command("run p in --out o --max-lines {max_lines} --max-bytes {max_bytes}")
@@ -618,16 +645,18 @@ test "a journey that's asked for during a run doesn't deny a release that's unde
   with_stages("copy", "copy", () => check_concurrent("run p in --out o", "journey o B"))
 }
 
-// Makes `o` a folder from before runs recorded their release.
-fn forget_release() {
-  stage = `{"ending":{"exited":0},"main_closed":true,"reject_closed":true}`
-  scenarios.write_file("o/endings.json", `{"stages":[STAGE,STAGE]}`.replace("STAGE", stage))
+// Gives the two-stage run in `o` an early version's endings.json. That has no checksums and no
+// comment rule, and in the first version no `release` either.
+fn make_endings_old(release: Str? = none) {
+  ending = `{"ending":{"exited":0},"main_closed":true,"reject_closed":true}`
+  recorded = if release is some(status) { ",\"release\":\"{status}\"" } else { "" }
+  scenarios.write_file("o/endings.json", "\{\"stages\":[{ending},{ending}]{recorded}}")
 }
 
 test "an old folder whose run was held says so, whatever is put in it" with scenarios {
   with_stages("copy", each("overwrite", "fail", "hang"), () => {
     expect run_command("run p in --out o --timeout 10s").exit_code == 1
-    forget_release()
+    make_endings_old()
     expect lasting_ending() == not_released
   })
 }
@@ -636,7 +665,7 @@ test "an old folder whose run balanced only shows a release while it has that ba
     with scenarios {
   with_stages("copy", "copy", () => {
     expect run_command("run p in --out o").exit_code == 0
-    forget_release()
+    make_endings_old()
     expect journey_ending() == released
     scenarios.write_file("o/batch.csv", "B,,100\n")
     expect journey_ending() == not_known
@@ -649,7 +678,7 @@ test "an old folder still gives a journey if its report is gone or has been writ
     with scenarios {
   with_stages("copy", each("copy", "fail"), () => {
     _ = run_command("run p in --out o")
-    forget_release()
+    make_endings_old()
     scenarios.write_file("o/report.txt", each("", "see\nthe\nticket\n"))
     expect lasting_ending() == not_known
     scenarios.remove_file("o/report.txt")
@@ -660,22 +689,15 @@ test "an old folder still gives a journey if its report is gone or has been writ
 test "a folder from a version that released an overpayment keeps its ending" with scenarios {
   with_stages("copy", "copy", () => {
     expect run_command("run p in --out o").exit_code == 0
-    declaration = (read_file("p") else "")
-      .replace(`"name": "a",`, `"name": "a", "may": ["split"],`)
-      .replace(`"name": "b",`, `"name": "b", "may": ["reject"],`)
-    scenarios.write_file("o/pipeline.json", declaration)
+    stages = [Stage { run: "copy", may: ["split"] }, Stage { run: "copy", may: ["reject"] }]
+    scenarios.write_file("o/pipeline.json", declaration(stages))
     scenarios.write_file("o/pipes/a.main.csv", "A,,100\nB,door,600\nB,deductible,-500\n")
     scenarios.write_file("o/pipes/b.reject.csv", "B,deductible,-500\n")
     for file in ["o/pipes/b.main.csv", "o/batch.csv"] {
       scenarios.write_file(file, "A,,100\nB,door,600\n")
     }
 
-    forget_release()
-    if each(false, true) {
-      endings = read_file("o/endings.json") else ""
-      scenarios.write_file("o/endings.json", endings.replace("]}", `],"release":"released"}`))
-    }
-
+    make_endings_old(release: each(none, some("released")))
     expect run_command("journey o B").stdout.ends_with(
       "B,deductible,-500\n\n600 cents reached the batch, and -500 the rejects. {released}\n"
     )
@@ -687,25 +709,23 @@ test "a folder from a version that allowed a longer stage name still gives a jou
   with_stages("copy", "copy", () => {
     expect run_command("run p in --out o").exit_code == 0
     name = "n".repeat(220)
-    scenarios.write_file("o/pipeline.json", with_second_named(name))
+    scenarios.write_file("o/pipeline.json", declaration([
+      Stage { run: "copy" },
+      Stage { name, run: "copy" },
+    ]))
     for pipe in ["main", "reject"] {
       scenarios.write_file("o/pipes/{name}.{pipe}.csv", read_file("o/pipes/b.{pipe}.csv") else "")
       scenarios.remove_file("o/pipes/b.{pipe}.csv")
     }
 
-    forget_release()
+    make_endings_old()
     expect journey_ending() == released
   })
 }
 
-// A scene whose disk has only these files.
-fn with_files(files: [(Str, [u8])], scene: fn()) {
-  scenarios.run(main, autostart: false, files: files, scene)
-}
-
 test "a folder with checksums, from before a claim's record was spared, is read as it ran"
     with scenarios {
-  declaration = `{"watch": {"payee": 4}, "stages": [{"name": "a", `
+  source = `{"watch": {"payee": 4}, "stages": [{"name": "a", `
     + `"run": "echo '# v7'; sed 's/Ann/Bo/; s/Bob/Eve/'", `
     + `"may": ["comment"], "may_change": ["payee"], "main_to": "batch"}]}`
     + "\n"
@@ -713,7 +733,7 @@ test "a folder with checksums, from before a claim's record was spared, is read 
     + `"release":"not_released","checksums":{"pipes/input.csv":364133363,`
     + `"pipes/a.main.csv":2716877457,"pipes/a.reject.csv":0,"pipeline.json":3333170193}}`
   files: [(Str, [u8])] = [
-    ("o/pipeline.json", declaration),
+    ("o/pipeline.json", source),
     ("o/endings.json", endings),
     ("o/pipes/input.csv", "C-1,,100,\"Lee, Ann\"\n#7,,5,Bob\n"),
     ("o/pipes/a.main.csv", "# v7\nC-1,,100,\"Lee, Bo\"\n#7,,5,Eve\n"),
@@ -776,21 +796,11 @@ test "an old folder's copy that has lost its last newline still gives a journey"
   })
 }
 
-// A scene as in `with_stages`, in which the payee is watched and only stage a may change it.
-fn with_payee_watched(first: Str, second: Str, scene: fn()) {
-  with_stages(first, second, () => {
-    declaration = (read_file("p") else "")
-      .replace(`{"stages"`, `{"watch": {"payee": 4}, "stages"`)
-      .replace(`"name": "a",`, `"name": "a", "may_change": ["payee"],`)
-    scenarios.write_file("p", declaration)
-    scene()
-  })
-}
-
 const repaid = `changed payee of B (100 cents) from "" to "Bob"`
 
 test "a released run's changes come from its folder alone" with scenarios {
-  with_payee_watched("repay", "reverse", () => {
+  stages = [Stage { run: "repay", may_change: ["payee"] }, Stage { run: "reverse" }]
+  with_pipeline(stages, watch: payee, () => {
     expect run_command("run p in --out o").exit_code == 0
     for file in ["p", "in", "o/batch.csv"] { scenarios.remove_file(file) }
     expect run_command("changes o")
@@ -799,7 +809,8 @@ test "a released run's changes come from its folder alone" with scenarios {
 }
 
 test "a held run's changes are listed with exit code 0" with scenarios {
-  with_payee_watched("reverse", "repay", () => {
+  stages = [Stage { run: "reverse", may_change: ["payee"] }, Stage { run: "repay" }]
+  with_pipeline(stages, watch: payee, () => {
     expect run_command("run p in --out o").exit_code == 1 and read_file("o/batch.csv") is none
     expect run_command("changes o") == CommandResult {
       stdout: "b {repaid} (not allowed)\n0 allowed and 1 not allowed. {not_released}\n",
@@ -808,21 +819,21 @@ test "a held run's changes are listed with exit code 0" with scenarios {
 }
 
 test "a run that watched nothing has no list of changes, however old its folder" with scenarios {
-  with_stages("repay", "copy", () => {
-    watch = each("", `"watch": {}, `)
-    scenarios.write_file("p", (read_file("p") else "").replace(`"stages"`, watch + `"stages"`))
+  stages = [Stage { run: "repay" }, Stage { run: "copy" }]
+  with_pipeline(stages, watch: each(none, some(`{}`)), () => {
     expect run_command("run p in --out o").exit_code == 0
     expect run_command("changes o") == refused("o: its run watched no fields")
-    forget_release()
+    make_endings_old()
     scenarios.write_file("o/pipes/input.csv", "A,,100\nB,,1")
     expect run_command("changes o") == refused("o: its run watched no fields")
   })
 }
 
 test "an old folder's copy that has lost its last newline still gives its changes" with scenarios {
-  with_payee_watched("repay", "copy", () => {
+  stages = [Stage { run: "repay", may_change: ["payee"] }, Stage { run: "copy" }]
+  with_pipeline(stages, watch: payee, () => {
     expect run_command("run p in --out o").exit_code == 0
-    forget_release()
+    make_endings_old()
     file = "o/pipes/{each("input", "a.main")}.csv"
     scenarios.write_file(file, (read_file(file) else "").trim_suffix("\n"))
     expect run_command("changes o")
@@ -831,7 +842,8 @@ test "an old folder's copy that has lost its last newline still gives its change
 }
 
 test "the list of changes refuses and fails on a folder as a journey does" with scenarios {
-  with_payee_watched("repay", "copy", () => {
+  stages = [Stage { run: "repay", may_change: ["payee"] }, Stage { run: "copy" }]
+  with_pipeline(stages, watch: payee, () => {
     expect run_command("run p in --out o").exit_code == 0
     for folder in ["nowhere", "in", "o/pipes"] {
       result = run_command("changes {folder}")
@@ -854,24 +866,15 @@ test "the list of changes refuses and fails on a folder as a journey does" with 
 
 test "a list of changes that's asked for during a run doesn't deny a release that's under way"
     with scenarios {
-  with_payee_watched("repay", "copy", () => check_concurrent("run p in --out o", "changes o"))
-}
-
-// A scene as in `with_stages`, in which stage a may comment, and writes `text` in pieces of this
-// size. Stage b copies what it gets, and would be blamed if it got a comment.
-fn with_comments(text: Str, piece_size: Int, scene: fn()) {
-  with_stages("FIRST", "copy", () => {
-    command = json.quote("dribble {piece_size} {text}")
-    declaration = (read_file("p") else "").replace(`"FIRST"`, command + `, "may": ["comment"]`)
-    scenarios.write_file("p", declaration)
-    scene()
-  })
+  stages = [Stage { run: "repay", may_change: ["payee"] }, Stage { run: "copy" }]
+  with_pipeline(stages, watch: payee, () => check_concurrent("run p in --out o", "changes o"))
 }
 
 test "however its bytes arrive, a comment is in its pipe's copy and goes no further"
     with scenarios {
   written = "# v7\nA,,100,#1\r\n\n#B,,100\r\nB,,100\n# \"done,"
-  with_comments(written + each("", "\n"), each(1..=12), () => {
+  commenter = Stage { run: writing(written + each("", "\n"), each(1..=12)), may: ["comment"] }
+  with_pipeline([commenter, Stage { run: "copy" }], () => {
     expect run_command("run p in --out o") == CommandResult {
       stdout: """
         stage  in  cents  main  cents  reject  cents
@@ -890,12 +893,13 @@ test "however its bytes arrive, a comment is in its pipe's copy and goes no furt
 
 test "a comment isn't in a journey or a list of changes, even if it spells a record"
     with scenarios {
-  with_comments("# v7\nA,,100,Ann\n#7, checked\n#7,,5,Eve\n#8,,5,Eve\n", 99, () => {
+  commenter = Stage {
+    run: writing("# v7\nA,,100,Ann\n#7, checked\n#7,,5,Eve\n#8,,5,Eve\n"),
+    may: ["comment"],
+  }
+
+  with_pipeline([commenter, Stage { run: "copy" }], watch: payee, () => {
     scenarios.write_file("in", "A,,100,Ann\n#7,,5,Bob\n")
-    scenarios.write_file(
-      "p",
-      (read_file("p") else "").replace(`{"stages"`, `{"watch": {"payee": 4}, "stages"`),
-    )
     expect run_command("run p in --out o").exit_code == 1
     change = `payee of #7 (5 cents) from "Bob" to "Eve"`
     expect run_command("changes o").stdout
@@ -918,17 +922,14 @@ test "a comment isn't in a journey or a list of changes, even if it spells a rec
 
 test "a run that took a claim's record for a comment keeps its journey and its changes"
     with scenarios {
-  with_comments("A,,100,Ann\n", 99, () => {
+  commenter = Stage { run: writing("A,,100,Ann\n"), may: ["comment"] }
+  with_pipeline([commenter, Stage { run: "copy" }], watch: payee, () => {
     scenarios.write_file("in", "A,,100,Ann\n#7,,5,Bob\n")
-    scenarios.write_file(
-      "p",
-      (read_file("p") else "").replace(`{"stages"`, `{"watch": {"payee": 4}, "stages"`),
-    )
     expect run_command("run p in --out o").exit_code == 1
 
     // Stage a wrote the record, and b was never sent it.
     scenarios.write_file("o/pipes/a.main.csv", "A,,100,Ann\n#7,,5,Eve\n")
-    forget_release()
+    make_endings_old()
     expect run_command("changes o").stdout == "0 allowed and 0 not allowed. {not_released}\n"
     expect run_command("journey o #7").stdout == """
       pipe   to  record
@@ -954,7 +955,8 @@ test "where no stage may comment, a claim's number can begin with #" with scenar
 
 test "comments count against both limits" with scenarios {
   written = "# v7\nA,,100\nB,,100\n# end"
-  with_comments(written, each(1, 99), () => {
+  commenter = Stage { run: writing(written, each(1, 99)), may: ["comment"] }
+  with_pipeline([commenter, Stage { run: "copy" }], () => {
     (max_lines, max_bytes) = each((4, 24), (3, 24), (4, 23), (4, 18), (4, 4))
     result = run_command("run p in --out o --max-lines {max_lines} --max-bytes {max_bytes}")
     (kept, passed) = fitting_lines(written, max_lines, max_bytes)
@@ -968,7 +970,8 @@ test "comments count against both limits" with scenarios {
 }
 
 test "a pipe's copy has changed even if only a comment has" with scenarios {
-  with_comments("# v7\nA,,100\nB,,100\n", 99, () => {
+  commenter = Stage { run: writing("# v7\nA,,100\nB,,100\n"), may: ["comment"] }
+  with_pipeline([commenter, Stage { run: "copy" }], () => {
     expect run_command("run p in --out o").exit_code == 0 and journey_ending() == released
     scenarios.write_file("o/pipes/a.main.csv", each("", "# v8\n") + "A,,100\nB,,100\n")
     expect run_command("journey o B") == changed("pipes/a.main.csv")
@@ -977,7 +980,8 @@ test "a pipe's copy has changed even if only a comment has" with scenarios {
 
 test "whatever fails, a batch has no comments, and its evidence has them all" with scenarios {
   written = "# v7\nA,,100\nB,,100\n# end\n"
-  with_comments(written, 8, () => {
+  commenter = Stage { run: writing(written, 8), may: ["comment"] }
+  with_pipeline([commenter, Stage { run: "copy" }], () => {
     result = simulate(() => run_command("run p in --out o"))
     scenarios.power_loss()
     if result.exit_code == 0 or read_file("o/batch.csv") is not none {
@@ -1010,9 +1014,8 @@ test "a stage gets all but the empty lines, from the input or a stage, however t
     with scenarios {
   written = claims_with_gaps()
   piece_size = each(none, some(1), some(99))
-  with_stages("FIRST", "exact", () => {
-    command = if piece_size is some(size) { "dribble {size} {written}" } else { "exact" }
-    scenarios.write_file("p", (read_file("p") else "").replace(`"FIRST"`, json.quote(command)))
+  first = if piece_size is some(size) { writing(written, size) } else { "exact" }
+  with_stages(first, "exact", () => {
     scenarios.write_file("in", written)
     expect run_command("run p in --out o").exit_code == 0
 
@@ -1024,14 +1027,8 @@ test "a stage gets all but the empty lines, from the input or a stage, however t
   })
 }
 
-fn let_comment(stage: Str) {
-  name = "\"name\": \"{stage}\","
-  scenarios.write_file("p", (read_file("p") else "").replace(name, name + ` "may": ["comment"],`))
-}
-
 test "a claim whose number begins with # gets through a stage that may comment" with scenarios {
-  with_stages("copy", "copy", () => {
-    let_comment("a")
+  with_pipeline([Stage { run: "copy", may: ["comment"] }, Stage { run: "copy" }], () => {
     scenarios.write_file("in", "#1001,,100\n")
     expect run_command("run p in --out o").exit_code == 0
     expect run_command("journey o #1001").stdout == """
@@ -1047,8 +1044,8 @@ test "a claim whose number begins with # gets through a stage that may comment" 
 }
 
 test "a stage that may comment isn't blamed for another's total that it passes on" with scenarios {
-  with_stages(`dribble 99 A,,100\nB,,100\n#total,,200`, "copy", () => {
-    let_comment("b")
+  totaler = Stage { run: writing("A,,100\nB,,100\n#total,,200") }
+  with_pipeline([totaler, Stage { run: "copy", may: ["comment"] }], () => {
     expect run_command("run p in --out o").stdout == """
       stage  in  cents  main  cents  reject  cents
       a       2    200     3    400       0      0  UNBALANCED
@@ -1099,10 +1096,8 @@ test "whatever the claims are numbered, only a stage that adds what it may not i
     may_comment and each.number is not :plain and not is_of_claim
   })
 
-  command = json.quote("dribble 99 {added}{input}")
-  with_stages(command[1..command.size - 1], "exact", () => {
-    if may_comment { let_comment("a") }
-    let_comment("b")
+  adder = Stage { run: writing("{added}{input}"), may: if may_comment { ["comment"] } else { [] } }
+  with_pipeline([adder, Stage { run: "exact", may: ["comment"] }], () => {
     scenarios.write_file("in", input)
     rows = run_command("run p in --out o").stdout.lines()
     expect rows[1].ends_with(" balanced") == is_innocent and rows[2].ends_with(" balanced")
