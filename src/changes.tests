@@ -58,7 +58,8 @@ test "a line that isn't a record has no changes" {
   expect found("A,,1,Ann", each("A,,1.0,Bob", `A,,1,"Bob`, "A")) == []
 }
 
-// A slow model, from the ticket's words. There are few names, so that records often share them.
+// A slow model, from README.md's "Watching fields". There are few names, so that records often
+// share them.
 type Number = a | b
 type Part = whole | door | paint
 

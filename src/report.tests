@@ -4,14 +4,21 @@ import ./samples {
 }
 import ./traffic { Traffic }
 
-fn report_of(seen: Traffic, max_problems: Size = 99) -> Text {
-  plan = branching_pipeline()
+fn report_of(
+  seen: Traffic,
+  plan: Pipeline = branching_pipeline(),
+  max_problems: Size = 99,
+) -> Text {
   text(plan, audit.audit(plan, seen), max_problems)
 }
 
-// What the report says below its table.
-fn details(seen: Traffic, max_problems: Size = 99) -> List<Text> {
-  report_of(seen, max_problems).lines()[5..].map(line => "{line}")
+// What the report says after its table and the empty line below that.
+fn details(
+  seen: Traffic,
+  plan: Pipeline = branching_pipeline(),
+  max_problems: Size = 99,
+) -> List<Text> {
+  report_of(seen, plan, max_problems).lines()[plan.stages.size + 2..].map(line => "{line}")
 }
 
 test "a good night is just the table" {
@@ -91,20 +98,15 @@ test "claims inside an unfinished stage are only counted" {
 test "a long list of problems says how many it leaves out" {
   var seen = good_night()
   seen.runs[2] = stage_run("")
-  expect details(seen, 1)[2..] == ["  and 1 more, which the saved report lists"]
-  expect details(seen, 2)[2..] == ["  missing: B (100 cents) went in and never came out"]
-}
-
-// What the report says below its table, of a night with watched fields.
-fn watched_details(seen: Traffic, max_problems: Size = 99) -> List<Text> {
-  plan = watching_pipeline()
-  text(plan, audit.audit(plan, seen), max_problems).lines()[5..].map(line => "{line}")
+  expect details(seen, max_problems: 1)[2..] == ["  and 1 more, which the saved report lists"]
+  expect details(seen, max_problems: 2)[2..]
+    == ["  missing: B (100 cents) went in and never came out"]
 }
 
 test "changes follow a stage's other problems, and count toward those that are printed" {
   var seen = watched_night()
   seen.runs[2] = stage_run("A,door,60,Bob A,paint,40,Ann,,P1", reject: "oops")
-  expect watched_details(seen) == [
+  expect details(seen, watching_pipeline()) == [
     "split exited successfully:",
     "  missing: B (100 cents) went in and never came out",
     `  unreadable: "oops" in its reject pipe: expected CLAIM,ITEM,CENTS`,
@@ -112,34 +114,30 @@ test "changes follow a stage's other problems, and count toward those that are p
     `  changed: policy of A "door" (60 cents) from "P1" to ""`,
   ]
 
-  expect watched_details(seen, 3)[4..] == ["  and 1 more, which the saved report lists"]
+  expect details(seen, watching_pipeline(), max_problems: 3)[4..]
+    == ["  and 1 more, which the saved report lists"]
 }
 
 test "a changed value is shown whole, with a journey's escapes" {
   var seen = watched_night()
   long = "é".repeat(100)
   seen.runs[1].reject.bytes = concat(["C,,7,Cy,,\t\\", [u8(0xfc)], long, "\n"])
-  expect watched_details(seen)[1]
+  expect details(seen, watching_pipeline())[1]
     == `  changed: policy of C (7 cents) from "" to "\x09\\\xfc` + long + `"`
-}
-
-// What the report says below its table, of a night whose review passes and rejects these items.
-fn share_details(claims: Str, passed: Str, rejected: Str) -> List<Text> {
-  plan = itemizing_pipeline()
-  audited = audit.audit(plan, itemized_night(claims, passed, rejected))
-  text(plan, audited, 99).lines()[4..].map(line => "{line}")
 }
 
 test "a wrong share is given in full, even if it doesn't fit in 64 bits" {
   most = Int.max_value()
-  expect share_details("A,,0", "A,a,{most} A,b,{most} A,c,2", "A,d,-{most} A,e,-{most} A,f,-2") == [
+  seen = itemized_night("A,,0", "A,a,{most} A,b,{most} A,c,2", "A,d,-{most} A,e,-{most} A,f,-2")
+  expect details(seen, itemizing_pipeline()) == [
     "Every stage balances, but:",
     "  wrong share: A (0 cents) has 18446744073709551616 cents in the batch",
   ]
 }
 
 test "no share is called wrong while a stage is to blame" {
-  expect share_details("A,,100 B,,7", "A,door,600", "A,deductible,-500")
+  seen = itemized_night("A,,100 B,,7", "A,door,600", "A,deductible,-500")
+  expect details(seen, itemizing_pipeline())
     == ["split exited successfully:", "  missing: B (7 cents) went in and never came out"]
 }
 

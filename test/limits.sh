@@ -16,7 +16,7 @@ declare_stage 'printf C-1,,100,; head -c 499999992 /dev/zero'
 expect_run 1
 expect_text out '  over the limit: its main pipe went past --max-bytes 500000000'
 
-# The ticket's loop, whose lines aren't records.
+# A stage that loops, and whose lines aren't records.
 declare_stage yes
 expect_run 1
 expect_text out '  over the limit: its main pipe went past --max-lines 5000000'
