@@ -68,7 +68,7 @@ END
 # The copies have every byte, and the batch and the rejects have every byte but the comments'.
 printf '# M\374ller\000\n\r\nC-1,,100,M\374ller\r\n#\n\n' > main.txt
 printf '#C-2,,50\r\nC-2,,50,#\r\n# \377\n' > reject.txt
-declare_stage 'cat main.txt; cat reject.txt >&3' '"comment", "reject"'
+declare_stage 'cat main.txt; cat reject.txt >&3' may=comment,reject
 expect_run 0
 cmp main.txt night/pipes/a.main.csv
 cmp reject.txt night/pipes/a.reject.csv
@@ -77,7 +77,7 @@ printf 'C-2,,50,#\r\n' | cmp night/rejects.csv -
 expect_exit 2 "$PROGRAM" journey night '#C-2'
 
 # A claim that's commented out is missing, and a space before the # makes an unreadable line.
-declare_stage "sed 's/^C-2/# C-2/'; echo ' # done'" '"comment"'
+declare_stage "sed 's/^C-2/# C-2/'; echo ' # done'" may=comment
 expect_run 1
 expect_output <<'END'
 stage  in  cents  main  cents  reject  cents
@@ -91,13 +91,13 @@ HELD: no batch was released. See night/report.txt
 END
 
 # A stage without permission is blamed, though its line is a comment at the next.
-cat > pipeline.json <<'END'
-{"stages": [
-  {"name": "rate", "run": "echo '# rates v7'; cat", "main_to": "tidy"},
-  {"name": "tidy", "run": "cat", "may": ["comment"], "main_to": "pay"},
-  {"name": "pay", "run": "awk -f strict.awk", "main_to": "batch"}
-]}
-END
+declare_rating() {
+  declare_pipeline \
+    "$(stage rate "$1" tidy)" \
+    "$(stage tidy cat pay may=comment)" \
+    "$(stage pay 'awk -f strict.awk' batch)"
+}
+declare_rating "echo '# rates v7'; cat"
 expect_run 1
 expect_output <<'END'
 stage  in  cents  main  cents  reject  cents
@@ -113,7 +113,7 @@ END
 expect_text night/pipes/tidy.main.csv '# rates v7'
 
 # So it is if that line spells a record, which the next stage doesn't answer for.
-sed -i "s/echo '# rates v7'; cat/cat; echo '#total,,150'/" pipeline.json
+declare_rating "cat; echo '#total,,150'"
 expect_run 1
 expect_output <<'END'
 stage  in  cents  main  cents  reject  cents
@@ -128,18 +128,20 @@ HELD: no batch was released. See night/report.txt
 END
 
 # Nor is it excused because an earlier stage wrote the same line as a comment.
-declare_stages "echo '# v7'; cat" cat "echo '# v7'; cat"
-sed -i '/"validate"/s/"reject"/&, "comment"/' pipeline.json
+declare_pipeline \
+  "$(stage validate "echo '# v7'; cat" split may=reject,comment reject_to=review)" \
+  "$(stage review cat split may=reject)" \
+  "$(stage split "echo '# v7'; cat" batch may=split)"
 expect_run 1
 [ "$(grep UNBALANCED out | cut -d ' ' -f 1)" = split ] || fail "expected just split to be blamed"
 
 # A command that comments and fails still holds the batch.
-declare_stage "cat; echo '# 2 claims checked'; exit 4" '"comment"'
+declare_stage "cat; echo '# 2 claims checked'; exit 4" may=comment
 expect_run 1
 expect_text out 'a exited with code 4.'
 
 # Comments count against the limits.
-declare_stage "cat; yes '# busy'" '"comment"'
+declare_stage "cat; yes '# busy'" may=comment
 expect_run 1 --max-lines 5
 expect_output <<'END'
 stage  in  cents  main  cents  reject  cents
@@ -152,13 +154,13 @@ HELD: no batch was released. See night/report.txt
 END
 
 # The longest comment that the default limits allow, after the input's 25 bytes.
-declare_stage "cat; printf '#'; head -c 499999974 /dev/zero" '"comment"'
+declare_stage "cat; printf '#'; head -c 499999974 /dev/zero" may=comment
 expect_run 0
 cmp in night/batch.csv
 
 # The input has no comments.
 echo '# end of night' >> in
-declare_stage cat '"comment"'
+declare_stage cat may=comment
 expect_run 2
 expect_text err 'line 3'
 
@@ -196,7 +198,7 @@ split.main  batch  #1001,hood,40
 END
 
 # So it can be doubled, or rejected.
-declare_stage "sed '/^#1001,/p'" '"comment"'
+declare_stage "sed '/^#1001,/p'" may=comment
 expect_run 1
 expect_output <<'END'
 stage  in  cents  main  cents  reject  cents
@@ -207,16 +209,19 @@ a exited successfully:
 
 HELD: no batch was released. See night/report.txt
 END
-declare_stage 'cat >&3' '"comment", "reject"'
+declare_stage 'cat >&3' may=comment,reject
 expect_run 0
 cmp in night/rejects.csv
 
 # Four pipes carry a comment for each of many claims, and two stages write to a third at once.
 make_claims 200000
 remark='awk "{ print; print \"#\" \$0; print \"#\" \$0 > \"/dev/fd/3\" }"'
-declare_stages 'sed -n "h; s/^/#/p; w /dev/fd/3
-g; 1~2p; 2~2w /dev/fd/3"' "$remark" 'awk -f strict.awk'
-sed -i 's/\["reject"\]/["reject", "comment"]/' pipeline.json
+divide='sed -n "h; s/^/#/p; w /dev/fd/3
+g; 1~2p; 2~2w /dev/fd/3"'
+declare_pipeline \
+  "$(stage validate "$divide" split may=reject,comment reject_to=review)" \
+  "$(stage review "$remark" split may=reject,comment)" \
+  "$(stage split 'awk -f strict.awk' batch may=split)"
 expect_run 0
 expect_same_lines in night/batch.csv
 cmp night/rejects.csv /dev/null

@@ -27,28 +27,44 @@ expect_output() {
 # Writes this many claims to the file in. Claim n is for 100 * n cents.
 make_claims() { seq "$1" | awk '{ print "C" $1 ",," $1 "00,hail" }' > in; }
 
-# Declares a pipeline of one stage, with this command and this list of permissions.
+# Prints a stage's JSON, from its name, its command and where its main pipe leads. Any further
+# arguments are its other fields, as in may=reject,comment may_change=payee reject_to=review.
+stage() {
+  escaped=$(printf '%s' "$2" | sed -z 's/[\\"]/\\&/g; s/\n/\\n/g')
+  printf '{"name": "%s", "run": "%s", "main_to": "%s"' "$1" "$escaped" "$3"
+  shift 3
+  for field in "$@"; do
+    value="\"${field#*=}\""
+    case $field in may*) value="[$(echo "$value" | sed 's/,/", "/g')]" ;; esac
+    printf ', "%s": %s' "${field%%=*}" "$value"
+  done
+  printf '}'
+}
+
+# Writes pipeline.json, with these stages. Before them can come, for example, --watch '"payee": 4'.
+declare_pipeline() {
+  watch=''
+  if [ "$1" = --watch ]; then
+    watch="\"watch\": {$2}, "
+    shift 2
+  fi
+  (IFS=,; printf '{%s"stages": [%s]}\n' "$watch" "$*") > pipeline.json
+}
+
+# Declares just the stage a, with this command and any other fields.
 declare_stage() {
-  printf '{"stages": [{"name": "a", "run": "%s", "may": [%s], "main_to": "batch"}]}\n' \
-    "$1" "${2:-}" > pipeline.json
+  stage_command=$1
+  shift
+  declare_pipeline "$(stage a "$stage_command" batch "$@")"
 }
 
-# Declares a pipeline that branches and joins again, with these three shell scripts as its stages.
-declare_stages() {
-  printf '%s\n' "$1" > validate.sh
-  printf '%s\n' "$2" > review.sh
-  printf '%s\n' "$3" > split.sh
-  cat > pipeline.json <<'END'
-{"stages": [
-  {"name": "validate", "run": "sh validate.sh", "may": ["reject"], "main_to": "split", "reject_to": "review"},
-  {"name": "review", "run": "sh review.sh", "may": ["reject"], "main_to": "split"},
-  {"name": "split", "run": "sh split.sh", "may": ["split"], "main_to": "batch"}
-]}
-END
+# Declares a pipeline that branches and joins again, with these three commands.
+declare_branching() {
+  declare_pipeline \
+    "$(stage validate "$1" split may=reject reject_to=review)" \
+    "$(stage review "$2" split may=reject)" \
+    "$(stage split "$3" batch may=split)"
 }
-
-# Has the declared pipeline watch these fields.
-watch_fields() { sed -i "1s/^{/{\"watch\": {$1}, /" pipeline.json; }
 
 # Stages that behave: one rejects every second line, and one splits each claim in two.
 halve='awk "NR % 2 { print; next } { print > \"/dev/fd/3\" }"'

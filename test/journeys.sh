@@ -41,7 +41,7 @@ expect_ending 'The batch was NOT released.'
 # The report and the journey both say what a split's total leaves out.
 echo C-1,,90000 > in
 printf 'C-1,paint,30000\nC-1,hood,30000\nC-1,paint,30000\n' > items
-declare_stage 'cat items' '"split"'
+declare_stage 'cat items' may=split
 total='  bad split: the items of C-1 add up to 60000 cents without the extras, not 90000'
 expect_run 1
 expect_text out '  doubled: an extra C-1 "paint" (30000 cents) came out'
@@ -50,7 +50,7 @@ expect_exit 0 "$PROGRAM" journey night C-1
 expect_text out "$total"
 expect_text out '90000 cents reached the batch, and 0 the rejects. The batch was NOT released.'
 
-declare_stage 'head -n 2 items' '"split"'
+declare_stage 'head -n 2 items' may=split
 expect_run 1
 expect_text out '  bad split: the items of C-1 add up to 60000 cents, not 90000'
 
@@ -58,8 +58,9 @@ expect_text out '  bad split: the items of C-1 add up to 60000 cents, not 90000'
 mkdir monday tuesday
 ln -s monday current
 printf 'C-1,,100\nC-2,,200\n' > in
-declare_stage 'ln -sfn tuesday current; \"$PROGRAM\" run quick.json in --out current >&2; sed 1d'
-sed 's/"run": ".*", "may"/"run": "cat", "may"/' pipeline.json > quick.json
+declare_stage cat
+mv pipeline.json quick.json
+declare_stage 'ln -sfn tuesday current; "$PROGRAM" run quick.json in --out current >&2; sed 1d'
 expect_exit 3 "$PROGRAM" run pipeline.json in --out current
 expect_text err 'current was moved, removed or emptied, so this run saved nothing'
 expect_exit 0 "$PROGRAM" journey current C-1
@@ -94,6 +95,6 @@ END
 cmp items night/pipes/a.main.csv
 
 printf 'C-1,,100,M\374ller\t\\\nC-2,,200,M\366ller\t\\\n' > in
-declare_stage 'head -n 1 in; tail -n 1 in >&3' '"reject"'
+declare_stage 'head -n 1 in; tail -n 1 in >&3' may=reject
 expect_run 0
 cat night/batch.csv night/rejects.csv | cmp - in

@@ -6,9 +6,10 @@ set -eu
 # Every second claim changes with permission, and one item without.
 make_claims 1000000
 carry='awk -F, "{ print \$1 \",parts,\" \$3 - 30 \",\" \$4; print \$1 \",labor,30,\" \$4 }"'
-declare_stages "$halve" 'sed s/hail/ice/' "$carry | sort -r | sed /^C777777,labor/s/hail/wind/"
-watch_fields '"cause": 4, "unused": 9223372036854775807'
-sed -i 's/"name": "review",/& "may_change": ["cause"],/' pipeline.json
+declare_pipeline --watch '"cause": 4, "unused": 9223372036854775807' \
+  "$(stage validate "$halve" split may=reject reject_to=review)" \
+  "$(stage review 'sed s/hail/ice/' split may=reject may_change=cause)" \
+  "$(stage split "$carry | sort -r | sed /^C777777,labor/s/hail/wind/" batch may=split)"
 expect_run 1
 expect_text out 'changed: cause of C777777 "labor" (30 cents) from "hail" to "wind"'
 [ "$(grep -c '^  ' out)" = 1 ] || fail "other problems were reported"

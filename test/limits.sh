@@ -50,7 +50,7 @@ END
 
 # One endless line, in the reject pipe.
 echo C-1,,100 > in
-declare_stage 'cat >&3; cat /dev/zero >&3; sleep 8' '"reject"'
+declare_stage 'cat >&3; cat /dev/zero >&3; sleep 8' may=reject
 expect_run 1 --max-bytes 100
 expect_output <<'END'
 stage  in  cents  main  cents  reject  cents
@@ -64,8 +64,10 @@ END
 
 # Each pipe has the limits to itself.
 make_claims 4
-declare_stages "$halve" cat 'sed -n "1~2p; 2~2w /dev/fd/3"'
-sed -i 's/\["split"\]/["reject"]/' pipeline.json
+declare_pipeline \
+  "$(stage validate "$halve" split may=reject reject_to=review)" \
+  "$(stage review cat split may=reject)" \
+  "$(stage split 'sed -n "1~2p; 2~2w /dev/fd/3"' batch may=reject)"
 expect_run 0 --max-lines 2 --max-bytes 26
 
 # If a stage goes over in its other pipe as it's being stopped, only the first is named.
@@ -77,7 +79,7 @@ expect_run 1 --max-lines 3
 # Four pipes go over at about the same time. No stage gets two lines, and each copy is cut to fit.
 make_claims 2
 looping='until [ -e validate ] && [ -e review ]; do :; done; yes >&3 & yes'
-declare_stages "touch validate; $looping" "touch review; $looping" cat
+declare_branching "touch validate; $looping" "touch review; $looping" cat
 for _ in $(seq 10); do
   rm -f validate review
   expect_run 1 --max-lines 3
@@ -97,7 +99,7 @@ is_gone sleeper || fail "a process was left running"
 
 # The other stages are stopped too, and don't see the end of an input that was cut.
 make_claims 4
-declare_stages 'cat; echo' 'sleep 120' 'cat > /dev/null; touch saw-end'
+declare_branching 'cat; echo' 'sleep 120' 'cat > /dev/null; touch saw-end'
 expect_run 1 --max-lines 4
 [ "$(grep -c 'over the limit' out)" = 1 ] || fail "expected just one stage to be over the limit"
 expect_no_text out missing

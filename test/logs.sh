@@ -56,7 +56,7 @@ for ending in '' '&'; do
   expect_run 1 --max-lines 3
   expect_talk running stopping
 
-  declare_stage "sh stopped.sh \\\"sleep 0.5; kill \$(cat watcher)\\\" $ending"
+  declare_stage "sh stopped.sh \"sleep 0.5; kill \$(cat watcher)\" $ending"
   rm -r night
   expect_exit 143 sh -c 'echo $$ > watcher; exec "$PROGRAM" run pipeline.json in --out night'
   expect_talk running stopping
@@ -85,7 +85,7 @@ kill "$(cat writer)" || fail "the run waited for the writer, or killed it"
 
 # Several stages write at once, each to its own log, and any bytes are kept.
 noisy() { printf '%s' "seq 200000 | sed s/^/$1/ > /dev/stderr; cat; printf '\\377\\000' > /dev/stderr"; }
-declare_stages "$(noisy validate)" "$(noisy review)" "$(noisy split)"
+declare_branching "$(noisy validate)" "$(noisy review)" "$(noisy split)"
 expect_run 0
 for stage in validate review split; do
   { seq 200000 | sed "s/^/$stage/"; printf '\377\000'; } | cmp - "night/logs/$stage.log"

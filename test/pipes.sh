@@ -5,7 +5,7 @@ set -eu
 
 # Far more than a pipe holds goes down each branch, and two stages write to a third at once.
 make_claims 40000
-declare_stages "$halve" "$halve" "$itemize | sort -r"
+declare_branching "$halve" "$halve" "$itemize | sort -r"
 expect_run 0
 grep -Eq '^validate +40000 +[0-9]+ +20000 +[0-9]+ +20000 ' out || fail "validate's counts"
 grep -Eq '^split +30000 +[0-9]+ +60000 ' out || fail "split's counts"
@@ -15,7 +15,7 @@ awk 'NR % 4 == 0' in > expected
 expect_same_lines expected night/rejects.csv
 
 # A stage that stops reading is blamed for the rest, and the stage before it isn't disturbed.
-declare_stages cat cat "head -n 10"
+declare_branching cat cat "head -n 10"
 expect_run 1
 expect_text out 'missing: C11 (1100 cents)'
 expect_text out 'and 39970 more'
@@ -23,20 +23,20 @@ expect_text out 'and 39970 more'
 [ "$(grep -c ' balanced$' out)" = 2 ] || fail "another stage was blamed"
 
 # Nor does the run hang if something that the stage left behind holds its input without reading.
-declare_stages cat cat 'exec 4<&0; sleep 120 <&4 >&- 2>&- 3>&- & echo $! > sleeper'
+declare_branching cat cat 'exec 4<&0; sleep 120 <&4 >&- 2>&- 3>&- & echo $! > sleeper'
 expect_run 1
 kill "$(cat sleeper)"
 expect_text out 'missing: C1 (100 cents)'
 
 # A claim isn't missing just because the command has exited and one of its outputs has closed.
 make_claims 2
-declare_stages 'read -r first; cat; (sleep 1; echo "$first" >&3) >&- &' cat cat
+declare_branching 'read -r first; cat; (sleep 1; echo "$first" >&3) >&- &' cat cat
 expect_run 0
-declare_stages 'read -r first; cat >&3; (sleep 1; echo "$first") 3>&- &' cat cat
+declare_branching 'read -r first; cat >&3; (sleep 1; echo "$first") 3>&- &' cat cat
 expect_run 0
 
 # Half a line isn't mixed with a line from another pipe, and a last line needs no newline.
-declare_stages 'printf C1,,1; sleep 0.3; echo C2,,200 >&3; sleep 0.3; printf 00' cat cat
+declare_branching 'printf C1,,1; sleep 0.3; echo C2,,200 >&3; sleep 0.3; printf 00' cat cat
 expect_run 0
 printf 'C1,,100\nC2,,200\n' > expected
 expect_same_lines expected night/batch.csv
@@ -44,7 +44,7 @@ expect_same_lines expected night/batch.csv
 # No stage gets an empty line from either pipe, even a last one that's only a carriage return. The
 # batch and the rejects keep those that were written straight to them.
 printf '\nC1,,100\n\r\nC2,,50\n\n' > in
-declare_stages 'sed "s/$/,ok/"; printf "\n\r\n"; printf "\n\r" >&3' \
+declare_branching 'sed "s/$/,ok/"; printf "\n\r\n"; printf "\n\r" >&3' \
   'tee read-review; printf "\r\n" >&3' 'tee read-split; echo'
 expect_run 0
 cmp read-review /dev/null
@@ -55,20 +55,19 @@ printf '\n\r\n' | cmp night/pipes/validate.reject.csv -
 make_claims 2
 
 # A claim down both pipes, and a reject by a stage that may not reject.
-declare_stages 'tee /dev/fd/3' cat cat
+declare_branching 'tee /dev/fd/3' cat cat
 expect_run 1
 expect_text out 'doubled: an extra C2 (200 cents)'
 expect_no_text out 'split exited'
-declare_stages cat cat "$halve"
+declare_branching cat cat "$halve"
 expect_run 1
 expect_text out 'not allowed: C2 (200 cents) was rejected'
 
 # A stage that's killed after it has written everything, and a command that doesn't exist.
-declare_stages cat cat 'cat; kill -9 $$'
-sed -i 's/sh split.sh/exec &/' pipeline.json
+declare_branching cat cat 'cat; kill -9 $$'
 expect_run 1
 expect_text out 'split was killed by signal 9.'
-declare_stages cat no-such-command cat
+declare_branching cat no-such-command cat
 expect_run 1
 expect_text out 'review exited with code 127.'
 expect_text night/logs/review.log no-such-command

@@ -24,8 +24,7 @@ done
 # Whatever a name's length, the run either saves every file that's named after it, or never begins.
 for length in $(seq 300); do
   rm -f started
-  declare_stage 'touch started; cat'
-  sed -i "s/\"a\"/\"$(printf "%0${length}d" 0)\"/" pipeline.json
+  declare_pipeline "$(stage "$(printf "%0${length}d" 0)" 'touch started; cat' batch)"
   if [ "$length" -le 200 ]; then
     expect_run 0
     expect_exit 0 "$PROGRAM" journey night C1

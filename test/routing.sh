@@ -14,11 +14,6 @@ tee "read-$1" | awk -v name="$1" -v digit="$2" '
   { print $0 "-" name }'
 END
 
-declared_stage() {
-  echo "{\"name\": \"$1\", \"run\": \"sh stage.sh $1 $2\", \"may\": [\"reject\"],"
-  echo " \"main_to\": \"$3\", \"reject_to\": \"$4\"}"
-}
-
 # Writes what a claim's journey has to show, and adds its lines to what each place has to get.
 walk() {
   pipe=input place=a line="$1,,7,input"
@@ -44,10 +39,10 @@ is_reached() {
 }
 
 try_pipeline() {
-  cat > pipeline.json <<END
-{"stages": [$(declared_stage a 1 "$a_main" "$a_reject"), $(declared_stage b 2 "$b_main" "$b_reject"),
-$(declared_stage c 3 "$c_main" rejects)]}
-END
+  declare_pipeline \
+    "$(stage a 'sh stage.sh a 1' "$a_main" may=reject reject_to="$a_reject")" \
+    "$(stage b 'sh stage.sh b 2' "$b_main" may=reject reject_to="$b_reject")" \
+    "$(stage c 'sh stage.sh c 3' "$c_main" may=reject reject_to=rejects)"
   if ! { is_reached b && is_reached c && is_reached batch; }; then
     expect_run 2
     return

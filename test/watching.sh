@@ -130,8 +130,7 @@ HELD: no batch was released. See night/report.txt
 END
 
 # A change is reported while an output is still open.
-declare_stage 'sed s/Ann/Bob/; sleep 8'
-watch_fields '"payee": 4'
+declare_pipeline --watch '"payee": 4' "$(stage a 'sed s/Ann/Bob/; sleep 8' batch)"
 printf '%s\n' C-1,,100,Ann C-2,,200,Ann > in
 expect_run 1 --max-lines 1
 expect_output <<'END'
@@ -148,8 +147,8 @@ END
 
 # A stage sorts the claims and leaves the payees behind. Only 20 changes are printed.
 seq -w 1000 | awk '{ print "C" $1 ",,100,payee" $1 }' > in
-declare_stage 'cut -d, -f4 in > payees; cut -d, -f1-3 | sort -r | paste -d, - payees'
-watch_fields '"payee": 4'
+scramble='cut -d, -f4 in > payees; cut -d, -f1-3 | sort -r | paste -d, - payees'
+declare_pipeline --watch '"payee": 4' "$(stage a "$scramble" batch)"
 expect_run 1
 [ "$(grep -c changed: out)" = 20 ] || fail "expected 20 changes"
 expect_text out '  and 980 more, which the saved report lists'
