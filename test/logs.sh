@@ -52,7 +52,8 @@ for ending in '' '&'; do
   expect_run 1 --timeout 4s
   expect_talk running stopping
 
-  declare_stage "sh stopped.sh 'sleep 0.5; seq 9' $ending"
+  # These are built in. If the stop caught a program such as seq, the shell would log "Terminated".
+  declare_stage "sh stopped.sh 'sleep 0.5; echo 1; echo 2; echo 3; echo 4' $ending"
   expect_run 1 --max-lines 3
   expect_talk running stopping
 
