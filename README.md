@@ -112,7 +112,7 @@ A journey ends by saying whether the batch was released. If it says that this is
 The compiler proves these for every declaration that's accepted. They start from the lines that a run recorded, and say nothing of a run that hangs or uses up the memory.
 
 **The batch**
-- A batch is released only if no stage is blamed and no share is wrong, and only after every pipe is saved. Such a batch is always released, unless saving fails or a signal has come. A release is recorded only after it has happened.
+- The batch is held if a stage is blamed or a share is wrong. Otherwise it's released, unless saving fails or a signal has come. Every pipe is saved first, and the release is recorded only after it has happened.
 - Between them, a released batch and its rejects have each claim of the input once, whole or as items that add up to it, and nothing else. That's also checked again on every run.
 - Each claim's share of a released batch lies between zero and the amount claimed. When no stage is blamed, exactly the wrong shares are found.
 - Every watched value in a released batch and its rejects is as in the input, unless that record or its whole claim went through a stage that may change that field.
