@@ -73,7 +73,6 @@ pub fn CommentRule.of(input: [u8]) -> CommentRule {
 pub fn CommentRule.every_hash_line() -> CommentRule {
   claim every line: List<u8> { is_comment(line, result.input) == (line.first() == '#') }
 
-  proof records.records_join([], [])
   CommentRule { hash_numbers: Set(), input: proof_only([]) }
 }
 

@@ -90,7 +90,6 @@ proof fn stage_keeps_value(line: [u8], field: Field, at: Size, plan: Pipeline, s
   if record_in(line) is some(record) {
     run = seen.runs[at]
     sent = routed_to(:stage(at), plan, seen)
-    records.records_are_lines(sent)
     has_one_source(record, at, plan, seen)
     source = sources_of(record, lines_in(sent))[0]
     prove lines_in(sent).has(source)
